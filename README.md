@@ -1,0 +1,3 @@
+# Say It in Pictures
+
+A rebus game for the terminal. SPEC.md describes it.

@@ -1,0 +1,14 @@
+// What the screen shows, and what each key does.
+import extra/term_ui as ui
+import ./app { App }
+import ./widgets
+
+// This runs again after every key, so the state changes only inside a handler.
+pub fn show(edit app: App) {
+  match app.screen {
+    :sound_key => widgets.sound_key()
+  }
+
+  if ui.is_pressed(:char('q'), help: "quit") { ui.quit() }
+  ui.key_help()
+}
