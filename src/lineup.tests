@@ -1,0 +1,59 @@
+// Pictures have commas between them, as in "w e l, y oo".
+fn spoken(pictures: Str) -> List<Spoken> {
+  var said = List<Spoken>()
+  for picture in pictures.split(',') {
+    for at, sound in sounds.parse(picture) { said.push(Spoken { sound, starts_picture: at == 0 }) }
+  }
+
+  said
+}
+
+// Writes = for a pair, _ for a gap and + for an extra.
+fn shape(pictures: Str, wanted: Str) -> (Text, Int) {
+  lined_up = line_up(spoken(pictures), sounds.parse(wanted))
+  marks = lined_up.columns.map(column => match column.step {
+    :pair => "="
+    :gap => "_"
+    :extra => "+"
+  })
+
+  (marks.join(""), lined_up.cost)
+}
+
+const proposal = "w i l y oo m e r ee m ee"
+
+expect shape("w e l, y oo, m e r, n ee", proposal) == ("========_==", 15)
+expect shape("", "") == ("", 0)
+expect shape("", "m ee") == ("__", 20)
+expect shape("m ee", "") == ("++", 14)
+expect shape("b e r", "e r") == ("+==", 7)
+
+test "a picture goes to the part of the message that it says" {
+  expect shape("y oo", proposal) == ("___==______", 93)
+}
+
+test "of two equal places, a picture takes the first" {
+  expect shape("m ee", "m ee m ee") == ("==__", 20)
+}
+
+test "a picture's sounds stay together" {
+  expect shape("b ee", "b a t p ee").0 == "___=="
+  expect shape("b, ee", "b a t p ee").0 == "=___="
+}
+
+// Tries every way to line the sounds up, and returns the lowest cost.
+fn cheapest_by_search(said: [Spoken], wanted: [Sound]) -> Int {
+  if said.is_empty() { return 10 * wanted.size }
+  if wanted.is_empty() { return 7 * said.size }
+
+  paired = sounds.cost(said[0].sound, wanted[0]) + cheapest_by_search(said[1..], wanted[1..])
+  dropped = 7 + cheapest_by_search(said[1..], wanted)
+  skipped = (if said[0].starts_picture { 11 } else { 14 }) + cheapest_by_search(said, wanted[1..])
+  min(paired, min(dropped, skipped))
+}
+
+type Few<T> = List<T> where it.size <= 6
+
+test "the cost is the lowest that a full search finds" (said: Few<Spoken>, wanted: Few<Sound>) {
+  expect line_up(said, wanted).cost == cheapest_by_search(said, wanted)
+}

@@ -1,0 +1,159 @@
+// What a line-up is, and what's promised of the one that `line_up` finds.
+part of lineup
+
+// Each wanted sound is in exactly one column, so none is covered twice and none goes missing. Nor
+// does one said sound do two jobs.
+pub proof fn each_sound_has_one_column(said: [Spoken], wanted: [Sound]) {
+  claim has_each_once(line_up(said, wanted).columns, said.size, wanted.size)
+
+  counts_are_one(said, wanted, line_up(said, wanted).columns, said.size, wanted.size)
+}
+
+// No other way to line up the same sounds costs less.
+pub proof fn no_lineup_is_cheaper(said: [Spoken], wanted: [Sound], other: [Column]) {
+  require is_lineup(said, wanted, other, said.size, wanted.size)
+
+  claim line_up(said, wanted).cost <= total_cost(said, wanted, other)
+
+  least_is_least(said, wanted, other, said.size, wanted.size)
+}
+
+spec fn has_each_once(columns: [Column], said_count: Int, wanted_count: Int) -> Bool {
+  (every at: Int {
+    columns.count(column => column.step is not :extra and column.wanted_at == at)
+      == if 0 <= at < wanted_count { 1 } else { 0 }
+  })
+    and (every at: Int {
+      columns.count(column => column.step is not :gap and column.said_at == at)
+        == if 0 <= at < said_count { 1 } else { 0 }
+    })
+}
+
+spec fn next_said(step: Step, at: Int) -> Int {
+  if step is :gap { at } else { at + 1 }
+}
+
+spec fn next_wanted(step: Step, at: Int) -> Int {
+  if step is :extra { at } else { at + 1 }
+}
+
+spec fn can_step(
+  said: [Spoken],
+  wanted: [Sound],
+  said_at: Int,
+  wanted_at: Int,
+  step: Step,
+) -> Bool {
+  said_at >= 0
+    and next_said(step, said_at) <= said.size
+    and wanted_at >= 0
+    and next_wanted(step, wanted_at) <= wanted.size
+}
+
+// Whether the columns begin with the first sounds, go on in order, and stop at these positions.
+spec fn is_lineup(
+  said: [Spoken],
+  wanted: [Sound],
+  columns: [Column],
+  said_end: Int,
+  wanted_end: Int,
+) -> Bool {
+  last = columns.last() else return said_end == 0 and wanted_end == 0
+  can_step(said, wanted, last.said_at, last.wanted_at, last.step)
+    and next_said(last.step, last.said_at) == said_end
+    and next_wanted(last.step, last.wanted_at) == wanted_end
+    and is_lineup(said, wanted, columns[..columns.size - 1], last.said_at, last.wanted_at)
+}
+
+spec fn step_cost(
+  said: [Spoken],
+  wanted: [Sound],
+  said_at: Int,
+  wanted_at: Int,
+  step: Step,
+) -> Int {
+  if not can_step(said, wanted, said_at, wanted_at, step) { return 0 }
+  match step {
+    :pair => sounds.cost(said[said_at].sound, wanted[wanted_at])
+    :extra => extra_cost
+    :gap if said_at == said.size => unreached_cost
+    :gap => if said[said_at].starts_picture { skipped_cost } else { split_cost }
+  }
+}
+
+spec fn total_cost(said: [Spoken], wanted: [Sound], columns: [Column]) -> Int {
+  last = columns.last() else return 0
+  total_cost(said, wanted, columns[..columns.size - 1])
+    + step_cost(said, wanted, last.said_at, last.wanted_at, last.step)
+}
+
+// The lowest cost of lining up the sounds from these positions on.
+spec fn least_cost(said: [Spoken], wanted: [Sound], said_at: Int, wanted_at: Int) -> Int {
+  decreases said.size - said_at + wanted.size - wanted_at
+  claim result >= 0
+
+  if not (0 <= said_at <= said.size and 0 <= wanted_at <= wanted.size) { return 0 }
+  if said_at == said.size and wanted_at == wanted.size { return 0 }
+  if wanted_at == wanted.size {
+    return extra_cost + least_cost(said, wanted, said_at + 1, wanted_at)
+  }
+
+  by_gap = step_cost(said, wanted, said_at, wanted_at, :gap)
+    + least_cost(said, wanted, said_at, wanted_at + 1)
+  if said_at == said.size { return by_gap }
+
+  by_extra = extra_cost + least_cost(said, wanted, said_at + 1, wanted_at)
+  by_pair = step_cost(said, wanted, said_at, wanted_at, :pair)
+    + least_cost(said, wanted, said_at + 1, wanted_at + 1)
+  min(by_pair, min(by_extra, by_gap))
+}
+
+spec fn is_best(said: [Spoken], wanted: [Sound], said_at: Int, wanted_at: Int, step: Step) -> Bool {
+  if said_at == said.size and wanted_at == wanted.size { return true }
+  rest = least_cost(said, wanted, next_said(step, said_at), next_wanted(step, wanted_at))
+  can_step(said, wanted, said_at, wanted_at, step)
+    and step_cost(said, wanted, said_at, wanted_at, step) + rest
+      == least_cost(said, wanted, said_at, wanted_at)
+}
+
+spec fn is_best_row(said: [Spoken], wanted: [Sound], said_at: Int, row: [Step]) -> Bool {
+  row.size == wanted.size + 1 and every at, step in row { is_best(said, wanted, said_at, at, step) }
+}
+
+spec fn is_cost_row(said: [Spoken], wanted: [Sound], said_at: Int, row: [Int]) -> Bool {
+  row.size == wanted.size + 1
+    and every at, cost in row { cost == least_cost(said, wanted, said_at, at) }
+}
+
+proof fn least_is_least(
+  said: [Spoken],
+  wanted: [Sound],
+  columns: [Column],
+  said_end: Int,
+  wanted_end: Int,
+) {
+  require is_lineup(said, wanted, columns, said_end, wanted_end)
+
+  claim least_cost(said, wanted, 0, 0)
+    <= total_cost(said, wanted, columns) + least_cost(said, wanted, said_end, wanted_end)
+
+  if columns.last() is some(last) {
+    least_is_least(said, wanted, columns[..columns.size - 1], last.said_at, last.wanted_at)
+  }
+}
+
+proof fn counts_are_one(
+  said: [Spoken],
+  wanted: [Sound],
+  columns: [Column],
+  said_end: Int,
+  wanted_end: Int,
+) {
+  require is_lineup(said, wanted, columns, said_end, wanted_end)
+
+  claim has_each_once(columns, said_end, wanted_end)
+
+  if columns.last() is some(last) {
+    counts_are_one(said, wanted, columns[..columns.size - 1], last.said_at, last.wanted_at)
+  }
+}
