@@ -1,5 +1,5 @@
 // Which screen is showing, and what's on it.
 
-pub type Screen = sound_key
+pub type Screen = home | gallery
 
-pub data App { screen: Screen = :sound_key }
+pub data App { screen: Screen = :home, gallery_at: Size = 0 }

@@ -1,7 +1,7 @@
-// A Session runs the view with no terminal.
+import ./player { Player, escape }
 
-test "the screen lists the sounds" {
-  var app = App {}, session = ui.Session.new((80, 24))
-  frame = session.render((edit provider) => with ui.View = edit provider { show(edit app) })
-  expect frame.text().contains("ie pie") and frame.text().contains("zh Asia")
+test "the gallery opens from the first screen, and Esc goes back" {
+  var player = Player.new()
+  expect player.press("g").contains("Gallery")
+  expect player.press(escape).contains("ie pie")
 }

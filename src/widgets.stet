@@ -20,3 +20,21 @@ pub fn sound_key() {
     ui.styled_text(runs, wraps: false)
   }
 }
+
+pub fn title(name: Str, detail: Str = "") {
+  ui.row(gap: 2, () => {
+    ui.label(name, style: accent)
+    ui.label(detail, style: muted, align: :right, width: :fill)
+  })
+}
+
+// One line of keys, each with what it does.
+pub fn keys(entries: [(Str, Str)]) {
+  var runs = List<Run>()
+  for (key, action) in entries {
+    runs.push(Run { text: key, style: accent })
+    runs.push(Run { text: " {action}  ", style: muted })
+  }
+
+  ui.styled_text(runs, wraps: false)
+}

@@ -1,0 +1,23 @@
+test "every name can be typed, and belongs to one picture" {
+  for id, picture in pictures {
+    expect picture.name.bytes.all(letter => letter is 'a'..='z') and find(picture.name) == id
+  }
+}
+
+test "every picture has a vowel, and a drawing of its own that fills its frame" {
+  for picture in pictures {
+    expect picture.sounds.any(sound => sound.is_vowel)
+    expect picture.art.size == art_rows and picture.art.all(line => line.size == art_columns)
+    expect pictures.count(other => other.art == picture.art) == 1
+  }
+}
+
+test "no clue gives away its picture's name" {
+  for picture in pictures {
+    expect not picture.clue.lower_ascii().words().has(picture.name)
+  }
+}
+
+expect pictures[find("ewe") else panic("no ewe")].sounds == [:y, :oo]
+expect find("you") is none
+expect framed(["  o", " /|\\"])[1..] == ["           ", "     o     ", "    /|\\    "]

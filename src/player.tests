@@ -1,0 +1,24 @@
+// Plays the game with no terminal, for the tests of its screens.
+import extra/term_ui as ui
+import extra/tui { Frame }
+import ./app { App }
+import ./view
+
+pub const escape = "\x1b"
+pub const right = "\x1b[C"
+
+pub data Player { app: App, session: ui.Session }
+
+pub fn Player.new(size: (Int, Int) = (80, 24)) -> Player {
+  Player { app: App {}, session: ui.Session.new(size) }
+}
+
+pub fn Player.frame(edit self) -> Frame {
+  @session.render((edit provider) => with ui.View = edit provider { view.show(edit @app) })
+}
+
+// Returns the text on the screen after these keys.
+pub fn Player.press(edit self, keys: Str) -> Text {
+  @session.send_keys(keys)
+  @frame().text()
+}
