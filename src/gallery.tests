@@ -21,3 +21,12 @@ test "no clue gives away its picture's name" {
 expect pictures[find("ewe") else panic("no ewe")].sounds == [:y, :oo]
 expect find("you") is none
 expect framed(["  o", " /|\\"])[1..] == ["           ", "     o     ", "    /|\\    "]
+
+// So any message can be said, if only one sound at a time.
+test "every sound, or a close one, is left when one sound is taken from some picture" {
+  wanted = each(Sound.all)
+  expect pictures.any(picture => {
+    picture.sounds.size <= 2
+      and picture.sounds.any(sound => sounds.likeness(sound, wanted) is :same | :close)
+  })
+}
