@@ -1,0 +1,98 @@
+// A secret message, and how it's said. A word's sounds can be given after it: Sean[sh aw n].
+import unicode
+import ./dictionary
+import ./phonics
+import ./sounds { Sound }
+
+pub type Sounds = List<Sound> where it.size > 0
+
+// `is_guessed` means that the word was sounded out from its spelling.
+pub data Word { text: Text, sounds: Sounds, is_guessed: Bool }
+
+pub type Message {
+  // As it was typed.
+  pub readonly written: Text,
+  // Without the sounds in brackets.
+  pub readonly text: Text,
+  pub readonly words: List<Word>,
+  // Those of all the words.
+  pub readonly sounds: Sounds,
+}
+
+pub type Problem = no_words | cant_say(Text) | unknown_sound(Text) | bad_brackets
+
+pub fn Problem.explain(self) -> Text {
+  match self {
+    :no_words => "Type a few words."
+    :cant_say(word) => "How is \"{word}\" said? Spell it out, or add its [sounds]."
+    :unknown_sound(name) => "There's no sound \"{name}\"."
+    :bad_brackets => "Put sounds in brackets right after a word: Sean[sh aw n]"
+  }
+}
+
+pub fn parse(written: Str) -> Message {
+  var text = "", words = List<Word>(), rest = written
+  while not rest.is_empty() {
+    (between, from_word) = unicode.split_prefix_where(rest, char => not is_word_start(char))
+    (run, after) = unicode.split_prefix_where(from_word, is_in_word)
+    if between.has('[') or between.has(']') { fail Problem.bad_brackets }
+
+    text.add("{between}{run}")
+    rest = after
+    if run.is_empty() { break }
+
+    // An apostrophe at the end closes a quotation, or else isn't heard.
+    word = unicode.trim_where(run, is_apostrophe)
+    if after.strip_prefix("[") is some(opened) {
+      (given, some(following)) = opened.cut(']') else fail Problem.bad_brackets
+      words.push(Word { text: word, sounds: read_sounds(given), is_guessed: false })
+      rest = following
+    } else {
+      words.push(pronounce(word))
+    }
+  }
+
+  spoken = Sounds.of(words.flat_map(word => word.sounds)) else fail Problem.no_words
+  Message { written, text: text.trim(), words, sounds: spoken }
+}
+
+// Which word each sound belongs to.
+pub fn Message.word_of_each_sound(self) -> List<Size> {
+  var owners = List<Size>()
+  for at, word in @words { owners.grow_by(word.sounds.size, at) }
+  owners
+}
+
+// Keeps only the letters and digits, without their case or accents.
+pub fn letters(text: Str) -> Text { simplified(text).replace("'", "") }
+
+fn simplified(text: Str) -> Text {
+  var kept = ""
+  for char in unicode.nfd(unicode.lower(text)).chars {
+    if is_apostrophe(char) { kept.push('\'') } else if is_word_start(char) { kept.push_char(char) }
+  }
+
+  kept
+}
+
+fn is_word_start(char: Char) -> Bool { unicode.is_letter(char) or unicode.is_digit(char) }
+fn is_apostrophe(char: Char) -> Bool { char is '\'' | '’' }
+
+fn is_in_word(char: Char) -> Bool {
+  is_word_start(char) or is_apostrophe(char) or unicode.category(char).label.starts_with("M")
+}
+
+fn read_sounds(given: Str) -> Sounds {
+  spoken = sounds.parse(given.lower_ascii()) catch e { fail Problem.unknown_sound(e.name) }
+  Sounds.of(spoken) else fail Problem.bad_brackets
+}
+
+fn pronounce(text: Str) -> Word {
+  if dictionary.look_up(simplified(text)) is some(stored) {
+    return Word { text, sounds: stored, is_guessed: false }
+  }
+
+  plain = letters(text)
+  if not plain.bytes.all(letter => letter is 'a'..='z') { fail Problem.cant_say(text) }
+  Word { text, sounds: phonics.sound_out(plain), is_guessed: true }
+}

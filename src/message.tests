@@ -1,0 +1,44 @@
+fn said(written: Str) -> Text {
+  parse(written).words.map(word => sounds.spell(word.sounds)).join(", ")
+}
+
+expect said("will you marry me") == "w i l, y oo, m e r ee, m ee"
+expect parse("will you marry me").word_of_each_sound() == [0, 0, 0, 1, 1, 2, 2, 2, 2, 3, 3]
+
+test "case, accents and punctuation aren't heard" {
+  expect said("  'Well-DONE,' she said!") == "w e l, d uh n, sh ee, s e d"
+  expect said("I’m nót") == "ie m, n ah t" and said("no\u{301}t") == "n ah t"
+}
+
+test "a word that isn't stored is marked as a guess" {
+  expect parse("hi Kate").words.map(word => word.is_guessed) == [false, true]
+}
+
+test "sounds in brackets are used, and aren't part of the text" {
+  greeting = parse("Hi Sean[sh aw n], 2[T OO] 猫[k a t]!")
+  expect greeting.text == "Hi Sean, 2 猫!"
+  expect sounds.spell(greeting.sounds) == "h ie sh aw n t oo k a t"
+}
+
+test "what can't be said is refused" {
+  expect parse(each("", " ?! ", "''")) fails :no_words
+  expect parse("see you at 8") fails :cant_say("8")
+  expect parse("cat[c a t]") fails :unknown_sound("c")
+  expect parse(each("cat[]", "cat[k a", "cat [k a t]", "cat]", "a[ay][b ee]")) fails :bad_brackets
+}
+
+test "any text is refused, or has its words' sounds and some letters" (written: Text) {
+  parsed = parse(written) catch _ { return }
+  expect parsed.word_of_each_sound().size == parsed.sounds.size
+  expect not letters(parsed.text).is_empty()
+}
+
+expect letters("Où es-tu, R2D2?") == "ouestur2d2"
+
+test "no letter vanishes when it's simplified" {
+  for code in 0..0x3_2400 {
+    if Char.of(u32(code)) is some(char) and is_word_start(char) {
+      expect not letters("{char}").is_empty()
+    }
+  }
+}
