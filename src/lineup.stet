@@ -5,11 +5,21 @@ import ./sounds { Sound }
 
 // Costs are in tenths of a sound, as in ./sounds.
 const extra_cost = 7
-pub const unreached_cost = 10
+const unreached_cost = 10
 const skipped_cost = 11
 const split_cost = 14
 
 pub data Spoken { sound: Sound, starts_picture: Bool }
+
+// Runs together the sounds of several pictures.
+pub fn spoken(pictures: [List<Sound>]) -> List<Spoken> {
+  var said = List<Spoken>()
+  for picture in pictures {
+    for at, sound in picture { said.push(Spoken { sound, starts_picture: at == 0 }) }
+  }
+
+  said
+}
 
 // A gap is a wanted sound that nothing says, and an extra is a said sound that isn't wanted.
 pub type Step = pair | gap | extra
@@ -110,4 +120,15 @@ pub fn line_up(said: [Spoken], wanted: [Sound]) -> Lineup {
   }
 
   Lineup { columns, cost }
+}
+
+// Turns a cost into a percentage. Saying nothing scores 0, and so does anything worse.
+pub fn score(cost: Size, wanted_count: Size) -> Int {
+  require wanted_count > 0
+
+  claim 0 <= result <= 100
+  claim (result == 100) == (cost == 0)
+
+  worst = unreached_cost * wanted_count
+  if cost >= worst { 0 } else { (worst - cost) * 100 / worst }
 }

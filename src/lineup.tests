@@ -1,16 +1,13 @@
 // Pictures have commas between them, as in "w e l, y oo".
-fn spoken(pictures: Str) -> List<Spoken> {
-  var said = List<Spoken>()
-  for picture in pictures.split(',') {
-    for at, sound in sounds.parse(picture) { said.push(Spoken { sound, starts_picture: at == 0 }) }
-  }
-
-  said
+fn said_by(pictures: Str) -> List<Spoken> {
+  var groups = List<List<Sound>>()
+  for picture in pictures.split(',') { groups.push(sounds.parse(picture)) }
+  spoken(groups)
 }
 
 // Writes = for a pair, _ for a gap and + for an extra.
 fn shape(pictures: Str, wanted: Str) -> (Text, Int) {
-  lined_up = line_up(spoken(pictures), sounds.parse(wanted))
+  lined_up = line_up(said_by(pictures), sounds.parse(wanted))
   marks = lined_up.columns.map(column => match column.step {
     :pair => "="
     :gap => "_"

@@ -18,6 +18,26 @@ pub proof fn no_lineup_is_cheaper(said: [Spoken], wanted: [Sound], other: [Colum
   least_is_least(said, wanted, other, said.size, wanted.size)
 }
 
+// A line-up is free, and so scores 100%, just when the right sounds are said in the right order.
+pub proof fn only_the_same_sounds_are_free(said: [Spoken], wanted: [Sound]) {
+  claim (line_up(said, wanted).cost == 0) == is_same_from(said, wanted, 0)
+
+  free_from(said, wanted, 0)
+}
+
+spec fn is_same_from(said: [Spoken], wanted: [Sound], start: Int) -> Bool {
+  said.size == wanted.size and every at in max(start, 0)..said.size { said[at].sound == wanted[at] }
+}
+
+proof fn free_from(said: [Spoken], wanted: [Sound], start: Int) {
+  require 0 <= start <= said.size and start <= wanted.size
+  decreases said.size - start
+
+  claim (least_cost(said, wanted, start, start) == 0) == is_same_from(said, wanted, start)
+
+  if start < said.size and start < wanted.size { free_from(said, wanted, start + 1) }
+}
+
 spec fn has_each_once(columns: [Column], said_count: Int, wanted_count: Int) -> Bool {
   (every at: Int {
     columns.count(column => column.step is not :extra and column.wanted_at == at)

@@ -56,13 +56,6 @@ pub fn parse(written: Str) -> Message {
   Message { written, text: text.trim(), words, sounds: spoken }
 }
 
-// Which word each sound belongs to.
-pub fn Message.word_of_each_sound(self) -> List<Size> {
-  var owners = List<Size>()
-  for at, word in @words { owners.grow_by(word.sounds.size, at) }
-  owners
-}
-
 // Keeps only the letters and digits, without their case or accents.
 pub fn letters(text: Str) -> Text { simplified(text).replace("'", "") }
 

@@ -3,7 +3,6 @@ fn said(written: Str) -> Text {
 }
 
 expect said("will you marry me") == "w i l, y oo, m e r ee, m ee"
-expect parse("will you marry me").word_of_each_sound() == [0, 0, 0, 1, 1, 2, 2, 2, 2, 3, 3]
 
 test "case, accents and punctuation aren't heard" {
   expect said("  'Well-DONE,' she said!") == "w e l, d uh n, sh ee, s e d"
@@ -29,7 +28,7 @@ test "what can't be said is refused" {
 
 test "any text is refused, or has its words' sounds and some letters" (written: Text) {
   parsed = parse(written) catch _ { return }
-  expect parsed.word_of_each_sound().size == parsed.sounds.size
+  expect parsed.words.sum(word => word.sounds.size) == parsed.sounds.size
   expect not letters(parsed.text).is_empty()
 }
 

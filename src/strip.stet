@@ -1,0 +1,76 @@
+// A row of pictures, and how well it says its message.
+import ./lineup { Column }
+import ./message { Message }
+import ./sounds { Sound }
+import ./tile { Tile }
+
+pub const passing_score = 70
+
+pub data Strip { message: Message, tiles: List<Tile> = [] }
+
+// A wanted sound is a gap if nothing says it, or if what's said there is unrelated.
+pub type Mark = exact | near_miss | gap | extra
+
+// One column of the line-up. `tile` and `word` say where its sounds come from.
+pub data Match { said: Sound?, tile: Size?, wanted: Sound?, word: Size? }
+
+pub fn Match.mark(self) -> Mark {
+  claim (result is :exact) == (@said is not none and @said == @wanted)
+
+  wanted = @wanted else return :extra
+  said = @said else return :gap
+  match sounds.likeness(said, wanted) {
+    :same => :exact
+    :close | :near => :near_miss
+    :unrelated => :gap
+  }
+}
+
+pub fn Match.is_covered(self) -> Bool { @mark() is :exact | :near_miss }
+
+// `silent_word` is the first word that has no sound covered.
+pub data Verdict { matches: List<Match>, score: Int, silent_word: Size? }
+
+// A good score isn't enough, since "I love you" scores well for "I don't love you".
+pub fn Verdict.is_finished(self) -> Bool { @score >= passing_score and @silent_word is none }
+
+pub fn Strip.judge(self) -> Verdict {
+  groups = @tiles.map(tile => tile.sounds())
+  said = lineup.spoken(groups)
+  lined_up = lineup.line_up(said, @message.sounds)
+
+  tile_of = owners(groups)
+  word_of = owners(@message.words.map(word => word.sounds))
+  matches = lined_up.columns.map(column => {
+    is_said = column.step is not :gap
+    is_wanted = column.step is not :extra
+    Match {
+      said: if is_said { said[column.said_at].sound } else { none },
+      tile: if is_said { tile_of[column.said_at] } else { none },
+      wanted: if is_wanted { @message.sounds[column.wanted_at] } else { none },
+      word: if is_wanted { word_of[column.wanted_at] } else { none },
+    }
+  })
+
+  Verdict {
+    matches,
+    score: lineup.score(lined_up.cost, @message.sounds.size),
+    silent_word: first_silent_word(matches, @message.words.size),
+  }
+}
+
+// For each sound of these groups in turn, the group that it's in.
+fn owners(groups: [List<Sound>]) -> List<Size> {
+  var found = List<Size>()
+  for at, group in groups { found.grow_by(group.size, at) }
+  found
+}
+
+fn first_silent_word(matches: [Match], word_count: Size) -> Size? {
+  var is_heard = List.filled(word_count, false)
+  for each in matches {
+    if each.word is some(word) and each.is_covered() { is_heard[word] = true }
+  }
+
+  is_heard.find(false)
+}
