@@ -1,5 +1,8 @@
-// Which screen is showing, and what's on it.
+// Which screen is showing, and what's on it. Each screen's `show` returns the screen to go to next,
+// or none to stay.
+import ./compose_screen { Compose }
+import ./workshop_screen { Workshop }
 
-pub type Screen = home | gallery
+pub type Screen = home | gallery(Size) | compose(Compose) | workshop(Workshop)
 
-pub data App { screen: Screen = :home, gallery_at: Size = 0 }
+pub data App { screen: Screen = :home }

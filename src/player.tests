@@ -5,6 +5,8 @@ import ./app { App }
 import ./view
 
 pub const escape = "\x1b"
+pub const left = "\x1b[D"
+pub const backspace = "\x7f"
 pub const right = "\x1b[C"
 
 pub data Player { app: App, session: ui.Session }

@@ -168,8 +168,26 @@ fn draw_word(edit frame: Frame, row: Int, span: WordSpan, word: Str) {
   put_centered(edit frame, span.first, row, width, tui.truncate(word, width), Style {})
 }
 
-// The message in one paragraph, with each word in the color of its worst match.
-pub fn colored_message(strip: Strip, verdict: Verdict) -> List<Run> {
+const meter_columns = 20
+
+// The message and the score, side by side.
+pub fn heading(strip: Strip, verdict: Verdict) {
+  filled = verdict.score * meter_columns / 100
+  color: tui.Color = if verdict.is_finished() { :green } else { :yellow }
+  meter = [
+    Run { text: "█".repeat(filled), style: Style { color } },
+    Run { text: "░".repeat(meter_columns - filled), style: muted },
+    Run { text: "{verdict.score}%".pad_start(5), style: Style { color, bold: true } },
+  ]
+
+  ui.row(height: :fixed(2), gap: 1, () => {
+    ui.styled_text(colored_message(strip, verdict), width: :fill)
+    ui.styled_text(meter, wraps: false)
+  })
+}
+
+// Each word has the color of its worst match.
+fn colored_message(strip: Strip, verdict: Verdict) -> List<Run> {
   var worst = List.filled(strip.message.words.size, Mark.exact)
   for each in verdict.matches {
     if each.word is some(word) and Int(each.mark()) > Int(worst[word]) { worst[word] = each.mark() }

@@ -1,28 +1,28 @@
-// Chooses the screen to show, and moves between screens.
+// Shows whichever screen the game is on.
 import extra/term_ui as ui
-import ./app { App }
+import ./app { App, Screen }
+import ./compose_screen
 import ./gallery_screen
+import ./home_screen
 import ./widgets
+import ./workshop_screen
 
 // This runs again after every key, so the state changes only inside a handler.
 pub fn show(edit app: App) {
   ui.column(height: :fill, padding: (1, 0), () => {
-    match app.screen {
-      :home => home(edit app)
-      :gallery => browse(edit app)
+    next = match edit app.screen {
+      :home => home_screen.show()
+      :gallery(selected) => browse(edit selected)
+      :compose(compose) => compose_screen.show(edit compose)
+      :workshop(workshop) => workshop_screen.show(edit workshop)
     }
+
+    if next is some(screen) { app.screen = screen }
   })
 }
 
-fn home(edit app: App) {
-  widgets.sound_key()
-  if ui.is_pressed(:char('g')) { app.screen = :gallery }
-  if ui.is_pressed(:char('q')) { ui.quit() }
-  widgets.keys([("g", "gallery"), ("q", "quit")])
-}
-
-fn browse(edit app: App) {
-  gallery_screen.show(edit app.gallery_at)
-  if ui.is_pressed(:escape) { app.screen = :home }
+fn browse(edit selected: Size) -> Screen? {
+  gallery_screen.show(edit selected)
   widgets.keys([("arrows", "move"), ("a-z", "jump"), ("Esc", "back")])
+  if ui.is_pressed(:escape) { :home } else { none }
 }

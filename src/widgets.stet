@@ -5,6 +5,7 @@ import ./sounds { Sound }
 
 pub const muted = Style { dim: true }
 pub const accent = Style { color: :cyan, bold: true }
+pub const warning = Style { color: :yellow }
 
 const sounds_per_row = 8
 
@@ -37,4 +38,29 @@ pub fn keys(entries: [(Str, Str)]) {
   }
 
   ui.styled_text(runs, wraps: false)
+}
+
+// Returns true when Enter is pressed.
+pub fn input(name: Str, edit value: Text, placeholder: Str) -> Bool {
+  var is_entered = false
+  ui.row(gap: 1, () => {
+    ui.label(">", style: accent)
+    is_entered = ui.text_input(name, edit value, placeholder: placeholder)
+  })
+
+  is_entered
+}
+
+// Asks the question while `is_asking` is true, and returns true when the answer is yes.
+pub fn confirm(edit is_asking: Bool, question: Str) -> Bool {
+  if not is_asking { return false }
+
+  var is_yes = false
+  ui.dialog("confirm", question, width: :fixed(40), () => {
+    keys([("y", "yes"), ("n", "no")])
+    is_yes = ui.is_pressed(:char('y'))
+    if is_yes or ui.is_pressed(:char('n')) or ui.is_pressed(:escape) { is_asking = false }
+  })
+
+  is_yes
 }

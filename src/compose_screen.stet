@@ -1,0 +1,86 @@
+// Asks for the secret message, and shows how it will be said.
+import extra/term_ui as ui
+import extra/tui { Run, Style }
+import ./app { Screen }
+import ./message { Message }
+import ./sounds
+import ./strip { Strip }
+import ./tile { Tile }
+import ./widgets { muted, warning }
+import ./workshop_screen { Workshop }
+
+pub const suggestions: List<Text> = [
+  "will you marry me",
+  "I believe in you",
+  "happy birthday",
+  "be my valentine",
+  "meet me at noon",
+  "I owe you one",
+  "the key is in the car",
+  "see you tomorrow",
+  "never give up",
+  "beware of the cat",
+]
+
+// `tiles` are those of a strip whose message is being changed.
+pub data Compose { written: Text = "", tiles: List<Tile> = [], is_leaving: Bool = false }
+
+pub fn show(edit state: Compose) -> Screen? {
+  var next: Screen? = none
+  ui.intercept_keys(event => {
+    if state.is_leaving or event is not :key(:tab, :plain) { return false }
+    state.written = next_suggestion(state.written)
+    true
+  })
+
+  ui.column(height: :fill, gap: 1, () => {
+    widgets.title("What do you want to say?", "No peeking, friends")
+    is_entered =
+      widgets.input("message", edit state.written, "type a message, or press Tab for one")
+    ui.column(height: :fill, () => {
+      parsed = message.parse(state.written) catch problem {
+        return if not state.written.is_empty() { ui.text(problem.explain(), style: warning) }
+      }
+
+      pronunciation(parsed)
+      if is_entered {
+        next = :workshop(Workshop.new(Strip { message: parsed, tiles: state.tiles }))
+      }
+    })
+
+    ui.text("To change how a word is said, put its sounds in brackets: Sean[sh aw n]", style: muted)
+    ui.column(() => widgets.sound_key())
+    widgets.keys([("Enter", "choose the pictures"), ("Tab", "suggest a message"), ("Esc", "back")])
+  })
+
+  if ui.is_pressed(:escape) {
+    if state.tiles.is_empty() { next = :home } else { state.is_leaving = true }
+  }
+
+  if widgets.confirm(edit state.is_leaving, "Throw away this strip?") { next = :home }
+  next
+}
+
+fn next_suggestion(current: Str) -> Text {
+  at = suggestions.find_where(each => each == current) else return suggestions[0]
+  suggestions[(at + 1) % suggestions.size]
+}
+
+fn pronunciation(parsed: Message) {
+  var runs = List<Run>()
+  for word in parsed.words {
+    // These spaces don't break, so a word stays on one line with its sounds.
+    spoken =
+      " {sounds.spell(word.sounds)}{if word.is_guessed { " ?" } else { "" }}".replace(" ", "\u{a0}")
+    runs.push(Run { text: word.text, style: Style { bold: true } })
+    runs.push(Run {
+      text: "{spoken}   ",
+      style: if word.is_guessed { warning } else { Style { color: :green } },
+    })
+  }
+
+  ui.styled_text(runs)
+  if parsed.words.any(word => word.is_guessed) {
+    ui.text("A word with ? was sounded out from its spelling, so check it.", style: warning)
+  }
+}

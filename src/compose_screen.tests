@@ -1,0 +1,33 @@
+import ./player { Player, escape }
+
+test "the message's sounds show as it's typed, with a guess marked" {
+  var player = Player.new()
+  screen = player.press("nhi Kate").replace("\u{a0}", " ")
+  expect screen.contains("hi h ie   Kate k ay t ?") and screen.contains("so check it")
+  expect screen.contains("ie pie") and screen.contains("zh Asia")
+}
+
+test "a message that can't be said is explained, and Enter doesn't take it" {
+  var player = Player.new()
+  expect player.press("nsee you at 8\r").contains(`How is "8" said?`)
+  expect player.press("[ay t]\r").contains("Picture:")
+}
+
+test "Tab goes through the suggestions, whose words are all stored" {
+  var player = Player.new()
+  expect player.press("n\t").contains("> will you marry me")
+  expect player.press("\t").contains("> I believe in you")
+  for each in suggestions {
+    expect message.parse(each).words.all(word => not word.is_guessed)
+  }
+}
+
+test "the pictures are kept while the message is changed, and thrown away only after y" {
+  var player = Player.new()
+  expect player.press("nI see\reye sea {escape}").contains("> I see")
+  expect player.press(escape).contains("Throw away this strip?")
+  expect player.press("n you\rewe ").contains("100%")
+  _ = player.press(escape)
+  _ = player.press(escape)
+  expect player.press("y").contains("Make a new strip")
+}

@@ -1,0 +1,50 @@
+import ./player { Player, backspace, escape, left, right }
+
+fn proposing() -> Player {
+  var player = Player.new()
+  _ = player.press("nwill you marry me\r")
+  player
+}
+
+test "the score grows as pictures are added" {
+  var player = proposing()
+  expect player.press("").contains(" 0%")
+  expect player.press("well ewe\r").contains(" 43%")
+  screen = player.press("mare knee ")
+  expect screen.contains(" 86%") and screen.contains("That says it!")
+}
+
+test "the shelf shows what a name could be, and the strip tries the chosen one" {
+  var player = proposing()
+  screen = player.press("we")
+  expect screen.contains("web") and screen.contains("weigh") and screen.contains("1 of 3")
+  expect player.press("{right}{right}").contains(" 25%")
+  expect player.press(escape).contains(" 0%")
+}
+
+test "a missing picture can be put in the middle, and a wrong one removed" {
+  var player = proposing()
+  expect player.press("well ewe mare knee {left}key-k ").contains(" 96%")
+  expect player.press(backspace).contains(" 86%")
+}
+
+test "an unknown name is explained" {
+  var player = proposing()
+  expect player.press("will ").contains(`No picture is called "will".`)
+}
+
+test "a picture can be fetched from the gallery, and have a sound subtracted" {
+  var player = proposing()
+  expect player.press("\tz").contains("zip: toothed fastener")
+  expect player.press("\r-z ").contains("zip-z")
+}
+
+test "pasted names are added" {
+  var player = proposing()
+  expect player.press("\x1b[200~well ewe\rmare knee\r\x1b[201~").contains(" 86%")
+}
+
+test "it names a word that nothing says" {
+  var player = Player.new()
+  expect player.press("nI would not see you\reye wood sea ewe ").contains(`Nothing says "not" yet.`)
+}
