@@ -1,5 +1,6 @@
 // A strip that's being built, and the name that's being typed into it.
 import ./gallery
+import ./ideas
 import ./sounds
 import ./strip { Strip }
 import ./tile { Tile }
@@ -9,7 +10,7 @@ pub type Draft {
   // The next picture goes after this many.
   pub readonly cursor: Size,
   pub readonly typed: Text = "",
-  // The tiles that what's typed could mean, and which of them is chosen.
+  // The tiles that what's typed could mean, or else some ideas, and which of them is chosen.
   pub readonly shelf: List<Tile> = [],
   pub readonly choice: Size = 0,
 }
@@ -35,12 +36,23 @@ pub fn Draft.set_typed(edit self, take typed: Text) {
   @choice = 0
 }
 
-// A space adds the chosen tile, and a minus sign completes its name.
+// Moves to the next gap, if there is one, and fills the shelf with pictures for it.
+pub fn Draft.offer_ideas(edit self) {
+  gap = ideas.next_gap(@strip.judge().matches, @cursor) else return
+  if gap.after > @strip.tiles.size { panic("a gap is past the end of the strip") }
+
+  @set_typed("")
+  @cursor = gap.after
+  @shelf = ideas.suggest(gap.sounds)
+}
+
+// A space adds the chosen tile, a minus sign completes its name, and ? asks for ideas.
 pub fn Draft.type_char(edit self, char: Char) {
   match char.lower_ascii() {
     'a'..='z' => @set_typed("{@typed}{char.lower_ascii()}")
     '-' => if @chosen() is some(next) { @set_typed("{next.name()}-") }
     ' ' => @add_chosen()
+    '?' => @offer_ideas()
     else => {}
   }
 }

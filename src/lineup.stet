@@ -4,7 +4,7 @@ part lineup_proofs
 import ./sounds { Sound }
 
 // Costs are in tenths of a sound, as in ./sounds.
-const extra_cost = 7
+pub const extra_cost = 7
 const unreached_cost = 10
 const skipped_cost = 11
 const split_cost = 14

@@ -51,7 +51,13 @@ fn build(edit state: Workshop) -> Screen? {
     if ui.is_pressed(:enter) { state.draft.add_chosen() }
     if ui.is_pressed(:escape) { state.draft.set_typed("") }
   } else {
-    widgets.keys([("Tab", "gallery"), ("←→", "move"), ("Bksp", "remove"), ("Esc", "message")])
+    widgets.keys([
+      ("Tab", "gallery"),
+      ("?", "ideas"),
+      ("←→", "move"),
+      ("Bksp", "remove"),
+      ("Esc", "message"),
+    ])
     if ui.is_pressed(:escape) {
       return :compose(Compose { written: shown.message.written, tiles: state.draft.strip.tiles })
     }

@@ -48,3 +48,9 @@ test "it names a word that nothing says" {
   var player = Player.new()
   expect player.press("nI would not see you\reye wood sea ewe ").contains(`Nothing says "not" yet.`)
 }
+
+test "? offers pictures for the next gap, wherever it is" {
+  var player = proposing()
+  expect player.press("well ewe mare knee ?").contains("bee-b")
+  expect player.press(" ").contains(" 96%")
+}
