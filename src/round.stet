@@ -1,0 +1,72 @@
+// A friend's try at guessing a strip. The message is private to this module, which gives it out
+// only through `answer`, so keep this module small.
+import ./lineup
+import ./message { Message }
+import ./strip { Strip }
+import ./tile { Tile }
+
+pub type Stage = guessing | solved | surrendered
+
+// `closeness` is a percentage, and is none for a guess that can't be said.
+pub data Miss { guess: Text, closeness: Int? }
+
+pub type Round {
+  secret: Message,
+  pub readonly tiles: List<Tile>,
+  // How many letters each word has.
+  pub readonly blanks: List<Size>,
+  pub readonly misses: List<Miss> = [],
+  pub readonly stage: Stage = :guessing,
+}
+  // The message never changes, and a round that's over stays as it ended.
+  claim every method {
+    @secret == old @secret and (old @stage is :guessing or @stage == old @stage)
+  }
+
+pub fn Round.new(strip: Strip) -> Round {
+  claim result.stage is :guessing and result.secret == strip.message
+
+  blanks: List<Size> = strip.message.words.map(word => message.letters(word.text).char_count())
+  Round { secret: strip.message, tiles: strip.tiles, blanks }
+}
+
+pub fn Round.answer(self) -> Strip? {
+  claim (result is none) == (@stage is :guessing)
+  claim if result is some(strip) { strip.message == @secret }
+
+  if @stage is :guessing { none } else { Strip { message: @secret, tiles: @tiles } }
+}
+
+pub fn Round.guess(edit self, text: Str) {
+  claim if old @stage is :guessing {
+    @stage == if is_right(text, @secret) { Stage.solved } else { Stage.guessing }
+  }
+
+  if @stage is not :guessing { return }
+  if is_right(text, @secret) {
+    @stage = :solved
+  } else if not text.is_blank() {
+    @misses.push(Miss { guess: text.trim(), closeness: closeness(text, @secret) })
+  }
+}
+
+pub fn Round.surrender(edit self) {
+  claim if old @stage is :guessing { @stage is :surrendered }
+
+  if @stage is :guessing { @stage = :surrendered }
+}
+
+// The letters count as well as the sounds, since a word may have been given sounds in brackets.
+fn is_right(guess: Str, secret: Message) -> Bool {
+  if message.letters(guess) == message.letters(secret.text) { return true }
+  heard(guess) is some(said) and said.sounds == secret.sounds
+}
+
+fn closeness(guess: Str, secret: Message) -> Int? {
+  said = lineup.spoken((try heard(guess)).words.map(word => word.sounds))
+  lineup.score(lineup.line_up(said, secret.sounds).cost, secret.sounds.size)
+}
+
+fn heard(guess: Str) -> Message? {
+  message.parse(guess) catch _ { return none }
+}
