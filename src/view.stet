@@ -3,6 +3,7 @@ import extra/term_ui as ui
 import ./app { App, Screen }
 import ./compose_screen
 import ./gallery_screen
+import ./guess_screen
 import ./home_screen
 import ./widgets
 import ./workshop_screen
@@ -15,6 +16,7 @@ pub fn show(edit app: App) {
       :gallery(selected) => browse(edit selected)
       :compose(compose) => compose_screen.show(edit compose)
       :workshop(workshop) => workshop_screen.show(edit workshop)
+      :guessing(guessing) => guess_screen.show(edit guessing)
     }
 
     if next is some(screen) { app.screen = screen }

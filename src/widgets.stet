@@ -5,6 +5,7 @@ import ./sounds { Sound }
 
 pub const muted = Style { dim: true }
 pub const accent = Style { color: :cyan, bold: true }
+pub const success = Style { color: :green, bold: true }
 pub const warning = Style { color: :yellow }
 
 const sounds_per_row = 8

@@ -7,16 +7,21 @@ import ./compose_screen { Compose }
 import ./draft { Draft }
 import ./gallery { art_columns, art_rows, pictures }
 import ./gallery_screen
+import ./guess_screen { Guessing }
 import ./sounds
 import ./strip { Strip, Verdict, passing_score }
 import ./strip_view
-import ./widgets { accent, muted, warning }
+import ./widgets { accent, muted, success, warning }
 
-type Mode = building | browsing(Size)
+type Mode = building | browsing(Size) | finished
 
 pub type Workshop { draft: Draft, mode: Mode = :building }
 
 pub fn Workshop.new(take strip: Strip) -> Workshop { Workshop { draft: Draft.new(strip) } }
+
+pub fn Workshop.finished(take strip: Strip) -> Workshop {
+  Workshop { draft: Draft.new(strip), mode: :finished }
+}
 
 const shelf_rows = art_rows + 2
 
@@ -27,6 +32,7 @@ pub fn show(edit state: Workshop) -> Screen? {
       browse(edit state, selected)
       none
     }
+    :finished => admire(edit state)
   }
 }
 
@@ -58,6 +64,7 @@ fn build(edit state: Workshop) -> Screen? {
       ("Bksp", "remove"),
       ("Esc", "message"),
     ])
+    if verdict.is_finished() and ui.is_pressed(:enter) { state.mode = :finished }
     if ui.is_pressed(:escape) {
       return :compose(Compose { written: shown.message.written, tiles: state.draft.strip.tiles })
     }
@@ -100,6 +107,28 @@ fn browse(edit state: Workshop, from: Size) {
   }
 }
 
+table praise(score: Int) -> Str {
+  100     => "★★★ Picture perfect!"
+  90..=99 => "★★★ Clear as a bell."
+  80..=89 => "★★☆ That sounds about right."
+  else    => "★☆☆ A groaner, but it works."
+}
+
+fn admire(edit state: Workshop) -> Screen? {
+  made = state.draft.strip
+  verdict = made.judge()
+  strip_view.heading(made, verdict)
+  strip_view.whole(made, verdict)
+  ui.separator()
+  ui.column(gap: 1, () => {
+    ui.label(praise(verdict.score), style: success)
+    widgets.keys([("f", "let a friend guess"), ("Esc", "keep working")])
+  })
+
+  if ui.is_pressed(:escape) { state.mode = :building }
+  if ui.is_pressed(:char('f')) { :guessing(Guessing.new(made)) } else { none }
+}
+
 fn prompt(draft: Draft) {
   ui.canvas(height: :fixed(1), (edit frame) => {
     frame.put(0, 0, "Picture:", accent)
@@ -139,7 +168,7 @@ fn advice(shown: Strip, verdict: Verdict) {
     ui.text("Type a picture's name, such as well or ewe. To subtract a sound, type bear-b.")
     strip_view.legend()
     if verdict.is_finished() {
-      ui.text("That says it!", style: Style { color: :green, bold: true })
+      ui.text("That says it! Press Enter to finish, or keep polishing.", style: success)
     } else if verdict.score >= passing_score and verdict.silent_word is some(word) {
       ui.text("Nothing says \"{shown.message.words[word].text}\" yet.", style: warning)
     } else {

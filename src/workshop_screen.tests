@@ -54,3 +54,10 @@ test "? offers pictures for the next gap, wherever it is" {
   expect player.press("well ewe mare knee ?").contains("bee-b")
   expect player.press(" ").contains(" 96%")
 }
+
+test "Enter finishes a strip only once it says the message" {
+  var player = proposing()
+  expect player.press("well ewe \r").contains("To finish, score 70%")
+  expect player.press("mare knee\r\r").contains("★★☆")
+  expect player.press(escape).contains("Picture:")
+}

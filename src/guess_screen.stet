@@ -1,0 +1,121 @@
+// Where a friend guesses a strip, and then sees how it works.
+import extra/term_ui as ui
+import extra/tui { Run, Style }
+import ./app { Screen }
+import ./cards
+import ./gallery { art_columns, art_rows, pictures }
+import ./round { Miss, Round }
+import ./strip { Strip }
+import ./strip_view
+import ./tile { Tile }
+import ./widgets { muted, success, warning }
+import ./workshop_screen { Workshop }
+
+pub type Guessing {
+  round: Round,
+  typed: Text = "",
+  shows_clues: Bool = false,
+  is_giving_up: Bool = false,
+}
+
+pub fn Guessing.new(strip: Strip) -> Guessing { Guessing { round: Round.new(strip) } }
+
+const clue_columns = 14
+const misses_shown = 3
+
+pub fn show(edit state: Guessing) -> Screen? {
+  if state.round.answer() is some(strip) { return solution(state, strip) }
+
+  ui.intercept_keys(event => {
+    if state.is_giving_up or event is not :key(:tab, :plain) { return false }
+    state.shows_clues = not state.shows_clues
+    true
+  })
+
+  ui.column(height: :fill, gap: 1, () => {
+    widgets.title("What does this say?", "Name the pictures out loud")
+    picture_rows(state.round.tiles, state.shows_clues)
+    ui.text(state.round.blanks.map(count => "_".repeat(count)).join("  "), style: Style {
+      bold: true,
+    })
+
+    if widgets.input("guess", edit state.typed, "type your guess") {
+      state.round.guess(replace(edit state.typed, ""))
+    }
+
+    ui.column(height: :fixed(misses_shown), () => {
+      for miss in reverse state.round.misses.last_items(misses_shown) { show_miss(miss) }
+    })
+
+    widgets.keys([("Enter", "guess"), ("Tab", "clues"), ("Esc", "give up")])
+  })
+
+  if ui.is_pressed(:escape) { state.is_giving_up = true }
+  if widgets.confirm(edit state.is_giving_up, "Give up, and see the message?") {
+    state.round.surrender()
+  }
+
+  none
+}
+
+// A picture's name could be a word of the message, so this shows a clue in its place.
+fn picture_rows(tiles: [Tile], shows_clues: Bool) {
+  ui.with_size((columns, _) => {
+    // The last column is for the scroll bar.
+    rows = tiles.chunks(max((columns - 1) / (clue_columns + 1), 1)).list()
+    ui.scroll_list("pictures", rows.size, takes_focus: false, at => ui.row(gap: 1, () => {
+      for each in rows[at] {
+        ui.column(width: :fixed(clue_columns), () => card(each, shows_clues))
+      }
+    }))
+  })
+}
+
+fn card(shown: Tile, shows_clue: Bool) {
+  picture = pictures[shown.picture]
+  ui.canvas(height: :fixed(art_rows + 1), (edit frame) => {
+    cards.draw(
+      edit frame,
+      (clue_columns - art_columns) / 2,
+      0,
+      picture,
+      shown.subtraction(),
+      Style { bold: true },
+    )
+  })
+
+  if shows_clue { ui.text(picture.clue, style: muted, align: :center) }
+}
+
+table warmth(closeness: Int) -> Str {
+  80..=100 => "very warm"
+  50..=79  => "warm"
+  20..=49  => "cool"
+  else     => "cold"
+}
+
+fn show_miss(miss: Miss) {
+  verdict = if miss.closeness is some(percent) { "{warmth(percent)}, {percent}%" } else { "no" }
+  ui.styled_text(
+    [Run { text: verdict.pad_end(16), style: warning }, Run { text: miss.guess }],
+    wraps: false,
+  )
+}
+
+fn solution(state: Guessing, strip: Strip) -> Screen? {
+  guesses = (state.round.misses.size + 1).with_noun("guess", "guesses")
+  ui.column(height: :fill, gap: 1, () => {
+    if state.round.stage is :solved {
+      ui.label("You got it in {guesses}!", style: success)
+    } else {
+      ui.label("Here's what it says.", style: warning)
+    }
+
+    ui.text("“{strip.message.text}”", style: Style { bold: true }, align: :center)
+    strip_view.whole(strip, strip.judge())
+    strip_view.legend()
+    widgets.keys([("Esc", "back")])
+  })
+
+  if ui.is_pressed(:escape) { :workshop(Workshop.finished(strip)) } else { none }
+}

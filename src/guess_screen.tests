@@ -1,0 +1,86 @@
+import ./message
+import ./player { Player, escape }
+
+fn guessing(text: Str, names: Str) -> Player {
+  var player = Player.new()
+  _ = player.press("n{text}\r{names} \rf")
+  player
+}
+
+fn proposal() -> Player { guessing("Will you marry me?", "well ewe bear-b knee") }
+
+test "a friend sees the pictures, what's subtracted and blanks, but no names or sounds" {
+  var player = proposal()
+  screen = player.press("")
+  expect screen.contains("[#_#_#_#]")
+    and screen.contains("-b")
+    and screen.contains("____  ___  _____  __")
+  for word in ["Will", "marry", "well", "ewe", "knee", "oo"] { expect not screen.contains(word) }
+}
+
+test "Tab shows a clue for each picture" {
+  var player = proposal()
+  expect player.press("\t").contains("lamb's mother")
+  expect not player.press("\t").contains("lamb's mother")
+}
+
+test "a wrong guess is told how warm it is, and a right one reveals the line-up" {
+  var player = proposal()
+  screen = player.press("will you carry me\r")
+  expect screen.contains("very warm, 84%  will you carry me") and not screen.contains("marry")
+
+  solved = player.press("will you marry me\r\r")
+  expect solved.contains("You got it in 2 guesses!") and solved.contains("“Will you marry me?”")
+  expect solved.contains("bear-b")
+}
+
+test "giving up takes a y" {
+  var player = proposal()
+  expect not player.press(escape).contains("marry")
+  expect not player.press("\r\tn").contains("marry")
+  _ = player.press(escape)
+  expect player.press("y").contains("“Will you marry me?”")
+  expect player.press(escape).contains("let a friend guess")
+}
+
+test "the pictures' names aren't shown, even with clues, when they spell the message" {
+  var player = guessing("sun rose", "sun rose")
+  screen = player.press("\t")
+  expect screen.contains("it rises at")
+    and not screen.contains("sun")
+    and not screen.contains("rose")
+}
+
+// Only the warmth of a wrong guess may depend on the message, so no guess is entered here.
+test "two messages with the same pictures and blanks look alike until the end" (choices: List<u8>) {
+  var first = proposal(), second = Player.new()
+  tiles = tile.parse_all("well ewe bear-b knee") else panic("no such picture")
+  second.app.screen =
+    :guessing(Guessing.new(Strip { message: message.parse("Fill two berry pi"), tiles }))
+  _ = second.frame()
+
+  for choice in choices.first_items(30) {
+    keys = [
+      "\t",
+      escape,
+      "y",
+      "n",
+      "a",
+      " ",
+      "\x1b[6~",
+      "\x1b[5~",
+      "\x1b[A",
+      "\x7f",
+      "f",
+      "s",
+    ][choice % 12]
+    screen = first.press(keys)
+    if screen.contains("Here's what it says.") {
+      expect keys == "y"
+      return
+    }
+
+    _ = second.press(keys)
+    expect first.frame().runs() == second.frame().runs()
+  }
+}
