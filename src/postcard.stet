@@ -1,0 +1,72 @@
+// A strip as a text file that can be sent to a friend. It shows the pictures, and ends with the
+// strip in base64, so the message isn't seen by accident. That's an envelope, and not a lock.
+import codec
+import crc
+import json { Json }
+import unicode
+import ./gallery { art_columns, art_rows, pictures }
+import ./message
+import ./strip { Strip }
+import ./tile { Tile }
+
+const heading = "Say It in Pictures. What does this say?"
+const seal = "-- sealed --"
+const pictures_per_row = 6
+const checksum_size = 4
+
+// Pictures are saved by name, so that the gallery can grow.
+data Saved { message: Text, tiles: List<SavedTile> }
+data SavedTile { name: Text, without: Size? = none }
+Saved is Json { is_saved = true }
+
+pub table Unreadable | reason: Str {
+  not_a_strip        | "it isn't a strip"
+  damaged            | "it's damaged"
+  too_new            | "it needs another version of the game"
+}
+
+pub fn write(made: Strip) -> Text {
+  var text = "{heading}\n\n"
+  for row in made.tiles.chunks(pictures_per_row) {
+    for line in 0..art_rows {
+      add_line(edit text, row.map(each => pictures[each.picture].art[line]))
+    }
+
+    add_line(edit text, row.map(each => unicode.center(each.subtraction(), art_columns)))
+    text.add("\n")
+  }
+
+  tiles = made.tiles.map(each => SavedTile { name: each.name(), without: each.without })
+  "{text}{sealed(json.encode(Saved { message: made.message.written, tiles }))}"
+}
+
+fn add_line(edit text: Text, cells: [Text]) { text.add("{cells.join("  ").trim_end()}\n") }
+
+// Without the checksum, one wrong letter could make a different message that nobody can guess.
+fn sealed(contents: [u8]) -> Text {
+  checked = concat([crc.crc32(0, contents).be_bytes(), contents])
+  "{seal}\n{codec.base64_wrapped(checked, line_ending: "\n").trim_end()}\n"
+}
+
+fn unsealed(file: [u8]) -> List<u8> {
+  (_, some(encoded)) = file.cut_bytes(seal) else fail Unreadable.not_a_strip
+  checked = codec.from_base64_wrapped(encoded.trim()) else fail Unreadable.damaged
+  checksum = checked.be32(0) else fail Unreadable.damaged
+  if crc.crc32(0, checked[checksum_size..]) != checksum { fail Unreadable.damaged }
+  checked[checksum_size..]
+}
+
+// A failure never quotes the file, since that could give the message away.
+pub fn read(file: [u8]) -> Strip {
+  contents = unsealed(file)
+  saved = json.decode<Saved>(contents) catch _ { fail Unreadable.too_new }
+  secret = message.parse(saved.message) catch _ { fail Unreadable.too_new }
+  var tiles = List<Tile>()
+  for each in saved.tiles {
+    picture = gallery.find(each.name) else fail Unreadable.too_new
+    if not tile.can_be_without(picture, each.without) { fail Unreadable.too_new }
+    tiles.push(Tile { picture, without: each.without })
+  }
+
+  Strip { message: secret, tiles }
+}

@@ -1,0 +1,49 @@
+fn proposal() -> Strip {
+  Strip {
+    message: message.parse("Will you marry me?"),
+    tiles: tile.parse_all("well ewe bear-b knee") else panic("no such picture"),
+  }
+}
+
+test "a postcard shows the pictures, but not their names or the message" {
+  text = write(proposal())
+  expect text.contains("[#_#_#_#]") and text.contains(" -b\n")
+  for word in ["Will", "marry", "well", "ewe"] { expect not text.contains(word) }
+}
+
+test "a strip reads back as it was made" (tiles: List<Tile>, ending: Text) {
+  secret = message.parse("Sean[sh aw n] {ending}") catch _ { message.parse("Où[oo] \"es\" tu") }
+  made = Strip { message: secret, tiles }
+  expect read(write(made)) == made
+}
+
+test "a postcard survives being mailed" {
+  mailed = "Look at this!\r\n{write(proposal()).replace("\n", "\r\n")}\r\n\r\n"
+  expect read(mailed) == proposal()
+}
+
+test "a changed or missing byte never gives a different strip" {
+  text = write(proposal()).into_bytes()
+  for at in 0..text.size {
+    var changed = text
+    changed[at] = if changed[at] == 'A' { 'B' } else { 'A' }
+    for damaged in [changed, text[..at] + text[at + 1..], copy text[..at]] {
+      made = read(damaged) catch _ { continue }
+      expect made == proposal()
+    }
+  }
+}
+
+test "what isn't a strip of this gallery is refused" {
+  expect read("shopping list") fails :not_a_strip
+  expect read("{seal}\n") fails :damaged
+  contents = each(
+    `[]`,
+    `{"message":"","tiles":[]}`,
+    `{"message":"hi","tiles":[{"name":"unicorn"}]}`,
+    `{"message":"hi","tiles":[{"name":"eye","without":0}]}`,
+    `{"message":"hi","tiles":[{"name":"bee","without":2}]}`,
+    `{"message":"hi","tiles":[{"name":"bee","without":-1}]}`,
+  )
+  expect read(sealed(contents)) fails :too_new
+}
