@@ -1,0 +1,41 @@
+import sim
+import system { FakeDisk }
+import tasks
+import ./message
+
+with Fs, Disk, FileInfo, FileControl = FakeDisk.new()
+
+fn saying(text: Str) -> Strip { Strip { message: message.parse(text) } }
+
+fn saved_messages() -> List<Text> {
+  var found = List<Text>()
+  for name in names("strips") { found.push(open("strips/{name}").message.text) }
+  found
+}
+
+test "strips are listed in the order that they were saved" {
+  expect names("strips").is_empty()
+  texts = List.filled_by(11, count => "{"no ".repeat(count)}yes")
+  for text in texts { _ = save("strips", saying(text)) }
+  expect saved_messages() == texts
+}
+
+test "a file that's already there is left alone" {
+  Fs.files["strips/strip-1.txt"] = copy "shopping list".bytes
+  expect save("strips", saying("hi")).display() == "strips/strip-2.txt"
+  expect Fs.files["strips/strip-1.txt"] == "shopping list"
+  expect open("strips/strip-1.txt") fails CantOpen { reason: "it isn't a strip" }
+}
+
+test "strips that are saved at the same time are all kept, whatever fails" {
+  texts: List<Text> = ["one", "two", "three"]
+  were_saved = simulate(() => tasks.map(texts, text => {
+    _ = save("strips", saying(text)) catch _ { return false }
+    true
+  }))
+
+  Disk.restart(Sim.below(9))
+  for at, text in texts {
+    if were_saved[at] { expect saved_messages().has(text) }
+  }
+}
