@@ -9,16 +9,22 @@ import ./strip { Strip }
 import ./strip_view
 import ./tile { Tile }
 import ./widgets { muted, success, warning }
-import ./workshop_screen { Workshop }
+import ./workshop_screen { Saving, Workshop }
+
+// Where the game goes after the round.
+pub type Origin = home | workshop(Saving)
 
 pub type Guessing {
   round: Round,
+  origin: Origin,
   typed: Text = "",
   shows_clues: Bool = false,
   is_giving_up: Bool = false,
 }
 
-pub fn Guessing.new(strip: Strip) -> Guessing { Guessing { round: Round.new(strip) } }
+pub fn Guessing.new(strip: Strip, take origin: Origin) -> Guessing {
+  Guessing { round: Round.new(strip), origin }
+}
 
 const clue_columns = 14
 const misses_shown = 3
@@ -117,5 +123,9 @@ fn solution(state: Guessing, strip: Strip) -> Screen? {
     widgets.keys([("Esc", "back")])
   })
 
-  if ui.is_pressed(:escape) { :workshop(Workshop.finished(strip)) } else { none }
+  if not ui.is_pressed(:escape) { return none }
+  match state.origin {
+    :home => :home
+    :workshop(saving) => :workshop(Workshop.finished(strip, saving))
+  }
 }

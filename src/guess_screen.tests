@@ -51,29 +51,31 @@ test "the pictures' names aren't shown, even with clues, when they spell the mes
     and not screen.contains("rose")
 }
 
+const tried_keys = [
+  "\t",
+  escape,
+  "y",
+  "n",
+  "a",
+  " ",
+  "\x1b[6~",
+  "\x1b[5~",
+  "\x1b[A",
+  "\x7f",
+  "f",
+  "s",
+]
+
 // Only the warmth of a wrong guess may depend on the message, so no guess is entered here.
 test "two messages with the same pictures and blanks look alike until the end" (choices: List<u8>) {
   var first = proposal(), second = Player.new()
   tiles = tile.parse_all("well ewe bear-b knee") else panic("no such picture")
-  second.app.screen =
-    :guessing(Guessing.new(Strip { message: message.parse("Fill two berry pi"), tiles }))
+  other = Strip { message: message.parse("Fill two berry pi"), tiles }
+  second.app.screen = :guessing(Guessing.new(other, :workshop(:unsaved)))
   _ = second.frame()
 
   for choice in choices.first_items(30) {
-    keys = [
-      "\t",
-      escape,
-      "y",
-      "n",
-      "a",
-      " ",
-      "\x1b[6~",
-      "\x1b[5~",
-      "\x1b[A",
-      "\x7f",
-      "f",
-      "s",
-    ][choice % 12]
+    keys = tried_keys[choice % tried_keys.size]
     screen = first.press(keys)
     if screen.contains("Here's what it says.") {
       expect keys == "y"

@@ -16,7 +16,9 @@ pub fn Player.new(size: (Int, Int) = (80, 24)) -> Player {
 }
 
 pub fn Player.frame(edit self) -> Frame {
-  @session.render((edit provider) => with ui.View = edit provider { view.show(edit @app) })
+  @session.render((edit provider) => with ui.View = edit provider {
+    view.show(edit @app, "strips")
+  })
 }
 
 // Returns the text on the screen after these keys.

@@ -8,14 +8,15 @@ import ./home_screen
 import ./widgets
 import ./workshop_screen
 
-// This runs again after every key, so the state changes only inside a handler.
-pub fn show(edit app: App) {
+// This runs again after every key, so the state changes only inside a handler. Strips are saved in
+// `folder`.
+pub fn show(edit app: App, folder: Path) {
   ui.column(height: :fill, padding: (1, 0), () => {
     next = match edit app.screen {
       :home => home_screen.show()
       :gallery(selected) => browse(edit selected)
       :compose(compose) => compose_screen.show(edit compose)
-      :workshop(workshop) => workshop_screen.show(edit workshop)
+      :workshop(workshop) => workshop_screen.show(edit workshop, folder)
       :guessing(guessing) => guess_screen.show(edit guessing)
     }
 

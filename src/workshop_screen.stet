@@ -1,6 +1,7 @@
 // Where a strip is built.
 import extra/term_ui as ui
 import extra/tui { Event, Run, Style }
+import ./album
 import ./app { Screen }
 import ./cards { card_columns }
 import ./compose_screen { Compose }
@@ -13,26 +14,28 @@ import ./strip { Strip, Verdict, passing_score }
 import ./strip_view
 import ./widgets { accent, muted, success, warning }
 
-type Mode = building | browsing(Size) | finished
+pub type Saving = unsaved | saved(Text) | failed(Text)
 
-pub type Workshop { draft: Draft, mode: Mode = :building }
+type Mode = building | browsing(Size) | finished(Saving)
+
+pub type Workshop { draft: Draft, mode: Mode = :building, is_leaving: Bool = false }
 
 pub fn Workshop.new(take strip: Strip) -> Workshop { Workshop { draft: Draft.new(strip) } }
 
-pub fn Workshop.finished(take strip: Strip) -> Workshop {
-  Workshop { draft: Draft.new(strip), mode: :finished }
+pub fn Workshop.finished(take strip: Strip, take saving: Saving) -> Workshop {
+  Workshop { draft: Draft.new(strip), mode: :finished(saving) }
 }
 
 const shelf_rows = art_rows + 2
 
-pub fn show(edit state: Workshop) -> Screen? {
+pub fn show(edit state: Workshop, folder: Path) -> Screen? {
   match state.mode {
     :building => build(edit state)
     :browsing(selected) => {
       browse(edit state, selected)
       none
     }
-    :finished => admire(edit state)
+    :finished(saving) => admire(edit state, saving, folder)
   }
 }
 
@@ -64,7 +67,7 @@ fn build(edit state: Workshop) -> Screen? {
       ("Bksp", "remove"),
       ("Esc", "message"),
     ])
-    if verdict.is_finished() and ui.is_pressed(:enter) { state.mode = :finished }
+    if verdict.is_finished() and ui.is_pressed(:enter) { state.mode = :finished(:unsaved) }
     if ui.is_pressed(:escape) {
       return :compose(Compose { written: shown.message.written, tiles: state.draft.strip.tiles })
     }
@@ -114,7 +117,7 @@ table praise(score: Int) -> Str {
   else    => "★☆☆ A groaner, but it works."
 }
 
-fn admire(edit state: Workshop) -> Screen? {
+fn admire(edit state: Workshop, saving: Saving, folder: Path) -> Screen? {
   made = state.draft.strip
   verdict = made.judge()
   strip_view.heading(made, verdict)
@@ -122,11 +125,35 @@ fn admire(edit state: Workshop) -> Screen? {
   ui.separator()
   ui.column(gap: 1, () => {
     ui.label(praise(verdict.score), style: success)
-    widgets.keys([("f", "let a friend guess"), ("Esc", "keep working")])
+    match saving {
+      :unsaved => ui.text("It isn't saved yet.", style: muted)
+      :saved(name) => ui.text("Saved as {name}, which you can send to a friend.")
+      :failed(reason) => ui.text("Not saved: {reason}", style: warning)
+    }
+
+    widgets.keys([
+      ("f", "let a friend guess"),
+      ("s", "save"),
+      ("m", "menu"),
+      ("Esc", "keep working"),
+    ])
   })
 
+  is_saved = saving is :saved(_)
+  if not is_saved and ui.is_pressed(:char('s')) { state.mode = :finished(save(folder, made)) }
   if ui.is_pressed(:escape) { state.mode = :building }
-  if ui.is_pressed(:char('f')) { :guessing(Guessing.new(made)) } else { none }
+  if ui.is_pressed(:char('f')) { return :guessing(Guessing.new(made, :workshop(saving))) }
+  if ui.is_pressed(:char('m')) {
+    if is_saved { return :home }
+    state.is_leaving = true
+  }
+
+  if widgets.confirm(edit state.is_leaving, "Throw away this strip?") { :home } else { none }
+}
+
+fn save(folder: Path, made: Strip) -> Saving {
+  path = album.save(folder, made) catch e { return :failed(e.unquoted()) }
+  :saved(path.display())
 }
 
 fn prompt(draft: Draft) {

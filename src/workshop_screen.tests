@@ -1,4 +1,7 @@
+import system { FakeDisk }
 import ./player { Player, backspace, escape, left, right }
+
+with Fs, Disk, FileInfo, FileControl = FakeDisk.new()
 
 fn proposing() -> Player {
   var player = Player.new()
@@ -60,4 +63,23 @@ test "Enter finishes a strip only once it says the message" {
   expect player.press("well ewe \r").contains("To finish, score 70%")
   expect player.press("mare knee\r\r").contains("★★☆")
   expect player.press(escape).contains("Picture:")
+}
+
+test "s saves a finished strip once, even after a friend has had a go" {
+  var player = proposing()
+  expect player.press("well ewe mare knee \rss").contains("Saved as strips/strip-1.txt")
+  expect player.press("fwill you marry me\r{escape}").contains("Saved as strips/strip-1.txt")
+  expect player.press("sm").contains("Make a new strip")
+  expect album.names("strips") == ["strip-1.txt"]
+  names = album.open("strips/strip-1.txt").tiles.map(each => each.caption())
+  expect names == ["well", "ewe", "mare", "knee"]
+}
+
+test "a save that fails says so, keeps the strip, and can be tried again" {
+  var player = proposing()
+  Fs.free_bytes = 0
+  expect player.press("well ewe mare knee \rs").contains("Not saved: ")
+  expect player.press("m").contains("Throw away this strip?")
+  Fs.free_bytes = 1 << 20
+  expect player.press("ns").contains("Saved as strips/strip-1.txt")
 }
