@@ -1,9 +1,16 @@
 // Which screen is showing, and what's on it. Each screen's `show` returns the screen to go to next,
 // or none to stay.
+import ./album_screen { Choosing }
 import ./compose_screen { Compose }
 import ./guess_screen { Guessing }
 import ./workshop_screen { Workshop }
 
-pub type Screen = home | gallery(Size) | compose(Compose) | workshop(Workshop) | guessing(Guessing)
+pub type Screen =
+  | home
+  | gallery(Size)
+  | compose(Compose)
+  | workshop(Workshop)
+  | album(Choosing)
+  | guessing(Guessing)
 
 pub data App { screen: Screen = :home }

@@ -1,6 +1,7 @@
 // Where a friend guesses a strip, and then sees how it works.
 import extra/term_ui as ui
 import extra/tui { Run, Style }
+import ./album_screen { Choosing }
 import ./app { Screen }
 import ./cards
 import ./gallery { art_columns, art_rows, pictures }
@@ -11,8 +12,8 @@ import ./tile { Tile }
 import ./widgets { muted, success, warning }
 import ./workshop_screen { Saving, Workshop }
 
-// Where the game goes after the round.
-pub type Origin = home | workshop(Saving)
+// Where the game goes after the round. `album` has the name of the entry that was chosen.
+pub type Origin = home | album(Text) | workshop(Saving)
 
 pub type Guessing {
   round: Round,
@@ -22,15 +23,18 @@ pub type Guessing {
   is_giving_up: Bool = false,
 }
 
-pub fn Guessing.new(strip: Strip, take origin: Origin) -> Guessing {
-  Guessing { round: Round.new(strip), origin }
+pub fn Guessing.new(take round: Round, take origin: Origin) -> Guessing {
+  Guessing { round, origin }
 }
 
 const clue_columns = 14
 const misses_shown = 3
 
-pub fn show(edit state: Guessing) -> Screen? {
-  if state.round.answer() is some(strip) { return solution(state, strip) }
+pub fn show(edit state: Guessing, folder: Path) -> Screen? {
+  if state.round.answer() is some(strip) {
+    solution(state.round, strip)
+    return if ui.is_pressed(:escape) { leave(state, folder) } else { none }
+  }
 
   ui.intercept_keys(event => {
     if state.is_giving_up or event is not :key(:tab, :plain) { return false }
@@ -57,15 +61,38 @@ pub fn show(edit state: Guessing) -> Screen? {
   })
 
   if ui.is_pressed(:escape) { state.is_giving_up = true }
-  if widgets.confirm(edit state.is_giving_up, "Give up, and see the message?") {
-    state.round.surrender()
-  }
+  if state.is_giving_up and give_up_dialog(edit state) { leave(state, folder) } else { none }
+}
 
-  none
+// Returns true if the friend leaves with the round unfinished. That isn't offered when the way back
+// is to the workshop, which shows the message.
+fn give_up_dialog(edit state: Guessing) -> Bool {
+  var is_leaving = false
+  ui.dialog("give up", "Give up, and see the message?", () => {
+    if state.origin is :workshop(_) {
+      widgets.keys([("y", "yes"), ("n", "no")])
+    } else {
+      widgets.keys([("y", "yes"), ("n", "no"), ("l", "leave it for later")])
+      is_leaving = ui.is_pressed(:char('l'))
+    }
+
+    if ui.is_pressed(:char('y')) { state.round.surrender() }
+    if ui.is_pressed(:char('n')) or ui.is_pressed(:escape) { state.is_giving_up = false }
+  })
+
+  is_leaving
+}
+
+fn leave(state: Guessing, folder: Path) -> Screen? {
+  match state.origin {
+    :home => :home
+    :album(name) => :album(Choosing.load(folder, name))
+    :workshop(saving) => :workshop(Workshop.finished(try state.round.answer(), saving))
+  }
 }
 
 // A picture's name could be a word of the message, so this shows a clue in its place.
-fn picture_rows(tiles: [Tile], shows_clues: Bool) {
+pub fn picture_rows(tiles: [Tile], shows_clues: Bool) {
   ui.with_size((columns, _) => {
     // The last column is for the scroll bar.
     rows = tiles.chunks(max((columns - 1) / (clue_columns + 1), 1)).list()
@@ -108,10 +135,10 @@ fn show_miss(miss: Miss) {
   )
 }
 
-fn solution(state: Guessing, strip: Strip) -> Screen? {
-  guesses = (state.round.misses.size + 1).with_noun("guess", "guesses")
+fn solution(round: Round, strip: Strip) {
+  guesses = (round.misses.size + 1).with_noun("guess", "guesses")
   ui.column(height: :fill, gap: 1, () => {
-    if state.round.stage is :solved {
+    if round.stage is :solved {
       ui.label("You got it in {guesses}!", style: success)
     } else {
       ui.label("Here's what it says.", style: warning)
@@ -122,10 +149,4 @@ fn solution(state: Guessing, strip: Strip) -> Screen? {
     strip_view.legend()
     widgets.keys([("Esc", "back")])
   })
-
-  if not ui.is_pressed(:escape) { return none }
-  match state.origin {
-    :home => :home
-    :workshop(saving) => :workshop(Workshop.finished(strip, saving))
-  }
 }

@@ -1,6 +1,7 @@
 // The first screen.
 import extra/term_ui as ui
 import extra/tui { Run }
+import ./album_screen { Choosing }
 import ./app { Screen }
 import ./cards { card_columns }
 import ./compose_screen { Compose }
@@ -11,7 +12,7 @@ import ./widgets { accent, muted }
 const example: List<Tile> = tile.parse_all("eye can sea ewe") else panic("no such picture")
 const menu_columns = 36
 
-pub fn show() -> Screen? {
+pub fn show(folder: Path) -> Screen? {
   var next: Screen? = none
   ui.spacer()
   ui.column(gap: 1, () => {
@@ -33,6 +34,7 @@ pub fn show() -> Screen? {
     ui.label("Name little pictures until their sounds add up to a secret message.", align: :center)
     ui.column(() => {
       if menu_item('n', "Make a new strip") { next = :compose(Compose {}) }
+      if menu_item('p', "Puzzle out a strip") { next = :album(Choosing.load(folder)) }
       if menu_item('g', "Look through the gallery") { next = :gallery(0) }
       if menu_item('q', "Quit") { ui.quit() }
     })

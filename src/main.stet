@@ -10,6 +10,7 @@ import extra/term_ui as ui
 import ./album
 import ./app { App }
 import ./guess_screen { Guessing }
+import ./round { Round }
 import ./view
 
 // Says a secret message in little pictures.
@@ -47,7 +48,7 @@ fn main() -> u8 {
       return io.report(1, "pictures: can't open that strip: {system.unquoted_line(e.reason)}")
     }
 
-    app.screen = :guessing(Guessing.new(sent, :home))
+    app.screen = :guessing(Guessing.new(Round.new(sent), :home))
   }
 
   folder: Path = options.strips?.path() else "strips"

@@ -5,6 +5,7 @@ import ./app { App }
 import ./view
 
 pub const escape = "\x1b"
+pub const down = "\x1b[B"
 pub const left = "\x1b[D"
 pub const backspace = "\x7f"
 pub const right = "\x1b[C"

@@ -1,5 +1,6 @@
 // Shows whichever screen the game is on.
 import extra/term_ui as ui
+import ./album_screen
 import ./app { App, Screen }
 import ./compose_screen
 import ./gallery_screen
@@ -13,11 +14,12 @@ import ./workshop_screen
 pub fn show(edit app: App, folder: Path) {
   ui.column(height: :fill, padding: (1, 0), () => {
     next = match edit app.screen {
-      :home => home_screen.show()
+      :home => home_screen.show(folder)
       :gallery(selected) => browse(edit selected)
       :compose(compose) => compose_screen.show(edit compose)
       :workshop(workshop) => workshop_screen.show(edit workshop, folder)
-      :guessing(guessing) => guess_screen.show(edit guessing)
+      :album(choosing) => album_screen.show(edit choosing)
+      :guessing(guessing) => guess_screen.show(edit guessing, folder)
     }
 
     if next is some(screen) { app.screen = screen }

@@ -9,6 +9,7 @@ import ./draft { Draft }
 import ./gallery { art_columns, art_rows, pictures }
 import ./gallery_screen
 import ./guess_screen { Guessing }
+import ./round { Round }
 import ./sounds
 import ./strip { Strip, Verdict, passing_score }
 import ./strip_view
@@ -142,7 +143,10 @@ fn admire(edit state: Workshop, saving: Saving, folder: Path) -> Screen? {
   is_saved = saving is :saved(_)
   if not is_saved and ui.is_pressed(:char('s')) { state.mode = :finished(save(folder, made)) }
   if ui.is_pressed(:escape) { state.mode = :building }
-  if ui.is_pressed(:char('f')) { return :guessing(Guessing.new(made, :workshop(saving))) }
+  if ui.is_pressed(:char('f')) {
+    return :guessing(Guessing.new(Round.new(made), :workshop(saving)))
+  }
+
   if ui.is_pressed(:char('m')) {
     if is_saved { return :home }
     state.is_leaving = true

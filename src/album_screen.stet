@@ -1,0 +1,71 @@
+// Lists the strips that can be guessed: the saved ones, and then the samples.
+import extra/term_ui as ui
+import ./album
+import ./app { Screen }
+import ./guess_screen { Guessing }
+import ./round { Round }
+import ./samples
+import ./widgets { warning }
+
+// A strip is held as a Round, so this screen can't show its message.
+type Contents = playable(Round) | unreadable(Text)
+
+data Entry { name: Text, contents: Contents }
+
+pub type Choosing { entries: List<Entry>, selected: Size, problem: Text? }
+
+const list_columns = 18
+
+// Selects the entry that has this name, or else the first.
+pub fn Choosing.load(folder: Path, selected_name: Str = "") -> Choosing {
+  var entries = List<Entry>(), problem: Text? = none
+  names = album.names(folder) catch e {
+    problem = "Can't list the saved strips: {e.unquoted()}"
+    []
+  }
+
+  for name in names {
+    entries.push(Entry { name, contents: open("{folder}/{name}") })
+  }
+
+  for at, sample in samples.strips {
+    entries.push(Entry { name: "Sample {at + 1}", contents: :playable(Round.new(sample)) })
+  }
+
+  selected = entries.find_where(entry => entry.name == selected_name) else 0
+  Choosing { entries, selected, problem }
+}
+
+fn open(path: Path) -> Contents {
+  :playable(Round.new(album.open(path) catch e { return :unreadable(e.reason) }))
+}
+
+pub fn show(edit state: Choosing) -> Screen? {
+  ui.column(height: :fill, gap: 1, () => {
+    widgets.title("Choose a strip to guess")
+    ui.row(gap: 1, () => {
+      state.selected = ui.list(
+        "strips",
+        state.entries.size,
+        state.selected,
+        width: :fixed(list_columns),
+        at => ui.label(state.entries[at].name),
+      )
+      match state.entries[state.selected].contents {
+        :playable(round) => guess_screen.picture_rows(round.tiles, false)
+        :unreadable(reason) =>
+          ui.text("Can't open this one: {reason}", style: warning, width: :fill)
+      }
+    })
+
+    if state.problem is some(problem) { ui.text(problem, style: warning) }
+    widgets.keys([("↑↓", "choose"), ("Enter", "guess it"), ("Esc", "back")])
+  })
+
+  entry = state.entries[state.selected]
+  if entry.contents is :playable(round) and ui.is_pressed(:enter) {
+    return :guessing(Guessing.new(round, :album(entry.name)))
+  }
+
+  if ui.is_pressed(:escape) { :home } else { none }
+}
