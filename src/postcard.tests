@@ -47,3 +47,16 @@ test "what isn't a strip of this gallery is refused" {
   )
   expect read(sealed(contents)) fails :too_new
 }
+
+test "a postcard from the first release still opens" {
+  sent = read("""
+    -- sealed --
+    vUnqU3sibWVzc2FnZSI6IldoZXJlIGFyZSB0aGUgY2FyIGtleXMsIEthdGU/IiwidGlsZXMiOlt7
+    Im5hbWUiOiJ3ZWIiLCJ3aXRob3V0IjoyfSx7Im5hbWUiOiJlYXIiLCJ3aXRob3V0IjowfSx7Im5h
+    bWUiOiJhcm0iLCJ3aXRob3V0IjoyfSx7Im5hbWUiOiJkdWNrIn0seyJuYW1lIjoiYXJtIiwid2l0
+    aG91dCI6Mn0seyJuYW1lIjoia2V5In0seyJuYW1lIjoic29jayIsIndpdGhvdXQiOjF9LHsibmFt
+    ZSI6ImVpZ2h0In1dfQ==
+    """)
+  expect sent.message.text == "Where are the car keys, Kate?"
+  expect sent.tiles == tile.parse_all("web-b ear-ee arm-m duck arm-m key sock-ah eight")
+}
