@@ -29,6 +29,7 @@ pub fn Guessing.new(take round: Round, take origin: Origin) -> Guessing {
 
 const clue_columns = 14
 const misses_shown = 3
+const scroll_rows = 3
 
 pub fn show(edit state: Guessing, folder: Path) -> Screen? {
   if state.round.answer() is some(strip) {
@@ -45,9 +46,8 @@ pub fn show(edit state: Guessing, folder: Path) -> Screen? {
   ui.column(height: :fill, gap: 1, () => {
     widgets.title("What does this say?", "Name the pictures out loud")
     picture_rows(state.round.tiles, state.shows_clues)
-    ui.text(state.round.blanks.map(count => "_".repeat(count)).join("  "), style: Style {
-      bold: true,
-    })
+    blanks = state.round.blanks.map(count => "_".repeat(count)).join("  ")
+    ui.text(blanks, style: Style { bold: true }, align: :center)
 
     if widgets.input("guess", edit state.typed, "type your guess") {
       state.round.guess(replace(edit state.typed, ""))
@@ -57,9 +57,11 @@ pub fn show(edit state: Guessing, folder: Path) -> Screen? {
       for miss in reverse state.round.misses.last_items(misses_shown) { show_miss(miss) }
     })
 
-    widgets.keys([("Enter", "guess"), ("Tab", "clues"), ("Esc", "give up")])
+    widgets.keys([("Enter", "guess"), ("Tab", "clues"), ("↑↓", "scroll"), ("Esc", "give up")])
   })
 
+  if ui.is_pressed(:up) { ui.scroll_by("pictures", -scroll_rows) }
+  if ui.is_pressed(:down) { ui.scroll_by("pictures", scroll_rows) }
   if ui.is_pressed(:escape) { state.is_giving_up = true }
   if state.is_giving_up and give_up_dialog(edit state) { leave(state, folder) } else { none }
 }
@@ -94,12 +96,15 @@ fn leave(state: Guessing, folder: Path) -> Screen? {
 // A picture's name could be a word of the message, so this shows a clue in its place.
 pub fn picture_rows(tiles: [Tile], shows_clues: Bool) {
   ui.with_size((columns, _) => {
-    // The last column is for the scroll bar.
-    rows = tiles.chunks(max((columns - 1) / (clue_columns + 1), 1)).list()
+    // Two columns are for the scroll bar and the gap before the first picture.
+    rows = tiles.chunks(max((columns - 2) / (clue_columns + 1), 1)).list()
     ui.scroll_list("pictures", rows.size, takes_focus: false, at => ui.row(gap: 1, () => {
+      ui.spacer()
       for each in rows[at] {
         ui.column(width: :fixed(clue_columns), () => card(each, shows_clues))
       }
+
+      ui.spacer()
     }))
   })
 }
@@ -147,6 +152,6 @@ fn solution(round: Round, strip: Strip) {
     ui.text("“{strip.message.text}”", style: Style { bold: true }, align: :center)
     strip_view.whole(strip, strip.judge())
     strip_view.legend()
-    widgets.keys([("Esc", "back")])
+    widgets.keys([("↑↓", "scroll"), ("Esc", "back")])
   })
 }

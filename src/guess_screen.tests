@@ -1,5 +1,5 @@
 import ./message
-import ./player { Player, escape }
+import ./player { Player, down, escape }
 
 fn guessing(text: Str, names: Str) -> Player {
   var player = Player.new()
@@ -49,6 +49,12 @@ test "the pictures' names aren't shown, even with clues, when they spell the mes
   expect screen.contains("it rises at")
     and not screen.contains("sun")
     and not screen.contains("rose")
+}
+
+test "the arrows scroll to pictures that don't fit" {
+  var player = guessing("{"I ".repeat(20)}see", "{"eye ".repeat(20)}sea")
+  expect not player.press("").contains("><>")
+  expect player.press(down.repeat(5)).contains("><>")
 }
 
 const tried_keys = [
