@@ -1,22 +1,23 @@
-// Types into the built program, PROGRAM, on a terminal of its own, and checks what it draws.
-//
-// Keep this to starting, a key or two and quitting. Test whole screens with a ui.Session.
+// Plays the built program, PROGRAM, on a terminal of its own: one run makes and saves a strip, and
+// another guesses it. It does that for a short message and for one of 400 words.
 import exec
 import net
 import settings
 import tasks
 import extra/tui
 
-// Plays the program's output on `screen`, which is a terminal emulator, until that shows `text`.
-fn wait_for(terminal: net.Conn, edit screen: tui.Pane, text: Str) {
+// Types the keys, and plays the program's output on `screen`, which is a terminal emulator, until
+// that shows `text`.
+fn press(terminal: net.Conn, edit screen: tui.Pane, keys: Str, text: Str) {
+  terminal.add(keys.bytes)
   while not screen.frame(0).text().contains(text) {
-    output = tasks.limit_waits(10s, () => terminal.next()) catch _ { none }
+    output = tasks.limit_waits(30s, () => terminal.next()) catch _ { none }
     _ = screen.push(output else panic("it didn't show {text}, but {screen.frame(0).text()}"))
   }
 }
 
-fn main() {
-  program = settings.program("PROGRAM") else panic("PROGRAM isn't set")
+// Each step is some keys, and the text that they should bring up.
+fn play(command: Command, steps: [(Text, Text)]) {
   options = exec.Start {
     input: :terminal,
     output: :terminal,
@@ -25,14 +26,36 @@ fn main() {
     input_permit: exec.any_input(),
   }
 
-  // To pass arguments, write "{program} ARG" in place of `program`.
-  :started(child) = exec.start(program, options) else panic("it didn't start")
+  :started(child) = exec.start(command, options) else panic("it didn't start")
   terminal = Exec.stream(child, :input) else panic("it has no terminal")
   var screen = tui.Pane.new(80, 24, 0)
-  wait_for(terminal, edit screen, "Make a new strip")
+  for (keys, text) in steps { press(terminal, edit screen, keys, text) }
   terminal.add("q".bytes)
 
   // Read to the end, since it can't end while the terminal's buffer is full.
   while tasks.limit_waits(10s, () => terminal.next()) is not none {}
   if not exec.wait_for_end(child) is :exited(0) { panic("it didn't end cleanly") }
+}
+
+fn pasted(text: Str) -> Text { "\x1b[200~{text}\x1b[201~" }
+
+fn main() {
+  program = settings.program("PROGRAM") else panic("PROGRAM isn't set")
+  for at, times in [1, 100] {
+    message = pasted("will you marry me ".repeat(times))
+    file = "strips/strip-{at + 1}.txt"
+    play(program, [
+      ("", "Make a new strip"),
+      ("n{message}\r", "Picture:"),
+      (pasted("well ewe mare knee ".repeat(times)), "That says it!"),
+      ("\rs", "Saved as {file}"),
+      ("m", "Make a new strip"),
+    ])
+
+    play("{program} {exec.any_argument(file)}", [
+      ("", "What does this say?"),
+      ("{message}\r", "You got it in 1 guess!"),
+      ("\x1b", "Make a new strip"),
+    ])
+  }
 }
