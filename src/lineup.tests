@@ -54,3 +54,18 @@ type Few<T> = List<T> where it.size <= 6
 test "the cost is the lowest that a full search finds" (said: Few<Spoken>, wanted: Few<Sound>) {
   expect line_up(said, wanted).cost == cheapest_by_search(said, wanted)
 }
+
+test "amid other sounds, a similar one still scores better than an unrelated one" {
+  wanted = each(Sound.all)
+  var worst_similar = 0, best_unrelated = Int.max_value()
+  for said in Sound.all {
+    cost = line_up(spoken([[:m, said, :ee]]), [:m, wanted, :ee]).cost
+    if sounds.likeness(said, wanted) is :unrelated {
+      best_unrelated = min(best_unrelated, cost)
+    } else {
+      worst_similar = max(worst_similar, cost)
+    }
+  }
+
+  expect worst_similar < best_unrelated
+}
