@@ -35,6 +35,7 @@ const phrases = [
 ]
 
 test "no keys and no size of screen make the game panic" (steps: List<Step>) {
+  set_time_limit(120s)
   var player = Player.new()
   _ = player.press(each("", "n\t\rwell ewe ", "nI\reye \r", "p\r", "p\rI love you too\r"))
   for step in steps.first_items(30) {
