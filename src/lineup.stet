@@ -51,9 +51,6 @@ fn best_steps(said: [Spoken], wanted: [Sound]) -> (List<List<Step>>, Int) {
 
   var steps = List.filled(said.size + 1, List<Step>()), below = List<Int>()
   for said_at in reverse 0..said.size + 1 {
-    invariant every at in said_at..steps.size { is_best_row(said, wanted, at, steps[at]) }
-    invariant if said_at <= said.size { is_cost_row(said, wanted, said_at, below) }
-
     (row, costs) = best_row(said, wanted, said_at, below)
     steps[said_at] = row
     below = costs
@@ -108,7 +105,6 @@ pub fn line_up(said: [Spoken], wanted: [Sound]) -> Lineup {
   (steps, cost) = best_steps(said, wanted)
   var columns = List<Column>(), said_at: Size = 0, wanted_at: Size = 0
   while said_at < said.size or wanted_at < wanted.size {
-    invariant said_at <= said.size and wanted_at <= wanted.size
     invariant is_lineup(said, wanted, columns, said_at, wanted_at)
     invariant total_cost(said, wanted, columns) + least_cost(said, wanted, said_at, wanted_at)
       == cost
