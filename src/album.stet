@@ -6,6 +6,9 @@ import ./strip { Strip }
 const prefix = "strip-"
 const suffix = ".txt"
 
+// The screen is frozen during a save, so it gives up on another run that's stuck saving that name.
+const max_wait = 5s
+
 // Saves the strip under a name that's free, and returns its path. The name says nothing about the
 // message.
 pub fn save(folder: Path, made: Strip) -> Path {
@@ -18,7 +21,7 @@ pub fn save(folder: Path, made: Strip) -> Path {
     if io.exists(path) { continue }
 
     // Another run may have just taken this name.
-    io.save_new(path, text) catch io.Error { reason: :exists, .. } { continue }
+    io.save_new(path, text, wait: max_wait) catch io.Error { reason: :exists, .. } { continue }
     return path
   }
 }
