@@ -34,6 +34,13 @@ test "a wrong guess is told how warm it is, and a right one reveals the line-up"
   expect solved.contains("bear-b")
 }
 
+test "a guess with a short vowel in place of a long one is a miss" {
+  var player = guessing("soul mates", "sea-ee mole-m mow-oh eight ice-ie")
+  screen = player.press("soul mats\r")
+  expect screen.contains("warm, 75%       soul mats") and not screen.contains("very warm")
+  expect player.press("soul mates\r").contains("You got it in 2 guesses!")
+}
+
 test "giving up takes a y" {
   var player = proposal()
   expect not player.press(escape).contains("marry")

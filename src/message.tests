@@ -9,6 +9,18 @@ test "case, accents and punctuation aren't heard" {
   expect said("I’m nót") == "ie m, n ah t" and said("no\u{301}t") == "n ah t"
 }
 
+test "a word with a long vowel isn't said as a shorter word with an ending" {
+  expect said("soul mates") == "s oh l, m ay t s"
+  expect said("James planes pines") == "j ay m z, p l ay n z, p ie n z"
+  expect said("tubes stared rating") == "t oo b z, s t e r d, r ay t i ng"
+}
+
+test "a word that does come from a stored one has that word's sounds" {
+  expect said("mats starred opened") == "m a t s, s t ah r d, oh p uh n d"
+  expect said("visited boxes buses") == "v i z i t i d, b ah k s i z, b uh s i z"
+  expect said("played hoping running") == "p l ay d, h oh p i ng, r uh n i ng"
+}
+
 test "a word that isn't stored is marked as a guess" {
   expect parse("hi Kate").words.map(word => word.is_guessed) == [false, true]
 }

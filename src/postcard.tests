@@ -1,3 +1,5 @@
+import ./round { Round }
+
 fn proposal() -> Strip {
   Strip {
     message: message.parse("Will you marry me?"),
@@ -59,4 +61,23 @@ test "a postcard from the first release still opens" {
     """)
   expect sent.message.text == "Where are the car keys, Kate?"
   expect sent.tiles == tile.parse_all("web-b ear-ee arm-m duck arm-m key sock-ah eight")
+}
+
+test "an older postcard is judged by how its message is said today" {
+  // This scored 100% when it was saved.
+  sent = read("""
+    -- sealed --
+    c/9M1XsibWVzc2FnZSI6InNvdWwgbWF0ZXMiLCJ0aWxlcyI6W3sibmFtZSI6InNlYSIsIndpdGhv
+    dXQiOjF9LHsibmFtZSI6Im1vbGUiLCJ3aXRob3V0IjowfSx7Im5hbWUiOiJtYXQifSx7Im5hbWUi
+    OiJpY2UiLCJ3aXRob3V0IjowfV19
+    """)
+  expect sent.message.text == "soul mates"
+  expect sent.tiles == tile.parse_all("sea-ee mole-m mat ice-ie")
+  expect sent.judge().score == 75
+
+  var round = Round.new(sent)
+  round.guess("soul mats")
+  expect round.stage is :guessing
+  round.guess("soul mates")
+  expect round.stage is :solved
 }

@@ -27,6 +27,11 @@ test "sounds are judged, and not spellings" {
   expect marks(judged("one", "bone-b")) == "_~="
 }
 
+test "a mat is only most of a mate" {
+  expect judged("soul mates", "sea-ee mole-m mow-oh eight ice-ie").score == 100
+  expect judged("soul mates", "sea-ee mole-m mat ice-ie").score == 75
+}
+
 test "subtracting a sound gets rid of an extra" {
   expect marks(judged("air", "bear")) == "+==" and judged("air", "bear").score == 65
   expect judged("air", "bear-b").score == 100
