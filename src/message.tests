@@ -21,6 +21,66 @@ test "a word that does come from a stored one has that word's sounds" {
   expect said("played hoping running") == "p l ay d, h oh p i ng, r uh n i ng"
 }
 
+// Like mat, star and quit, which become matted, starred and quitting.
+fn is_short(word: Str, spoken: [Sound]) -> Bool {
+  spelling = word.replace("qu", "q")
+  [.., vowel, last] = spelling.bytes else return false
+  spoken.count(sound => sound.is_vowel) == 1
+    and spelling.bytes.count(letter => "aeiou".has(letter)) == 1
+    and "aeiou".has(vowel)
+    and "bcdfgklmnprtvz".has(last)
+}
+
+// As in mate, Pete, pine, hope and tube, or in stare, here, fire, more and cure.
+table long_vowel(letter: u8, next: u8) -> Sound {
+  'a' | 'r' => :e
+  'a' | _   => :ay
+  'e' | _   => :ee
+  'i' | _   => :ie
+  'o' | 'r' => :aw
+  'o' | _   => :oh
+  _   | 'r' => :uu
+  _   | _   => :oo
+}
+
+test "any short word's vowel is long before an ending, unless its last letter is doubled" {
+  ending = each("es", "ed", "ing", "ings", "er", "ers", "est")
+  var wrong = List<Text>()
+  for short, spoken in dictionary.words {
+    if not is_short(short, spoken) { continue }
+
+    // A stored word may break the rule, as "forest" does, and so may its stem, as in "giving".
+    word = "{short}{ending}"
+    if [word, word.trim_suffix("s"), "{short}e"].any(each => dictionary.words.has(each)) {
+      continue
+    }
+
+    vowel = parse(word).sounds.first_where(sound => sound.is_vowel)
+    if vowel != long_vowel(short[short.size - 2], short[short.size - 1]) { wrong.push(word) }
+  }
+
+  expect wrong == []
+}
+
+test "any stored word keeps its sounds before an ending that's spelled to suit it" {
+  ending = each("ed", "ing", "er", "est")
+  var wrong = List<Text>()
+  for stem, spoken in dictionary.words {
+    if stem.has('\'') or not stem.bytes.any(letter => "aeiouy".has(letter)) { continue }
+
+    base = if is_short(stem, spoken) { "{stem}{stem.last_bytes(1)}" } else { "{stem}" }
+    word = "{base}{ending}"
+
+    // These could as well come from another stored word, as "breathing" and "adding" do.
+    rivals = [word, "{base}e", base].filter(each => each != stem)
+    if stem.size < 2 or rivals.any(each => dictionary.words.has(each)) { continue }
+
+    if parse(word).sounds.first_items(spoken.size) != spoken { wrong.push(word) }
+  }
+
+  expect wrong == []
+}
+
 test "a word that isn't stored is marked as a guess" {
   expect parse("hi Kate").words.map(word => word.is_guessed) == [false, true]
 }
