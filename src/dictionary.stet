@@ -41,7 +41,9 @@ fn find_stem(base: Str, ending: Ending) -> List<Sound>? {
 
   var spellings: List<Text> = [base]
   if ending.starts_with_vowel {
-    // With no doubled letter, "hating" is more likely to come from "hate" than from "hat".
+    if shows_long_vowel(base, ending) { return try words.get("{base}e") }
+
+    // With no doubled letter, "breathing" is more likely to come from "breathe" than from "breath".
     spellings.insert(if ends_with_consonant(base) { 0 } else { 1 }, "{base}e")
     if base.is_ascii() and base[base.size - 1] == base[base.size - 2] {
       spellings.push(base[..base.size - 1])
@@ -57,6 +59,17 @@ fn could_be_stem(base: Str, ending: Ending) -> Bool {
   if not base.bytes.any(letter => letter is 'a' | 'e' | 'i' | 'o' | 'u' | 'y') { return false }
   if ending is :s and base.ends_with("s") { return false }
   base.size >= 2 or ending.letters.starts_with("'")
+}
+
+// Whether the ending makes the stored word's last vowel long, so that it isn't that word any more.
+// "Mat" would give "mats" and "matted", and never "mates" or "mated".
+fn shows_long_vowel(base: Str, ending: Ending) -> Bool {
+  spoken = words.get(base) else return false
+
+  // A longer word needn't double its last letter, as in "opened", and nor does "bus" or "box".
+  if ending is not :es and spoken.count(sound => sound.is_vowel) > 1 { return false }
+  [.., before, vowel, last] = " {base}".replace("qu", "q").bytes else return false
+  not "aeiou".has(before) and "aeiou".has(vowel) and not "aeiouhswxy".has(last)
 }
 
 fn ends_with_consonant(base: Str) -> Bool { not "aeiou".bytes.has(base[base.size - 1]) }

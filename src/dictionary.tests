@@ -47,6 +47,20 @@ test "a stem is found when its ending has changed it" {
   expect said(word) == expected
 }
 
+test "a stem whose last letter needn't be doubled is still found" {
+  (word, expected) = each(
+    ("busing", "b uh s i ng"),
+    ("boxing", "b ah k s i ng"),
+    ("sawed", "s aw d"),
+    ("ohed", "oh d"),
+    ("oked", "oh k ay d"),
+  )
+  expect said(word) == expected
+}
+
+// No word that ends in t takes "es", however many syllables it has.
+expect said("secretes") is none
+
 expect said("xylophone") is none and said("") is none and said("ing") is none
 expect said("shed") is none and said("hiss") is none
 

@@ -87,6 +87,11 @@ fn Rule.fits(self, word: Str, at: Size) -> Bool {
   for wanted in @after.bytes {
     if wanted == '$' { return rest.is_empty() }
     if wanted == 'E' {
+      // These lengthen only a first vowel, as in "ratings" but not "openings", and none before x.
+      if rest is "ers" | "est" | "ings" {
+        return not word[..at].trim_prefix("y").bytes.any(is_vowel) and not word.ends_with("x{rest}")
+      }
+
       return rest is "e" | "es" | "ed" | "er" | "ing" | "ely" | "le"
     }
 

@@ -11,6 +11,9 @@ test "regular spellings are sounded out" {
     ("hiss", "h i s"),
     ("shed", "sh e d"),
     ("fright", "f r ie t"),
+    ("ratings", "r ay t i ng z"),
+    ("openings", "oh p e n i ng z"),
+    ("fixings", "f i k s i ng z"),
   )
   expect sounds.spell(sound_out(word)) == expected
 }
