@@ -65,11 +65,16 @@ fn could_be_stem(base: Str, ending: Ending) -> Bool {
 // "Mat" would give "mats" and "matted", and never "mates" or "mated".
 fn shows_long_vowel(base: Str, ending: Ending) -> Bool {
   spoken = words.get(base) else return false
+  spelling = base.replace("qu", "q")
+  [.., vowel, last] = spelling.bytes else return false
 
-  // A longer word needn't double its last letter, as in "opened", and nor does "bus" or "box".
-  if ending is not :es and spoken.count(sound => sound.is_vowel) > 1 { return false }
-  [.., before, vowel, last] = " {base}".replace("qu", "q").bytes else return false
-  not "aeiou".has(before) and "aeiou".has(vowel) and not "aeiouhswxy".has(last)
+  // The last letter is never doubled in "box" or "saw", and needn't be in "bus".
+  if not "aeiou".has(vowel) or "aeiouhswxy".has(last) { return false }
+
+  // Nor need it be in a word with more vowels, as in "opened" and "rained".
+  is_short = spelling.bytes.count(letter => "aeiou".has(letter)) == 1
+    and spoken.count(sound => sound.is_vowel) == 1
+  is_short or ending is :es
 }
 
 fn ends_with_consonant(base: Str) -> Bool { not "aeiou".bytes.has(base[base.size - 1]) }

@@ -16,6 +16,12 @@ test "every word has a vowel" {
   for _, spoken in words { expect spoken.any(sound => sound.is_vowel) }
 }
 
+test "everyday words with an ending are stored themselves" {
+  for word in "going having thinking coming getting married loved kisses wishes".words() {
+    expect words.has(word)
+  }
+}
+
 test "an ending is said to suit its stem" {
   (word, expected) = each(
     ("cats", "k a t s"),
@@ -31,6 +37,12 @@ test "an ending is said to suit its stem" {
     ("could've", "k uu d uh v"),
     ("finally", "f ie n uh l ee"),
     ("wonderful", "w uh n d er f uh l"),
+    ("bosses", "b aw s i z"),
+    ("blacked", "b l a k t"),
+    ("gloved", "g l uh v d"),
+    ("nested", "n e s t i d"),
+    ("coolly", "k oo l ee"),
+    ("wishful", "w i sh f uh l"),
   )
   expect said(word) == expected
 }
@@ -43,6 +55,12 @@ test "a stem is found when its ending has changed it" {
     ("happiest", "h a p ee i s t"),
     ("doing", "d oo i ng"),
     ("singing", "s i ng i ng"),
+    ("proving", "p r oo v i ng"),
+    ("napping", "n a p i ng"),
+    ("buried", "b e r ee d"),
+    ("silliest", "s i l ee i s t"),
+    ("mowing", "m oh i ng"),
+    ("springing", "s p r i ng i ng"),
   )
   expect said(word) == expected
 }
