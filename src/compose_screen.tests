@@ -7,6 +7,13 @@ test "the message's sounds show as it's typed, with a guess marked" {
   expect screen.contains("ie pie") and screen.contains("zh Asia")
 }
 
+test "a word that's worked out from a stored one is marked too, unless it just adds an s" {
+  var player = Player.new()
+  screen = player.press("nstarred stars").replace("\u{a0}", " ")
+  expect screen.contains("starred s t ah r d ?   stars s t ah r z\n")
+    and screen.contains("so check it")
+}
+
 test "a message that can't be said is explained, and Enter doesn't take it" {
   var player = Player.new()
   expect player.press("nsee you at 8\r").contains(`How is "8" said?`)

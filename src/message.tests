@@ -85,6 +85,34 @@ test "a word that isn't stored is marked as a guess" {
   expect parse("hi Kate").words.map(word => word.is_guessed) == [false, true]
 }
 
+test "a word that only looks like a stored one with an ending is marked, or else said rightly" {
+  (text, right) = each(
+    ("bother", "b ah dh er"),
+    ("pier", "p ee r"),
+    ("skiing", "s k ee i ng"),
+    ("skis", "s k ee z"),
+    ("hissed", "h i s t"),
+  )
+  expect parse(text).words[0].is_guessed or said(text) == right
+}
+
+test "a word that's worked out from its spelling is marked, even if that comes out right" {
+  expect parse("mates James planes pines tubes stared rating").words.all(word => word.is_guessed)
+  expect parse("starred napping bosses buried coolly").words.all(word => word.is_guessed)
+}
+
+test "everyday words have their sounds, and no mark" {
+  (text, expected) = each(
+    ("mats plans keys", "m a t s, p l a n z, k ee z"),
+    ("mom's we'll", "m ah m z, w ee l"),
+    ("going having thinking", "g oh i ng, h a v i ng, th i ng k i ng"),
+    ("coming getting married", "k uh m i ng, g e t i ng, m e r ee d"),
+    ("loved kisses wishes", "l uh v d, k i s i z, w i sh i z"),
+    ("bother[b ah dh er]", "b ah dh er"),
+  )
+  expect said(text) == expected and parse(text).words.all(word => not word.is_guessed)
+}
+
 test "sounds in brackets are used, and aren't part of the text" {
   greeting = parse("Hi Sean[sh aw n], 2[T OO] 猫[k a t]!")
   expect greeting.text == "Hi Sean, 2 猫!"

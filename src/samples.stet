@@ -22,3 +22,7 @@ pub const strips: List<Strip> = written.map(((text, names)) => Strip {
 test "every sample is a finished strip" {
   for sample in strips { expect sample.judge().is_finished() }
 }
+
+test "no sample has a word whose sounds are a guess" {
+  for sample in strips { expect sample.message.words.all(word => not word.is_guessed) }
+}
