@@ -80,7 +80,26 @@ fn read_sounds(given: Str) -> Sounds {
   Sounds.of(spoken) else fail Problem.bad_brackets
 }
 
+// Whether this is a stored word with its stored sounds, or that and an ending that can't change it.
+spec fn is_vouched_for(word: Str, spoken: [Sound]) -> Bool {
+  dictionary.words.get(word) == spoken
+    or ["s", "'s", "'ll", "'ve", "'d", "'m"].any(
+      ending => word.strip_suffix(ending) is some(base)
+        and dictionary.words.get(base) is some(stem)
+        and stem.size < spoken.size
+        and spoken[..stem.size] == stem
+    )
+}
+
 fn pronounce(text: Str) -> Word {
+  // A guess is always marked.
+  claim if succeeds and not result.is_guessed { is_vouched_for(simplified(text), result.sounds) }
+
+  // A stored word is said exactly so, and isn't marked.
+  claim if dictionary.words.get(simplified(text)) is some(stored) {
+    succeeds and result.sounds == stored and not result.is_guessed
+  }
+
   if dictionary.look_up(simplified(text)) is some(stored) {
     return Word { text, sounds: stored, is_guessed: false }
   }

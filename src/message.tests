@@ -101,6 +101,59 @@ test "a word that's worked out from its spelling is marked, even if that comes o
   expect parse("starred napping bosses buried coolly").words.all(word => word.is_guessed)
 }
 
+const plain_endings = ["s", "'s", "'ll", "'ve", "'d", "'m"]
+
+test "any stored word with a plain ending is unmarked, and with any other it's marked" {
+  ending = each(
+    "s",
+    "'s",
+    "'ll",
+    "'ve",
+    "'d",
+    "'m",
+    "es",
+    "ed",
+    "ing",
+    "er",
+    "est",
+    "ly",
+    "ful",
+    "less",
+    "ness",
+    "'re",
+  )
+  var wrong = List<Text>()
+  for stem, _ in dictionary.words {
+    // An ending may drop a stem's last letter, double it, or turn it into an i.
+    start = stem[..stem.size - 1]
+    for base in ["{stem}", "{start}", "{stem}{stem.last_bytes(1)}", "{start}i"] {
+      word = "{base}{ending}"
+      if word.starts_with("'") { continue }
+
+      // A second s is no ending: "hiss" isn't "his" with an s.
+      is_known = dictionary.words.has(word)
+        or not word.ends_with("ss")
+          and plain_endings.any(
+            plain => word.strip_suffix(plain) is some(rest) and dictionary.words.has(rest)
+          )
+      if parse(word).words[0].is_guessed == is_known { wrong.push(word) }
+    }
+  }
+
+  expect wrong == []
+}
+
+test "any word is said as its brackets say, and any stored word without them as it's stored" (
+  given: Sounds,
+) {
+  for word, spoken in dictionary.words {
+    expect parse("{word}[{sounds.spell(given)}] {word}").words == [
+      Word { text: word, sounds: given, is_guessed: false },
+      Word { text: word, sounds: spoken, is_guessed: false },
+    ]
+  }
+}
+
 test "everyday words have their sounds, and no mark" {
   (text, expected) = each(
     ("mats plans keys", "m a t s, p l a n z, k ee z"),
