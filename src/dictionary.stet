@@ -6,10 +6,25 @@ const word_list: [u8] = embed "words.txt"
 
 pub const words: Map<Text, List<Sound>> = read_words()
 
-// Takes a word in lower case.
+// The sounds of a stored word, alone or with a plain ending. Takes a word in lower case.
 pub fn look_up(word: Str) -> List<Sound>? {
   if words.get(word) is some(listed) { return listed }
+
+  // "Hiss" doesn't come from "his".
+  if word.ends_with("ss") { return none }
   for ending in Ending.all {
+    if not ending.is_plain { continue }
+    base = word.strip_suffix(ending.letters) else continue
+    if words.get(base) is some(stem) { return stem + ending.sounds_after(stem) }
+  }
+
+  none
+}
+
+// Takes a word to be a stored one with some other ending, which is wrong for some, like "hissed".
+pub fn guess_from_stem(word: Str) -> List<Sound>? {
+  for ending in Ending.all {
+    if ending.is_plain { continue }
     base = word.strip_suffix(ending.letters) else continue
     if find_stem(base, ending) is some(stem) { return stem + ending.sounds_after(stem) }
   }
@@ -17,27 +32,28 @@ pub fn look_up(word: Str) -> List<Sound>? {
   none
 }
 
-// `starts_with_vowel` marks the endings that can change their stem, as in "baking" and "running".
-table Ending | letters: Str | starts_with_vowel: Bool {
-  owner      | "'s"         | false
-  will       | "'ll"        | false
-  have       | "'ve"        | false
-  would      | "'d"         | false
-  am         | "'m"         | false
-  s          | "s"          | false
-  es         | "es"         | true
-  ed         | "ed"         | true
-  ing        | "ing"        | true
-  er         | "er"         | true
-  est        | "est"        | true
-  ly         | "ly"         | false
-  ful        | "ful"        | false
-  less       | "less"       | false
-  ness       | "ness"       | false
+// A stored word with an ending that `is_plain` counts as stored too. `starts_with_vowel` marks the
+// endings that can change their stem, as in "baking" and "running".
+table Ending | letters: Str | is_plain: Bool | starts_with_vowel: Bool {
+  owner      | "'s"         | true           | false
+  will       | "'ll"        | true           | false
+  have       | "'ve"        | true           | false
+  would      | "'d"         | true           | false
+  am         | "'m"         | true           | false
+  s          | "s"          | true           | false
+  es         | "es"         | false          | true
+  ed         | "ed"         | false          | true
+  ing        | "ing"        | false          | true
+  er         | "er"         | false          | true
+  est        | "est"        | false          | true
+  ly         | "ly"         | false          | false
+  ful        | "ful"        | false          | false
+  less       | "less"       | false          | false
+  ness       | "ness"       | false          | false
 }
 
 fn find_stem(base: Str, ending: Ending) -> List<Sound>? {
-  if not could_be_stem(base, ending) { return none }
+  if not could_be_stem(base) { return none }
 
   var spellings: List<Text> = [base]
   if ending.starts_with_vowel {
@@ -54,11 +70,9 @@ fn find_stem(base: Str, ending: Ending) -> List<Sound>? {
   try words.get(try spellings.first_where(spelling => words.has(spelling)))
 }
 
-// "Shed" doesn't come from "she", nor "hiss" from "his", nor "is" from "I".
-fn could_be_stem(base: Str, ending: Ending) -> Bool {
-  if not base.bytes.any(letter => letter is 'a' | 'e' | 'i' | 'o' | 'u' | 'y') { return false }
-  if ending is :s and base.ends_with("s") { return false }
-  base.size >= 2 or ending.letters.starts_with("'")
+// "Shed" doesn't come from "she".
+fn could_be_stem(base: Str) -> Bool {
+  base.size >= 2 and base.bytes.any(letter => letter is 'a' | 'e' | 'i' | 'o' | 'u' | 'y')
 }
 
 // Whether the ending makes the stored word's last vowel long, so that it isn't that word any more.

@@ -1,4 +1,4 @@
-fn said(word: Str) -> Text? { sounds.spell(try look_up(word)) }
+fn said(word: Str) -> Text? { sounds.spell(try (look_up(word) else guess_from_stem(word))) }
 
 test "words that sound alike have the same sounds, however they're spelled" {
   (first, second) = each(
@@ -83,5 +83,5 @@ expect said("xylophone") is none and said("") is none and said("ing") is none
 expect said("shed") is none and said("hiss") is none
 
 test "any text can be looked up" (word: Text) {
-  if look_up(word) is some(spoken) { expect not spoken.is_empty() }
+  if (look_up(word) else guess_from_stem(word)) is some(spoken) { expect not spoken.is_empty() }
 }

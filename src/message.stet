@@ -6,7 +6,7 @@ import ./sounds { Sound }
 
 pub type Sounds = List<Sound> where it.size > 0
 
-// `is_guessed` means that the word was sounded out from its spelling.
+// `is_guessed` means that the sounds were worked out from the spelling, and may be wrong.
 pub data Word { text: Text, sounds: Sounds, is_guessed: Bool }
 
 pub type Message {
@@ -106,5 +106,6 @@ fn pronounce(text: Str) -> Word {
 
   plain = letters(text)
   if not plain.bytes.all(letter => letter is 'a'..='z') { fail Problem.cant_say(text) }
-  Word { text, sounds: phonics.sound_out(plain), is_guessed: true }
+  guessed = dictionary.guess_from_stem(simplified(text)) else phonics.sound_out(plain)
+  Word { text, sounds: guessed, is_guessed: true }
 }

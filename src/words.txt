@@ -23,14 +23,15 @@ below=b i l oh, beside=b i s ie d, best=b e s t, better=b e t er, between=b i t 
 beware=b i w e r, big=b i g, bigger=b i g er, biggest=b i g i s t, bike=b ie k
 birthday=b er th d ay, bit=b i t, bite=b ie t, biting=b ie t i ng, black=b l a k, blood=b l uh d
 blow=b l oh, blowing=b l oh i ng, blue=b l oo, bodies=b ah d ee z, body=b ah d ee, born=b aw r n
-boss=b aw s, both=b oh th, bottle=b ah t uh l, bought=b aw t, bowl=b oh l, boxes=b ah k s i z
-brain=b r ay n, brave=b r ay v, bread=b r e d, break=b r ay k, breakfast=b r e k f uh s t
-breaking=b r ay k i ng, breath=b r e th, breathe=b r ee dh, breathing=b r ee dh i ng, bridge=b r i j
-bright=b r ie t, brighter=b r ie t er, brightest=b r ie t i s t, bring=b r i ng
-bringing=b r i ng i ng, broken=b r oh k uh n, brother=b r uh dh er, brought=b r aw t, brown=b r ow n
-build=b i l d, building=b i l d i ng, built=b i l t, burn=b er n, burned=b er n d
-burning=b er n i ng, bury=b e r ee, buses=b uh s i z, business=b i z n i s, busy=b i z ee
-but=b uh t, butter=b uh t er, buy=b ie, buying=b ie i ng, by=b ie, bye=b ie
+boss=b aw s, both=b oh th, bother=b ah dh er, bottle=b ah t uh l, bought=b aw t, bowl=b oh l
+boxes=b ah k s i z, brain=b r ay n, brave=b r ay v, bread=b r e d, break=b r ay k
+breakfast=b r e k f uh s t, breaking=b r ay k i ng, breath=b r e th, breathe=b r ee dh
+breathing=b r ee dh i ng, bridge=b r i j, bright=b r ie t, brighter=b r ie t er
+brightest=b r ie t i s t, bring=b r i ng, bringing=b r i ng i ng, broken=b r oh k uh n
+brother=b r uh dh er, brought=b r aw t, brown=b r ow n, build=b i l d, building=b i l d i ng
+built=b i l t, burn=b er n, burned=b er n d, burning=b er n i ng, bury=b e r ee, buses=b uh s i z
+business=b i z n i s, busy=b i z ee, but=b uh t, butter=b uh t er, buy=b ie, buying=b ie i ng
+by=b ie, bye=b ie
 call=k aw l, called=k aw l d, calling=k aw l i ng, calm=k ah m, came=k ay m, can't=k a n t
 candy=k a n d ee, cannot=k a n ah t, card=k ah r d, care=k e r, cared=k e r d, careful=k e r f uh l
 careless=k e r l i s, caring=k e r i ng, carried=k e r ee d, carries=k e r ee z, carry=k e r ee
@@ -172,10 +173,10 @@ parking=p ah r k i ng, part=p ah r t, parties=p ah r t ee z, party=p ah r t ee
 password=p a s w er d, past=p a s t, pay=p ay, paying=p ay i ng, peace=p ee s
 peaceful=p ee s f uh l, people=p ee p uh l, perfect=p er f i k t, perfectly=p er f i k t l ee
 person=p er s uh n, phone=f oh n, piano=p ee a n oh, pick=p i k, picked=p i k t, picking=p i k i ng
-picnic=p i k n i k, picture=p i k ch er, piece=p ee s, pillow=p i l oh, pirate=p ie r uh t
-pizza=p ee t s uh, place=p l ay s, plan=p l a n, planned=p l a n d, planning=p l a n i ng
-plant=p l a n t, planted=p l a n t i d, play=p l ay, played=p l ay d, player=p l ay er
-playful=p l ay f uh l, playing=p l ay i ng, please=p l ee z, pleased=p l ee z d
+picnic=p i k n i k, picture=p i k ch er, piece=p ee s, pier=p ee r, pillow=p i l oh
+pirate=p ie r uh t, pizza=p ee t s uh, place=p l ay s, plan=p l a n, planned=p l a n d
+planning=p l a n i ng, plant=p l a n t, planted=p l a n t i d, play=p l ay, played=p l ay d
+player=p l ay er, playful=p l ay f uh l, playing=p l ay i ng, please=p l ee z, pleased=p l ee z d
 pleasure=p l e zh er, poem=p oh uh m, poor=p uu r, post=p oh s t, potato=p uh t ay t oh
 potatoes=p uh t ay t oh z, power=p ow er, powerful=p ow er f uh l, practice=p r a k t i s
 pregnant=p r e g n uh n t, present=p r e z uh n t, prettier=p r i t ee er
@@ -208,14 +209,14 @@ should=sh uu d, shoulder=sh oh l d er, shouldn't=sh uu d uh n t, show=sh oh, sho
 shower=sh ow er, showing=sh oh i ng, shut=sh uh t, sick=s i k, sickness=s i k n i s, side=s ie d
 sign=s ie n, silly=s i l ee, silver=s i l v er, since=s i n s, sing=s i ng, singer=s i ng er
 singing=s i ng i ng, sister=s i s t er, sit=s i t, sitting=s i t i ng, six=s i k s, skies=s k ie z
-sky=s k ie, sleep=s l ee p, sleeping=s l ee p i ng, slow=s l oh, slower=s l oh er
-slowly=s l oh l ee, small=s m aw l, smaller=s m aw l er, smallest=s m aw l i s t, smart=s m ah r t
-smarter=s m ah r t er, smartest=s m ah r t i s t, smell=s m e l, smelled=s m e l d, smile=s m ie l
-smiled=s m ie l d, smiling=s m ie l i ng, snowed=s n oh d, snowing=s n oh i ng, so=s oh
-soft=s aw f t, softly=s aw f t l ee, some=s uh m, somebody=s uh m b ah d ee, someone=s uh m w uh n
-something=s uh m th i ng, sometimes=s uh m t ie m z, somewhere=s uh m w e r, son=s uh n
-song=s aw ng, soon=s oo n, sooner=s oo n er, sorry=s ah r ee, soul=s oh l, sound=s ow n d
-sounded=s ow n d i d, soup=s oo p, south=s ow th, space=s p ay s, speak=s p ee k
+skiing=s k ee i ng, sky=s k ie, sleep=s l ee p, sleeping=s l ee p i ng, slow=s l oh
+slower=s l oh er, slowly=s l oh l ee, small=s m aw l, smaller=s m aw l er, smallest=s m aw l i s t
+smart=s m ah r t, smarter=s m ah r t er, smartest=s m ah r t i s t, smell=s m e l, smelled=s m e l d
+smile=s m ie l, smiled=s m ie l d, smiling=s m ie l i ng, snowed=s n oh d, snowing=s n oh i ng
+so=s oh, soft=s aw f t, softly=s aw f t l ee, some=s uh m, somebody=s uh m b ah d ee
+someone=s uh m w uh n, something=s uh m th i ng, sometimes=s uh m t ie m z, somewhere=s uh m w e r
+son=s uh n, song=s aw ng, soon=s oo n, sooner=s oo n er, sorry=s ah r ee, soul=s oh l
+sound=s ow n d, sounded=s ow n d i d, soup=s oo p, south=s ow th, space=s p ay s, speak=s p ee k
 speaker=s p ee k er, speaking=s p ee k i ng, special=s p e sh uh l, spider=s p ie d er
 spring=s p r i ng, stand=s t a n d, standing=s t a n d i ng, start=s t ah r t
 started=s t ah r t i d, starting=s t ah r t i ng, station=s t ay sh uh n, stay=s t ay
