@@ -30,16 +30,24 @@ For a first strip, press `n`, Tab and Enter, and type `well ewe mare knee` and E
 | Tab | opens the gallery |
 | `?` | offers ideas for the next gap |
 
-Exact matches are green `=`, near misses yellow `~`, gaps red `x` and extra sounds magenta `+`. If the game says a word of your message wrongly, give its sounds in brackets: `Sean[sh aw n]`. NOTES.md has the scoring and the other rules.
+Exact matches are green `=`, near misses yellow `~`, gaps red `x` and extra sounds magenta `+`. NOTES.md has the scoring and the other rules.
+
+## How a message is said
+The game has a list of about 1,600 words in American English. Spelling can't settle how the rest are said, so a word is unmarked only if it's stored itself, has its sounds in brackets, or is a stored word followed by just s, 's, 'll, 've, 'd or 'm. Every other word is marked `?`, and **a marked word may be said wrongly.** A word with two pronunciations, such as read or lives, gets just one of them, and no mark.
+
+To correct any word, give its sounds in brackets: `Sean[sh aw n]`.
 
 ## What's proved
 - When sounds are lined up, each sound of the message and of the pictures has exactly one column, so none is covered twice or lost. No other line-up costs less, and it scores 100% just when the sounds are the same.
 - A sound that's listed as similar always costs less than an unrelated one, and only the right sound is free or marked exact.
 - A round of guessing gives out its message only once it's solved or surrendered. A guess solves it just when the game's test of a guess says so.
+- When a word without brackets is pronounced, a stored one gets exactly its stored sounds and no mark. Any other is marked as a guess, unless it's a stored word with s, 's, 'll, 've, 'd or 'm and starts with that word's sounds.
 - The only calls that change files are those that make a folder or create a file under a free name, so saving never overwrites one.
 
 ## What's only tested
 - The pronunciations, and which sounds are listed as similar. Both were written by hand.
+- Splitting a message into words, dropping their case and accents, using the sounds in brackets and showing the `?`.
+- The sounds of endings and of marked words, and that a long vowel in the spelling is said long.
 - Getting the sounds from the pictures and the message, and drawing their line-up.
 - The test of a guess.
 - That the guessing screen and a saved file don't give the message away. The screen is compared for two different messages.
