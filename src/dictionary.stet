@@ -130,7 +130,8 @@ pub fn past_after(last: Sound) -> List<Sound> {
 
 // This runs when the program is built, so a mistake in the list stops the build.
 fn read_words() -> Map<Text, List<Sound>> {
-  var found = Map.of(gallery.pictures, picture => (picture.name, picture.sounds))
+  var found: Map<Text, List<Sound>> =
+    Map.of(gallery.pictures, picture => (picture.name, picture.sounds))
   text = word_list.utf8() else panic("words.txt isn't UTF-8")
   for line in text.lines() {
     for entry in line.split_text(", ") {

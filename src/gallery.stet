@@ -1,7 +1,7 @@
 // The built-in pictures. Each is written in a file in gallery/, as a heading and then its drawing:
 //
 //     == name | sounds | ink | clue
-import ./sounds { Sound }
+import ./sounds { Sound, Sounds }
 
 pub const art_columns = 11
 pub const art_rows = 4
@@ -9,7 +9,7 @@ pub const art_rows = 4
 pub type Ink = plain | gray | brown | red | orange | yellow | green | blue | purple | pink
 
 // The clue helps someone who's guessing, and so leaves out the name.
-pub data Picture { name: Text, sounds: List<Sound>, ink: Ink, clue: Text, art: List<Text> }
+pub data Picture { name: Text, sounds: Sounds, ink: Ink, clue: Text, art: List<Text> }
 
 const files = embed "gallery/"
 

@@ -2,9 +2,7 @@
 import unicode
 import ./dictionary
 import ./phonics
-import ./sounds { Sound }
-
-pub type Sounds = List<Sound> where it.size > 0
+import ./sounds { Sound, Sounds }
 
 // `is_guessed` means that the sounds were worked out from the spelling, and may be wrong.
 pub data Word { text: Text, sounds: Sounds, is_guessed: Bool }

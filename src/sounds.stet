@@ -43,6 +43,8 @@ pub table Sound | example: Str | is_vowel: Bool {
   zh            | "Asia"       | false
 }
 
+pub type Sounds = List<Sound> where it.size > 0
+
 // Costs are in tenths of a sound. A close sound and a near one are both near misses.
 pub table Likeness | cost: Size {
   same             | 0

@@ -14,7 +14,18 @@ pub fn can_be_without(picture: PictureId, without: Size?) -> Bool {
 
 pub fn Tile.name(self) -> Str { pictures[@picture].name }
 
+// The picture's stored sounds, less the one that's taken away.
+pub spec fn stored_sounds(tile: Tile) -> [Sound] {
+  whole = pictures[tile.picture].sounds
+  if tile.without is some(at) { whole.without(at) } else { whole }
+}
+
 pub fn Tile.sounds(self) -> List<Sound> {
+  claim result == stored_sounds(self)
+
+  // A picture always says something.
+  claim result.size > 0
+
   stored = pictures[@picture].sounds
   if @without is some(at) { stored[..at] + stored[at + 1..] } else { stored }
 }
