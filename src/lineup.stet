@@ -13,9 +13,17 @@ pub data Spoken { sound: Sound, starts_picture: Bool }
 
 // Runs together the sounds of several pictures.
 pub fn spoken(pictures: [List<Sound>]) -> List<Spoken> {
+  claim result == run_together(pictures)
+
   var said = List<Spoken>()
-  for picture in pictures {
-    for at, sound in picture { said.push(Spoken { sound, starts_picture: at == 0 }) }
+  for done, picture in pictures {
+    invariant said == run_together(pictures[..done])
+
+    for at, sound in picture {
+      invariant said == run_together(pictures[..done]) + one_picture(picture[..at])
+
+      said.push(Spoken { sound, starts_picture: at == 0 })
+    }
   }
 
   said
@@ -122,6 +130,7 @@ pub fn line_up(said: [Spoken], wanted: [Sound]) -> Lineup {
 pub fn score(cost: Size, wanted_count: Size) -> Int {
   require wanted_count > 0
 
+  claim result == percent(cost, wanted_count)
   claim 0 <= result <= 100
   claim (result == 100) == (cost == 0)
 

@@ -25,6 +25,22 @@ pub proof fn only_the_same_sounds_are_free(said: [Spoken], wanted: [Sound]) {
   free_from(said, wanted, 0)
 }
 
+// The pictures' sounds in order, with the first of each picture marked.
+pub spec fn run_together(pictures: [List<Sound>]) -> [Spoken] {
+  last = pictures.last() else return []
+  run_together(pictures[..pictures.size - 1]) + one_picture(last)
+}
+
+spec fn one_picture(picture: [Sound]) -> [Spoken] {
+  range_list(0, picture.size).map(at => Spoken { sound: picture[at], starts_picture: at == 0 })
+}
+
+// 100% less the cost's share of 10 for each wanted sound, rounded down, and never below 0.
+pub spec fn percent(cost: Int, wanted_count: Int) -> Int {
+  if wanted_count <= 0 { return 0 }
+  max(10 * wanted_count - cost, 0) * 100 / (10 * wanted_count)
+}
+
 spec fn is_same_from(said: [Spoken], wanted: [Sound], start: Int) -> Bool {
   said.size == wanted.size and every at in max(start, 0)..said.size { said[at].sound == wanted[at] }
 }

@@ -16,6 +16,7 @@ pub type Message {
   // Those of all the words.
   pub readonly sounds: Sounds,
 }
+  claim @sounds == @words.flat_map(word => word.sounds)
 
 pub type Problem = no_words | cant_say(Text) | unknown_sound(Text) | bad_brackets
 
