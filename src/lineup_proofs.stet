@@ -41,7 +41,7 @@ pub spec fn percent(cost: Int, wanted_count: Int) -> Int {
   max(10 * wanted_count - cost, 0) * 100 / (10 * wanted_count)
 }
 
-spec fn is_same_from(said: [Spoken], wanted: [Sound], start: Int) -> Bool {
+pub spec fn is_same_from(said: [Spoken], wanted: [Sound], start: Int) -> Bool {
   said.size == wanted.size and every at in max(start, 0)..said.size { said[at].sound == wanted[at] }
 }
 
@@ -87,7 +87,7 @@ spec fn can_step(
 }
 
 // Whether the columns begin with the first sounds, go on in order, and stop at these positions.
-spec fn is_lineup(
+pub spec fn is_lineup(
   said: [Spoken],
   wanted: [Sound],
   columns: [Column],
@@ -101,7 +101,7 @@ spec fn is_lineup(
     and is_lineup(said, wanted, columns[..columns.size - 1], last.said_at, last.wanted_at)
 }
 
-spec fn step_cost(
+pub spec fn step_cost(
   said: [Spoken],
   wanted: [Sound],
   said_at: Int,
@@ -117,14 +117,14 @@ spec fn step_cost(
   }
 }
 
-spec fn total_cost(said: [Spoken], wanted: [Sound], columns: [Column]) -> Int {
+pub spec fn total_cost(said: [Spoken], wanted: [Sound], columns: [Column]) -> Int {
   last = columns.last() else return 0
   total_cost(said, wanted, columns[..columns.size - 1])
     + step_cost(said, wanted, last.said_at, last.wanted_at, last.step)
 }
 
 // The lowest cost of lining up the sounds from these positions on.
-spec fn least_cost(said: [Spoken], wanted: [Sound], said_at: Int, wanted_at: Int) -> Int {
+pub spec fn least_cost(said: [Spoken], wanted: [Sound], said_at: Int, wanted_at: Int) -> Int {
   decreases said.size - said_at + wanted.size - wanted_at
   claim result >= 0
 

@@ -1,6 +1,8 @@
 // A row of pictures, and how well it says its message.
-import ./lineup { Column }
-import ./message { Message }
+part strip_proofs
+
+import ./lineup { Column, Spoken }
+import ./message { Message, Word }
 import ./sounds { Sound }
 import ./tile { Tile }
 
@@ -35,6 +37,16 @@ pub data Verdict { matches: List<Match>, score: Int, silent_word: Size? }
 pub fn Verdict.is_finished(self) -> Bool { @score >= passing_score and @silent_word is none }
 
 pub fn Strip.judge(self) -> Verdict {
+  // Each sound of the pictures and of the message is shown once, in order, and in its own picture
+  // or word.
+  claim said_row(result.matches) == placed(@picture_sounds())
+  claim wanted_row(result.matches) == placed(@word_sounds())
+  claim every each in result.matches { is_whole(each) }
+
+  // What's shown is the cheapest line-up, and that's what is scored.
+  claim shown_cost(@said(), @message.sounds, result.matches) == @least_cost()
+  claim result.score == lineup.percent(@least_cost(), @message.sounds.size)
+
   groups = @tiles.map(tile => tile.sounds())
   said = lineup.spoken(groups)
   lined_up = lineup.line_up(said, @message.sounds)
@@ -52,6 +64,24 @@ pub fn Strip.judge(self) -> Verdict {
     }
   })
 
+  prove groups == @picture_sounds()
+  proof placed_as_said(groups)
+  proof placed_as_wanted(@message.words)
+  prove every at, each in matches {
+    shows(each, lined_up.columns[at], placed(groups), placed(@word_sounds()))
+  }
+
+  proof matches_follow_columns(
+    said,
+    @message.sounds,
+    placed(groups),
+    placed(@word_sounds()),
+    lined_up.columns,
+    matches,
+    said.size,
+    @message.sounds.size,
+  )
+
   Verdict {
     matches,
     score: lineup.score(lined_up.cost, @message.sounds.size),
@@ -61,8 +91,17 @@ pub fn Strip.judge(self) -> Verdict {
 
 // For each sound of these groups in turn, the group that it's in.
 fn owners(groups: [List<Sound>]) -> List<Size> {
+  claim result.size == placed(groups).size
+  claim every at, owner in result { owner == placed(groups)[at].owner }
+
   var found = List<Size>()
-  for at, group in groups { found.grow_by(group.size, at) }
+  for at, group in groups {
+    invariant found.size == placed(groups[..at]).size
+    invariant every place, owner in found { owner == placed(groups[..at])[place].owner }
+
+    found.grow_by(group.size, at)
+  }
+
   found
 }
 
