@@ -45,7 +45,7 @@ pub spec fn is_same_from(said: [Spoken], wanted: [Sound], start: Int) -> Bool {
   said.size == wanted.size and every at in max(start, 0)..said.size { said[at].sound == wanted[at] }
 }
 
-proof fn free_from(said: [Spoken], wanted: [Sound], start: Int) {
+pub proof fn free_from(said: [Spoken], wanted: [Sound], start: Int) {
   require 0 <= start <= said.size and start <= wanted.size
   decreases said.size - start
 

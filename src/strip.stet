@@ -18,6 +18,8 @@ pub data Match { said: Sound?, tile: Size?, wanted: Sound?, word: Size? }
 
 pub fn Match.mark(self) -> Mark {
   claim (result is :exact) == (@said is not none and @said == @wanted)
+  claim (result is :exact | :near_miss) == covers(self)
+  claim (result is :extra) == (@wanted is none)
 
   wanted = @wanted else return :extra
   said = @said else return :gap
@@ -46,6 +48,12 @@ pub fn Strip.judge(self) -> Verdict {
   // What's shown is the cheapest line-up, and that's what is scored.
   claim shown_cost(@said(), @message.sounds, result.matches) == @least_cost()
   claim result.score == lineup.percent(@least_cost(), @message.sounds.size)
+
+  // It's finished just when it scores 70% and a sound of every word is covered.
+  claim is_first_silent(result.matches, @message.words.size, result.silent_word)
+  claim result.is_finished()
+    == (result.score >= 70
+      and every word in 0..@message.words.size { is_word_heard(result.matches, word) })
 
   groups = @tiles.map(tile => tile.sounds())
   said = lineup.spoken(groups)
@@ -106,10 +114,15 @@ fn owners(groups: [List<Sound>]) -> List<Size> {
 }
 
 fn first_silent_word(matches: [Match], word_count: Size) -> Size? {
+  claim is_first_silent(matches, word_count, result)
+
   var is_heard = List.filled(word_count, false)
-  for each in matches {
+  for done, each in matches {
+    invariant every word, heard in is_heard { heard == is_word_heard(matches[..done], word) }
+
     if each.word is some(word) and each.is_covered() { is_heard[word] = true }
   }
 
+  prove every word in 0..word_count { is_heard[word] == is_word_heard(matches, word) }
   is_heard.find(false)
 }

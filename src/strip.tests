@@ -63,3 +63,9 @@ test "the matches hold each sound of the message and of the pictures once, in or
     expect matches.filter(each => each.tile == at).filter_map(each => each.said) == used.sounds()
   }
 }
+
+// The eye could say "I" for the same cost, which would finish the strip. See NOTES.md.
+test "a sound that two words could share goes to the first" {
+  verdict = judged("bye I see you", "bee-ee eye sea ewe")
+  expect marks(verdict) == "==_====" and verdict.silent_word == 1
+}

@@ -83,3 +83,37 @@ test "a save that fails says so, keeps the strip, and can be tried again" {
   Fs.free_bytes = 1 << 20
   expect player.press("ns").contains("Saved as strips/strip-1.txt")
 }
+
+test "Enter doesn't finish a strip that scores well but leaves out a word" {
+  var player = Player.new()
+  expect player.press("nI would not see you\reye wood sea ewe \r").contains("Picture:")
+}
+
+type Edit = enter | escape | erase | left | idea | tab | eye | sea | ewe | paw
+type Edits = List<Edit> where it.size <= 16
+
+table keys_for(step: Edit) -> Str {
+  :enter  => "\r"
+  :escape => escape
+  :erase  => backspace
+  :left   => left
+  :idea   => "?"
+  :tab    => "\t"
+  :eye    => "eye"
+  :sea    => "sea "
+  :ewe    => "ewe"
+  :paw    => "paw "
+}
+
+test "whatever is pressed, a strip can be saved or handed over only if it's finished" (
+  steps: Edits,
+) {
+  var player = Player.new()
+  _ = player.press("nI see you\r{each("eye sea ", "eye sea ewe ")}")
+  for step in steps + [:enter, :enter] {
+    _ = player.press(keys_for(step))
+    if player.app.screen is :workshop(state) and state.mode is :finished(_) {
+      expect state.draft.strip.judge().is_finished()
+    }
+  }
+}
