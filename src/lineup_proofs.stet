@@ -25,6 +25,53 @@ pub proof fn only_the_same_sounds_are_free(said: [Spoken], wanted: [Sound]) {
   free_from(said, wanted, 0)
 }
 
+// If the best line-up pairs a sound with an unrelated one, then saying a similar sound in its place
+// makes the whole line-up cheaper, whatever is around it.
+pub proof fn a_similar_sound_is_cheaper(
+  said: [Spoken],
+  wanted: [Sound],
+  column: Column,
+  better: [Spoken],
+) {
+  require line_up(said, wanted).columns.has(column) and column.step is :pair
+  require column.said_at < said.size and column.wanted_at < wanted.size
+  require differs_only_at(said, better, column.said_at)
+  require sounds.likeness(said[column.said_at].sound, wanted[column.wanted_at]) is :unrelated
+  require sounds.likeness(better[column.said_at].sound, wanted[column.wanted_at]) is not :unrelated
+
+  claim line_up(better, wanted).cost < line_up(said, wanted).cost
+
+  columns = line_up(said, wanted).columns
+  cost_of_one_change(said, better, wanted, columns, column, said.size, wanted.size)
+  least_is_least(better, wanted, columns, said.size, wanted.size)
+}
+
+// Saying a whole message with one sound wrong costs just what that pair of sounds does. So a
+// similar sound beats an unrelated one there too, and no way of lining up can get round that.
+pub proof fn one_wrong_sound_costs_its_price(said: [Spoken], wanted: [Sound], wrong: Size) {
+  require said.size == wanted.size and wrong < said.size
+  require every at, each in said { at == wrong or each.sound == wanted[at] }
+
+  claim line_up(said, wanted).cost == sounds.cost(said[wrong].sound, wanted[wrong])
+
+  one_wrong_from(said, wanted, wrong, 0)
+}
+
+// The score is rounded, so in a long message a small saving may not show. But it never counts
+// against you.
+pub proof fn cheaper_never_scores_less(cheaper: Size, dearer: Size, wanted_count: Size) {
+  require cheaper <= dearer
+
+  claim percent(cheaper, wanted_count) >= percent(dearer, wanted_count)
+}
+
+spec fn differs_only_at(said: [Spoken], other: [Spoken], changed: Int) -> Bool {
+  said.size == other.size and every at, each in said {
+    each.starts_picture == other[at].starts_picture
+      and (at == changed or each.sound == other[at].sound)
+  }
+}
+
 // The pictures' sounds in order, with the first of each picture marked.
 pub spec fn run_together(pictures: [List<Sound>]) -> [Spoken] {
   last = pictures.last() else return []
@@ -191,5 +238,77 @@ proof fn counts_are_one(
 
   if columns.last() is some(last) {
     counts_are_one(said, wanted, columns[..columns.size - 1], last.said_at, last.wanted_at)
+  }
+}
+
+// The same columns line up both, and only the changed one's cost differs.
+proof fn cost_of_one_change(
+  said: [Spoken],
+  other: [Spoken],
+  wanted: [Sound],
+  columns: [Column],
+  changed: Column,
+  said_end: Int,
+  wanted_end: Int,
+) {
+  require is_lineup(said, wanted, columns, said_end, wanted_end)
+  require differs_only_at(said, other, changed.said_at) and changed.step is :pair
+  require columns.has(changed) or said_end <= changed.said_at
+
+  claim is_lineup(other, wanted, columns, said_end, wanted_end)
+  claim if columns.has(changed) { changed.said_at < said_end }
+  claim total_cost(other, wanted, columns) - total_cost(said, wanted, columns)
+    == if columns.has(changed) {
+      step_cost(other, wanted, changed.said_at, changed.wanted_at, :pair)
+        - step_cost(said, wanted, changed.said_at, changed.wanted_at, :pair)
+    } else {
+      0
+    }
+
+  if columns.last() is some(last) {
+    cost_of_one_change(
+      said,
+      other,
+      wanted,
+      columns[..columns.size - 1],
+      changed,
+      last.said_at,
+      last.wanted_at,
+    )
+  }
+}
+
+proof fn one_wrong_from(said: [Spoken], wanted: [Sound], wrong: Size, start: Int) {
+  require said.size == wanted.size and wrong < said.size and 0 <= start <= said.size
+  require every at, each in said { at == wrong or each.sound == wanted[at] }
+  decreases said.size - start
+
+  claim least_cost(said, wanted, start, start)
+    == if start <= wrong { sounds.cost(said[wrong].sound, wanted[wrong]) } else { 0 }
+
+  if start < said.size {
+    one_wrong_from(said, wanted, wrong, start + 1)
+    uneven_ends_cost(said, wanted, start + 1, start)
+    uneven_ends_cost(said, wanted, start, start + 1)
+  }
+}
+
+// If more sounds are left on one side, there has to be an extra or a gap.
+proof fn uneven_ends_cost(said: [Spoken], wanted: [Sound], said_at: Int, wanted_at: Int) {
+  require 0 <= said_at <= said.size and 0 <= wanted_at <= wanted.size
+  decreases said.size - said_at + wanted.size - wanted_at
+
+  claim if said.size - said_at > wanted.size - wanted_at {
+    least_cost(said, wanted, said_at, wanted_at) >= extra_cost
+  }
+
+  claim if said.size - said_at < wanted.size - wanted_at {
+    least_cost(said, wanted, said_at, wanted_at) >= unreached_cost
+  }
+
+  if said_at < said.size and wanted_at < wanted.size {
+    uneven_ends_cost(said, wanted, said_at + 1, wanted_at + 1)
+    uneven_ends_cost(said, wanted, said_at + 1, wanted_at)
+    uneven_ends_cost(said, wanted, said_at, wanted_at + 1)
   }
 }

@@ -4,6 +4,9 @@ test "sounds are graded as a listener would grade them" {
   expect likeness(:k, :m) is :unrelated and likeness(:ee, :oo) is :unrelated
 }
 
+// The proofs take these from the code.
+expect [cost(:n, :n), cost(:n, :m), cost(:t, :k), cost(:k, :m)] == [0, 2, 5, 17]
+
 test "only r, w and y can stand in for a vowel" {
   vowel = each(Sound.all.filter(sound => sound.is_vowel))
   for sound in Sound.all {
