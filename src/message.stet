@@ -58,6 +58,12 @@ pub fn parse(written: Str) -> Message {
 // Keeps only the letters and digits, without their case or accents.
 pub fn letters(text: Str) -> Text { simplified(text).replace("'", "") }
 
+// What two texts are compared by. Lower case won't do, since σ and ς are both Σ, and ß is SS.
+pub fn spelling(text: Str) -> Text { unicode.upper(letters(text)) }
+
+// Dropping accents takes a Korean syllable apart, so this puts it back together.
+pub fn letter_count(text: Str) -> Size { unicode.nfc(letters(text)).char_count() }
+
 fn simplified(text: Str) -> Text {
   var kept = ""
   for char in unicode.nfd(unicode.lower(text)).chars {

@@ -26,7 +26,7 @@ pub type Round {
 pub fn Round.new(strip: Strip) -> Round {
   claim result.stage is :guessing and result.secret == strip.message
 
-  blanks: List<Size> = strip.message.words.map(word => message.letters(word.text).char_count())
+  blanks: List<Size> = strip.message.words.map(word => message.letter_count(word.text))
   Round { secret: strip.message, tiles: strip.tiles, blanks }
 }
 
@@ -58,7 +58,7 @@ pub fn Round.surrender(edit self) {
 
 // The letters count as well as the sounds, since a word may have been given sounds in brackets.
 fn is_right(guess: Str, secret: Message) -> Bool {
-  if message.letters(guess) == message.letters(secret.text) { return true }
+  if message.spelling(guess) == message.spelling(secret.text) { return true }
   heard(guess) is some(said) and said.sounds == secret.sounds
 }
 

@@ -1,3 +1,4 @@
+import unicode
 import ./dictionary
 
 fn after_guess(secret: Str, guess: Str) -> Round {
@@ -55,4 +56,36 @@ test "giving up opens the answer, and a right guess is then too late" {
   round.surrender()
   round.guess("I'm here")
   expect round.stage is :surrendered and round.answer() is not none
+}
+
+test "case doesn't matter where a letter has two small forms, or a capital of two letters" {
+  expect after_guess("καλός[k a l oh s] φίλος[f ee l oh s]", "ΚΑΛΟΣΦΙΛΟΣ").stage is :solved
+  expect after_guess("Straße[sh t r ah s uh]", "STRASSE").stage is :solved
+  expect after_guess("kız[k i z]", "KIZ").stage is :solved
+}
+
+test "a Korean word has a blank for each character that was typed" {
+  expect after_guess("사랑[s ah r ah ng]", "").blanks == [2]
+}
+
+test "any letter can be guessed in either case, and has one blank" {
+  var refused = List<Char>(), miscounted = List<Char>(), with_iota = List<Char>()
+  for code in 0..0x2_0000 {
+    letter = Char.of(u32(code)) else continue
+    if not unicode.is_letter(letter) { continue }
+
+    // The iota below ᾳ is dropped as an accent, so its capitals, ΑΙ, have a letter too many.
+    if unicode.nfd("{letter}").contains("\u{345}") { with_iota.push(letter) }
+
+    secret = "{letter}[zh oy]"
+    if after_guess(secret, "").blanks != [1] { miscounted.push(letter) }
+    for guess in [unicode.upper("{letter}"), unicode.lower("{letter}")] {
+      if guess != "{letter}" and after_guess(secret, guess).stage is not :solved {
+        refused.push(letter)
+      }
+    }
+  }
+
+  expect refused == with_iota
+  expect miscounted == []
 }
