@@ -89,3 +89,43 @@ test "any letter can be guessed in either case, and has one blank" {
   expect refused == with_iota
   expect miscounted == []
 }
+
+// The proofs share `spelling` and `letter_count` with the code, so these check them by themselves.
+type Key = a | capital_a | accented_a | b | seven | space | apostrophe | dash
+type Keys = List<Key> where it.size <= 6
+
+table key_text(key: Key) -> (Str, Str) {
+  :a          => ("a", "a")
+  :capital_a  => ("A", "a")
+  :accented_a => ("À", "a")
+  :b          => ("b", "b")
+  :seven      => ("7", "7")
+  :space      => (" ", "")
+  :apostrophe => ("’", "")
+  :dash       => ("-", "")
+}
+
+fn typed(keys: [Key]) -> Text { keys.map(key => key_text(key).0).join("") }
+fn plain(keys: [Key]) -> Text { keys.map(key => key_text(key).1).join("") }
+
+test "a word that no guess sounds like is solved by its letters and digits, and only by them" (
+  keys: Keys,
+  other: Keys,
+) {
+  word = [Key.b] + keys.filter(key => key is not :space | :dash)
+  secret = "{typed(word)}[zh oy]"
+  expect after_guess(secret, "").blanks == [plain(word).size]
+
+  // Besides any other keys, try each slip of one key.
+  var guesses = [other, word + other, word.reversed()].map(each => copy each)
+  for at in 0..word.size {
+    guesses.push(word[..at] + word[at + 1..])
+    for key in Key.all {
+      guesses.extend([word[..at] + [key] + word[at..], word[..at] + [key] + word[at + 1..]])
+    }
+  }
+
+  for guess in guesses {
+    expect (after_guess(secret, typed(guess)).stage is :solved) == (plain(guess) == plain(word))
+  }
+}

@@ -1,0 +1,28 @@
+// What must never happen to a guesser.
+part of round
+
+// The message solves its own round, whether it's typed as it's shown or with its brackets.
+pub proof fn the_message_is_right(written: Str) {
+  claim if message.parse(written) returns secret {
+    is_right(secret.text, secret) and is_right(written, secret)
+  }
+}
+
+// Nobody is told that a guess is wrong, and yet 100% close.
+pub proof fn a_miss_is_never_perfect(guess: Str, secret: Message) {
+  claim if closeness(guess, secret) returns some(100) { is_right(guess, secret) }
+
+  if message.parse(guess) returns said {
+    words_run_together(said.words)
+    lineup.free_from(lineup.run_together(said.words.map(word => word.sounds)), secret.sounds, 0)
+  }
+}
+
+proof fn words_run_together(words: [Word]) {
+  claim lineup.run_together(words.map(word => word.sounds)).map(each => each.sound)
+    == words.flat_map(word => word.sounds)
+}
+
+spec fn least_cost(guess: Message, secret: Message) -> Int {
+  lineup.least_cost(lineup.run_together(guess.words.map(word => word.sounds)), secret.sounds, 0, 0)
+}
