@@ -1,5 +1,9 @@
+import system { FakeDisk }
+import ./dictionary
 import ./message
 import ./player { Player, down, escape }
+
+with Fs, Disk, FileInfo, FileControl = FakeDisk.new()
 
 fn guessing(text: Str, names: Str) -> Player {
   var player = Player.new()
@@ -80,7 +84,7 @@ const tried_keys = [
   "s",
 ]
 
-// Only the warmth of a wrong guess may depend on the message, so no guess is entered here.
+// This one starts from the builder's screen, and enters no guess.
 test "two messages with the same pictures and blanks look alike until the end" (choices: List<u8>) {
   var first = proposal(), second = Player.new()
   tiles = tile.parse_all("well ewe bear-b knee") else panic("no such picture")
@@ -99,4 +103,108 @@ test "two messages with the same pictures and blanks look alike until the end" (
     _ = second.press(keys)
     expect first.frame().runs() == second.frame().runs()
   }
+}
+
+const stored: List<Text> = dictionary.words.keys().filter(word => not word.has('\''))
+
+// Two messages that have words of the same lengths, and may have nothing else in common.
+fn twins(picks: [(u16, u16)]) -> (Text, Text) {
+  var first = "", second = "“"
+  for (one, other) in picks {
+    word = stored[one % stored.size]
+    as_long = stored.filter(each => each.size == word.size)
+    first.add("{word} ")
+    second.add(as_long[other % as_long.size].upper_ascii())
+    second.add(if other % 3 == 0 { "[zh oy]-" } else { "’, " })
+  }
+
+  (first, second)
+}
+
+fn Player.round(self) -> Round? {
+  if @app.screen is :guessing(state) { state.round } else { none }
+}
+
+// The screen, with its colors, but without how close each miss was.
+fn Player.apart_from_warmth(edit self) -> List<List<Run>> {
+  var rows = @frame().runs()
+  for miss in @round()?.misses else [] {
+    percent = miss.closeness else continue
+    for edit row in rows {
+      for edit run in row {
+        run.text = run.text.replace("{warmth(percent)}, {percent}%".pad_end(16), "#".repeat(16))
+      }
+    }
+  }
+
+  rows
+}
+
+// A near guess is the first message with a stored word in place of one of its own.
+type Move = key(u8) | guess(u16) | near_guess(u8, u16) | type_message | erase_all
+type Moves = List<Move> where it.size <= 12
+type Picks = List<(u16, u16)> where 1 <= it.size <= 4
+type Tiles = List<Tile> where it.size <= 8
+
+fn Move.keys(self, secret: Str) -> Text {
+  match self {
+    :key(choice) => tried_keys[choice % tried_keys.size]
+    :guess(word) => "{stored[word % stored.size]}\r"
+    :near_guess(at, word) => {
+      var words = secret.words().map(each => "{each}")
+      words[at % words.size] = stored[word % stored.size]
+      "{words.join(" ")}\r"
+    }
+    :type_message => secret
+    :erase_all => "\x15"
+  }
+}
+
+test "any two messages with the same blanks look alike, but for how close each guess is" (
+  picks: Picks,
+  tiles: Tiles,
+  moves: Moves,
+  origin: Origin,
+) {
+  set_time_limit(120s)
+  (one, other) = twins(picks)
+  var players = [one, other].map(text => {
+    var player = Player.new()
+    secret = message.parse(text)
+    player.app.screen = :guessing(Guessing.new(Round.new(Strip { message: secret, tiles }), origin))
+    player
+  })
+
+  for move in [Move.erase_all, :near_guess(0, 1)] + moves {
+    keys = move.keys(one)
+    for edit player in players {
+      _ = player.press(keys)
+      if player.round()?.stage is some(:solved) { return }
+      if player.round()?.stage is some(:surrendered) {
+        expect keys == "y"
+        return
+      }
+    }
+
+    expect players[0].apart_from_warmth() == players[1].apart_from_warmth()
+  }
+}
+
+test "no editing key brings back what the builder typed, or an earlier friend" {
+  // Ctrl-U cuts a line, Ctrl-Y pastes it back, and Ctrl-_ undoes.
+  var player = Player.new()
+  _ = player.press("nwill you marry me\x15\x19\rwell ewe mare knee \rf")
+  recall = each("\x19", "\x1f", "\x1b[A", "\x10")
+  expect not player.press(recall).contains("marry")
+  expect player.press("will you marry me\x15\x19\r").contains("You got it")
+  _ = player.press(escape)
+  screen = player.press("f{recall}")
+  expect screen.contains("What does this say?") and not screen.contains("marry")
+}
+
+test "a friend can't leave for the builder's screen without giving up" {
+  var player = proposal()
+  _ = player.press(escape)
+  screen = player.press("l")
+  expect screen.contains("Give up, and see the message?") and not screen.contains("marry")
 }
