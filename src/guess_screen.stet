@@ -32,6 +32,10 @@ const misses_shown = 3
 const scroll_rows = 3
 
 pub fn show(edit state: Guessing, folder: Path) -> Screen? {
+  // The solution is drawn only once the round is over, and so is the builder's screen.
+  claim if old state.round.stage is :guessing { solution never called and Strip.judge never called }
+  claim if result is some(:workshop(_)) { state.round.stage is not :guessing }
+
   if state.round.answer() is some(strip) {
     solution(state.round, strip)
     return if ui.is_pressed(:escape) { leave(state, folder) } else { none }
@@ -69,6 +73,10 @@ pub fn show(edit state: Guessing, folder: Path) -> Screen? {
 // Returns true if the friend leaves with the round unfinished. That isn't offered when the way back
 // is to the workshop, which shows the message.
 fn give_up_dialog(edit state: Guessing) -> Bool {
+  claim before Round.surrender(_) {
+    last ui.is_pressed(key, _, _) returned true and key == :char('y')
+  }
+
   var is_leaving = false
   ui.dialog("give up", "Give up, and see the message?", () => {
     if state.origin is :workshop(_) {
