@@ -32,8 +32,7 @@ pub fn Problem.explain(self) -> Text {
 pub fn parse(written: Str) -> Message {
   var text = "", words = List<Word>(), rest = written
   while not rest.is_empty() {
-    (between, from_word) = unicode.split_prefix_where(rest, char => not is_word_start(char))
-    (run, after) = unicode.split_prefix_where(from_word, is_in_word)
+    (between, run, after) = next_word(rest)
     if between.has('[') or between.has(']') { fail Problem.bad_brackets }
 
     text.add("{between}{run}")
@@ -53,6 +52,24 @@ pub fn parse(written: Str) -> Message {
 
   spoken = Sounds.of(words.flat_map(word => word.sounds)) else fail Problem.no_words
   Message { written, text: text.trim(), words, sounds: spoken }
+}
+
+// Returns what's before the first word, that word, and what's after it.
+fn next_word(text: Str) -> (Str, Str, Str) {
+  claim never panics
+  claim terminates
+  claim result.0 + result.1 + result.2 == text
+  claim if result.1.is_empty() { result.2.is_empty() }
+  claim if result.1.chars.first() is some(char) { is_word_start(char) }
+  claim if result.2.chars.first() is some(char) { not is_in_word(char) }
+
+  // The library's loop has no claims, so these can't be proved.
+  tested claim every char in result.0.chars { not is_word_start(char) }
+  tested claim every char in result.1.chars { is_in_word(char) }
+
+  (between, from_word) = unicode.split_prefix_where(text, char => not is_word_start(char))
+  (run, after) = unicode.split_prefix_where(from_word, is_in_word)
+  (between, run, after)
 }
 
 // Keeps only the letters and digits, without their case or accents.
@@ -81,6 +98,8 @@ fn is_in_word(char: Char) -> Bool {
 }
 
 fn read_sounds(given: Str) -> Sounds {
+  claim if succeeds { sounds.are_named(result, given.lower_ascii()) }
+
   spoken = sounds.parse(given.lower_ascii()) catch e { fail Problem.unknown_sound(e.name) }
   Sounds.of(spoken) else fail Problem.bad_brackets
 }

@@ -124,8 +124,21 @@ pub proof fn cost_is_symmetric(first: Sound, second: Sound) {
 
 pub data UnknownSound { name: Text }
 
+pub spec fn is_name(name: [u8]) -> Bool {
+  any sound: Sound { sound.name == name }
+}
+
+// Whether these are the sounds that the text names, in its order.
+pub spec fn are_named(spoken: [Sound], written: [u8]) -> Bool {
+  spoken.size == written.word_list().size
+    and every at, sound in spoken { sound.name == written.word_list()[at] }
+}
+
 // Reads sounds with spaces between them, as in "w e l".
 pub fn parse(written: Str) -> List<Sound> {
+  claim if succeeds { are_named(result, written) }
+  claim succeeds == every name in written.word_list() { is_name(name) }
+
   var found = List<Sound>()
   for name in written.words() {
     found.push(Sound.from_name(name) else fail UnknownSound { name })
