@@ -1,4 +1,6 @@
 // A secret message, and how it's said. A word's sounds can be given after it: Sean[sh aw n].
+part message_proofs
+
 import unicode
 import ./dictionary
 import ./phonics
@@ -30,8 +32,21 @@ pub fn Problem.explain(self) -> Text {
 }
 
 pub fn parse(written: Str) -> Message {
+  claim if succeeds { result.written == written and has_good_brackets(written) }
+  claim if succeeds { result.text == without_brackets(written).trim() }
+  claim if succeeds {
+    result.words.size == typed_words(written).size
+      and every at, word in result.words { is_said_rightly(word, typed_words(written)[at]) }
+  }
+
   var text = "", words = List<Word>(), rest = written
   while not rest.is_empty() {
+    invariant has_good_brackets(written) == has_good_brackets(rest)
+    invariant without_brackets(written) == text + without_brackets(rest)
+    invariant words.size <= typed_words(written).size
+      and typed_words(written)[words.size..] == typed_words(rest)
+    invariant every at, word in words { is_said_rightly(word, typed_words(written)[at]) }
+
     (between, run, after) = next_word(rest)
     if between.has('[') or between.has(']') { fail Problem.bad_brackets }
 
@@ -39,8 +54,7 @@ pub fn parse(written: Str) -> Message {
     rest = after
     if run.is_empty() { break }
 
-    // An apostrophe at the end closes a quotation, or else isn't heard.
-    word = unicode.trim_where(run, is_apostrophe)
+    word = without_quotes(run)
     if after.strip_prefix("[") is some(opened) {
       (given, some(following)) = opened.cut(']') else fail Problem.bad_brackets
       words.push(Word { text: word, sounds: read_sounds(given), is_guessed: false })
@@ -70,6 +84,14 @@ fn next_word(text: Str) -> (Str, Str, Str) {
   (between, from_word) = unicode.split_prefix_where(text, char => not is_word_start(char))
   (run, after) = unicode.split_prefix_where(from_word, is_in_word)
   (between, run, after)
+}
+
+// An apostrophe at the end closes a quotation, or else isn't heard.
+fn without_quotes(run: Str) -> Str {
+  claim never panics
+  claim terminates
+
+  unicode.trim_where(run, is_apostrophe)
 }
 
 // Keeps only the letters and digits, without their case or accents.
@@ -104,18 +126,9 @@ fn read_sounds(given: Str) -> Sounds {
   Sounds.of(spoken) else fail Problem.bad_brackets
 }
 
-// Whether this is a stored word with its stored sounds, or that and an ending that can't change it.
-spec fn is_vouched_for(word: Str, spoken: [Sound]) -> Bool {
-  dictionary.words.get(word) == spoken
-    or ["s", "'s", "'ll", "'ve", "'d", "'m"].any(
-      ending => word.strip_suffix(ending) is some(base)
-        and dictionary.words.get(base) is some(stem)
-        and stem.size < spoken.size
-        and spoken[..stem.size] == stem
-    )
-}
-
 fn pronounce(text: Str) -> Word {
+  claim if succeeds { result.text == text }
+
   // A guess is always marked.
   claim if succeeds and not result.is_guessed { is_vouched_for(simplified(text), result.sounds) }
 

@@ -1,0 +1,67 @@
+// How a message is written, and what's promised of how its words are said.
+part of message
+
+// A word as it was typed, and what's in the brackets after it.
+spec data Typed { text: Str, given: Str? }
+
+// The words of a message, as far as its first bracket that's out of place.
+spec fn typed_words(written: Str) -> [Typed] {
+  decreases written.size
+
+  (between, run, after) = next_word(written)
+  if run.is_empty() or between.has('[') or between.has(']') { return [] }
+
+  text = without_quotes(run)
+  if not after.starts_with("[") { return [Typed { text, given: none }] + typed_words(after) }
+  end = after.find(']') else return []
+  [Typed { text, given: after[1..end] }] + typed_words(after[end + 1..])
+}
+
+// Every bracket is in a pair that comes right after a word.
+spec fn has_good_brackets(written: Str) -> Bool {
+  decreases written.size
+
+  (between, run, after) = next_word(written)
+  if between.has('[') or between.has(']') { return false }
+  if run.is_empty() { return true }
+  if not after.starts_with("[") { return has_good_brackets(after) }
+  after.find(']') is some(end) and has_good_brackets(after[end + 1..])
+}
+
+spec fn without_brackets(written: Str) -> [u8] {
+  decreases written.size
+
+  (between, run, after) = next_word(written)
+  if run.is_empty() { return between }
+  if after.starts_with("[") and after.find(']') is some(end) {
+    return between + run + without_brackets(after[end + 1..])
+  }
+
+  between + run + without_brackets(after)
+}
+
+// A word with brackets is said as they say, and a stored one as it's stored. Neither is marked. Any
+// other is marked, unless it's a stored word with a plain ending.
+spec fn is_said_rightly(word: Word, typed: Typed) -> Bool {
+  if word.text != typed.text { return false }
+  if typed.given is some(given) {
+    return sounds.are_named(word.sounds, given.lower_ascii()) and not word.is_guessed
+  }
+
+  if dictionary.words.get(simplified(word.text)) is some(stored) {
+    return word.sounds == stored and not word.is_guessed
+  }
+
+  word.is_guessed or is_vouched_for(simplified(word.text), word.sounds)
+}
+
+// Whether this is a stored word with its stored sounds, or that and an ending that can't change it.
+spec fn is_vouched_for(word: Str, spoken: [Sound]) -> Bool {
+  dictionary.words.get(word) == spoken
+    or ["s", "'s", "'ll", "'ve", "'d", "'m"].any(
+      ending => word.strip_suffix(ending) is some(base)
+        and dictionary.words.get(base) is some(stem)
+        and stem.size < spoken.size
+        and spoken[..stem.size] == stem
+    )
+}
