@@ -39,6 +39,13 @@ pub fn parse(written: Str) -> Message {
       and every at, word in result.words { is_said_rightly(word, typed_words(written)[at]) }
   }
 
+  // A message that can be said is never refused.
+  claim if has_good_brackets(written)
+      and typed_words(written).size > 0
+      and every typed in typed_words(written) { can_be_said(typed) } {
+    succeeds
+  }
+
   var text = "", words = List<Word>(), rest = written
   while not rest.is_empty() {
     invariant has_good_brackets(written) == has_good_brackets(rest)
@@ -90,6 +97,7 @@ fn next_word(text: Str) -> (Str, Str, Str) {
 fn without_quotes(run: Str) -> Str {
   claim never panics
   claim terminates
+  claim result.size <= run.size
 
   unicode.trim_where(run, is_apostrophe)
 }
@@ -120,6 +128,7 @@ fn is_in_word(char: Char) -> Bool {
 }
 
 fn read_sounds(given: Str) -> Sounds {
+  claim succeeds == names_sounds(given)
   claim if succeeds { sounds.are_named(result, given.lower_ascii()) }
 
   spoken = sounds.parse(given.lower_ascii()) catch e { fail Problem.unknown_sound(e.name) }
@@ -128,6 +137,7 @@ fn read_sounds(given: Str) -> Sounds {
 
 fn pronounce(text: Str) -> Word {
   claim if succeeds { result.text == text }
+  claim if is_a_to_z(letters(text)) { succeeds }
 
   // A guess is always marked.
   claim if succeeds and not result.is_guessed { is_vouched_for(simplified(text), result.sounds) }

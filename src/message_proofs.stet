@@ -7,6 +7,7 @@ spec data Typed { text: Str, given: Str? }
 // The words of a message, as far as its first bracket that's out of place.
 spec fn typed_words(written: Str) -> [Typed] {
   decreases written.size
+  claim every typed in result { typed.text.size <= written.size }
 
   (between, run, after) = next_word(written)
   if run.is_empty() or between.has('[') or between.has(']') { return [] }
@@ -38,6 +39,19 @@ spec fn without_brackets(written: Str) -> [u8] {
   }
 
   between + run + without_brackets(after)
+}
+
+spec fn can_be_said(typed: Typed) -> Bool {
+  if typed.given is some(given) { names_sounds(given) } else { is_a_to_z(letters(typed.text)) }
+}
+
+spec fn names_sounds(given: Str) -> Bool {
+  names = given.lower_ascii().word_list()
+  names.size > 0 and every name in names { sounds.is_name(name) }
+}
+
+spec fn is_a_to_z(word: [u8]) -> Bool {
+  every letter in word { letter is 'a'..='z' }
 }
 
 // A word with brackets is said as they say, and a stored one as it's stored. Neither is marked. Any
