@@ -84,10 +84,6 @@ fn next_word(text: Str) -> (Str, Str, Str) {
   claim if result.1.chars.first() is some(char) { is_word_start(char) }
   claim if result.2.chars.first() is some(char) { not is_in_word(char) }
 
-  // The library's loop has no claims, so these can't be proved.
-  tested claim every char in result.0.chars { not is_word_start(char) }
-  tested claim every char in result.1.chars { is_in_word(char) }
-
   (between, from_word) = unicode.split_prefix_where(text, char => not is_word_start(char))
   (run, after) = unicode.split_prefix_where(from_word, is_in_word)
   (between, run, after)

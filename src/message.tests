@@ -194,3 +194,38 @@ test "no letter vanishes when it's simplified" {
     }
   }
 }
+
+// The proofs of `parse` share these two steps with it: finding a word, and simplifying it.
+test "splitting off a word skips no letter, and takes nothing that isn't part of one" (text: Text) {
+  (between, run, _) = next_word("{each("", "'- ", "é’")}{text}")
+  expect between.chars.all(char => not is_word_start(char)) and run.chars.all(is_in_word)
+}
+
+type Piece { word: u16, is_shouted: Bool, is_accented: Bool, given: Sounds?, separator: u8 }
+type Pieces = List<Piece> where 1 <= it.size <= 6
+
+const separators = [" ", ", ", "-", "' '", "’ ", "… ", "\u{a0}", "\n", "_", " 🙂 ", "\" ("]
+
+test "a message that's put together from words comes apart into those words" (pieces: Pieces) {
+  stored = dictionary.words.keys()
+  var written = "'", shown = "'", expected = List<Word>()
+  for piece in pieces {
+    plain = stored[piece.word % stored.size]
+    var text = if piece.is_accented {
+      plain.replace("e", "é").replace("o", "o\u{308}").replace("'", "’")
+    } else {
+      plain
+    }
+
+    if piece.is_shouted { text = unicode.upper(text) }
+
+    brackets = if piece.given is some(given) { "[{sounds.spell(given)}]" } else { "" }
+    separator = separators[piece.separator % separators.size]
+    written.add("{text}{brackets}{separator}")
+    shown.add("{text}{separator}")
+    spoken = piece.given else Sounds.of(dictionary.words[plain]) else panic("no sounds")
+    expected.push(Word { text, sounds: spoken, is_guessed: false })
+  }
+
+  expect parse(written).words == expected and parse(written).text == shown.trim()
+}
