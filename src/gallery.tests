@@ -30,3 +30,13 @@ test "every sound, or a close one, is left when one sound is taken from some pic
       and picture.sounds.any(sound => sounds.likeness(sound, wanted) is :same | :close)
   })
 }
+
+// A saved file has a picture's name, and the position of the sound that's taken from it. So add a
+// line for each new picture, and never change or remove one.
+const released: [u8] = embed "golden/pictures.txt"
+
+test "every picture keeps the name and the sounds that saved strips rely on" {
+  lines = (released.utf8() else panic("it isn't UTF-8")).lines()
+  expect pictures.map(picture => "{picture.name}={sounds.spell(picture.sounds)}")
+    == lines.map(line => "{line}")
+}
