@@ -39,3 +39,11 @@ test "strips that are saved at the same time are all kept, whatever fails" {
     if were_saved[at] { expect saved_messages().has(text) }
   }
 }
+
+// The test above would pass if saves that met each other just failed.
+test "with nothing failing, saves at the same time all succeed, each under the name that it gives" {
+  texts: List<Text> = ["one", "two", "three"]
+  paths = simulate(only: [], () => tasks.map(texts, text => save("strips", saying(text))))
+  expect names("strips") == ["strip-1.txt", "strip-2.txt", "strip-3.txt"]
+  for at, text in texts { expect open(paths[at]) == saying(text) }
+}

@@ -81,3 +81,18 @@ test "an older postcard is judged by how its message is said today" {
   round.guess("soul mates")
   expect round.stage is :solved
 }
+
+test "above its seal, a postcard is the same for any message" (tiles: List<Tile>, ending: Text) {
+  secret = message.parse("Sean[sh aw n] {ending}") catch _ { message.parse("no") }
+  open_parts = [secret, proposal().message].map(
+    each => "{write(Strip { message: each, tiles }).cut_text(seal).0}"
+  )
+  expect open_parts[0] == open_parts[1]
+}
+
+test "every picture reads back, whole or with any sound taken away" {
+  for picture in 0..pictures.size {
+    made = Strip { ..proposal(), tiles: [Tile { picture }] + tile.subtractions(picture) }
+    expect read(write(made)) == made
+  }
+}
