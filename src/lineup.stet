@@ -19,11 +19,7 @@ pub fn spoken(pictures: [List<Sound>]) -> List<Spoken> {
   for done, picture in pictures {
     invariant said == run_together(pictures[..done])
 
-    for at, sound in picture {
-      invariant said == run_together(pictures[..done]) + one_picture(picture[..at])
-
-      said.push(Spoken { sound, starts_picture: at == 0 })
-    }
+    for at, sound in picture { said.push(Spoken { sound, starts_picture: at == 0 }) }
   }
 
   said

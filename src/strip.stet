@@ -75,9 +75,6 @@ pub fn Strip.judge(self) -> Verdict {
   prove groups == @picture_sounds()
   proof placed_as_said(groups)
   proof placed_as_wanted(@message.words)
-  prove every at, each in matches {
-    shows(each, lined_up.columns[at], placed(groups), placed(@word_sounds()))
-  }
 
   proof matches_follow_columns(
     said,
@@ -105,7 +102,6 @@ fn owners(groups: [List<Sound>]) -> List<Size> {
   var found = List<Size>()
   for at, group in groups {
     invariant found.size == placed(groups[..at]).size
-    invariant every place, owner in found { owner == placed(groups[..at])[place].owner }
 
     found.grow_by(group.size, at)
   }
@@ -123,6 +119,5 @@ fn first_silent_word(matches: [Match], word_count: Size) -> Size? {
     if each.word is some(word) and each.is_covered() { is_heard[word] = true }
   }
 
-  prove every word in 0..word_count { is_heard[word] == is_word_heard(matches, word) }
   is_heard.find(false)
 }

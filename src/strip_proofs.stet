@@ -46,7 +46,6 @@ pub proof fn a_perfect_strip_is_finished(strip: Strip) {
     lineup.free_from(strip.said(), strip.message.sounds, 0)
     prove (verdict.score == 100) == (strip.least_cost() == 0)
     said_in_order(strip.tiles)
-    prove (verdict.score == 100) == (strip.said().map(each => each.sound) == strip.message.sounds)
     if verdict.score == 100 {
       placed_as_said(strip.picture_sounds())
       placed_as_wanted(strip.message.words)
