@@ -25,6 +25,13 @@ test "Ctrl-C isn't a success" {
   expect main() == 130
 }
 
+test "Ctrl-C leaves a finished strip at once, and doesn't save it" {
+  run_as_written()
+  Stdin.after(1s, "nI see you\reye sea ewe \r")
+  Stdin.after(2s, "\x03")
+  expect main() == 130 and Stdout.out.contains("Picture perfect!") and Fs.files.is_empty()
+}
+
 test "the terminal is put back after SIGTERM" {
   run_as_written()  // If the signal were lost, the program would rightly keep running.
   Signals.after(1s, :term)

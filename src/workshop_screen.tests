@@ -84,6 +84,12 @@ test "a save that fails says so, keeps the strip, and can be tried again" {
   expect player.press("ns").contains("Saved as strips/strip-1.txt")
 }
 
+test "a finished strip that isn't saved is thrown away only after y" {
+  var player = proposing()
+  expect player.press("well ewe mare knee \rm\rmsf").contains("Throw away this strip?")
+  expect player.press("y").contains("Make a new strip") and album.names("strips").is_empty()
+}
+
 test "Enter doesn't finish a strip that scores well but leaves out a word" {
   var player = Player.new()
   expect player.press("nI would not see you\reye wood sea ewe \r").contains("Picture:")
