@@ -38,29 +38,54 @@ The game has a list of about 1,600 words in American English. Spelling can't set
 To correct any word, give its sounds in brackets: `Sean[sh aw n]`.
 
 ## What's proved
-- When sounds are lined up, each sound of the message and of the pictures has exactly one column, so none is covered twice or lost. No other line-up costs less, and it scores 100% just when the sounds are the same.
-- A sound that's listed as similar always costs less than an unrelated one, and only the right sound is free or marked exact.
-- A round of guessing gives out its message only once it's solved or surrendered. A guess solves it just when the game's test of a guess says so.
-- When a word without brackets is pronounced, a stored one gets exactly its stored sounds and no mark. Any other is marked as a guess, unless it's a stored word with s, 's, 'll, 've, 'd or 'm and starts with that word's sounds.
+Each proof is about the calls that return. That the game doesn't crash is only tested.
+
+**Judging a strip**
+- A strip is judged by its pictures' stored sounds, less any that are subtracted, and the sounds of its message's words. The verdict has each of those once, in order, and in its own picture or word, so none is covered twice or lost.
+- No other line-up costs less than the verdict's, and the score follows from that cost as NOTES.md says. It's 100% just when the sounds are the same.
+- Only the right sound is free or marked exact, and a sound that's listed as similar always costs less than an unrelated one. That holds for a whole line-up too: where a sound is lined up with an unrelated one, saying a similar one there lowers the total. The score is rounded, so it may not rise, but it never falls.
+- A strip counts as finished just when it scores 70% and covers a sound of every word. One with exactly the right sounds always does, and one with a word that no picture sounds at all like never does.
+
+These stop at the verdict. Drawing it, and that the builder's screen goes by it, are only tested.
+
+**Guessing**
+- A guess solves a round just when it has the message's letters or exactly its sounds, so the message itself always does. Picking out a text's letters and digits, without their case and accents, is only tested.
+- A round gives out its message only once it's solved or surrendered. Until then it gives the pictures, each word's number of letters, and for each wrong guess, that guess and the score that its sounds would get. That's never 100%.
+- The guessing screen draws the solution, or goes back to the builder's screen, only once the round is over. The only way to surrender is `y` in its dialog.
+
+These stop short of what's on the terminal, which is only tested.
+
+**Saying a message**
+- A word with sounds in brackets gets exactly those, and a stored word without brackets gets exactly its stored sounds. Neither is marked. Any other is marked as a guess, unless it's a stored word with s, 's, 'll, 've, 'd or 'm and starts with that word's sounds.
+- The message that's shown is what was typed, less its brackets, what's in them and any space at its ends.
+- A message is accepted if it has a word, its brackets are in place and name real sounds, and its other words are in the letters a to z. One with a misplaced bracket is refused.
+
+These take it as given where a word begins and ends, and how its case and accents are dropped. Those are only tested, and so is showing the `?`.
+
+**Saving**
 - The only calls that change files are those that make a folder or create a file under a free name, so saving never overwrites one.
 
-## What's only tested
+## What else is only tested
 - The pronunciations, and which sounds are listed as similar. Both were written by hand.
-- Splitting a message into words, dropping their case and accents, using the sounds in brackets and showing the `?`.
+- That the costs are the numbers in NOTES.md, and which of two equally cheap line-ups is chosen.
 - The sounds of endings and of marked words, and that a long vowel in the spelling is said long.
-- Getting the sounds from the pictures and the message, and drawing their line-up.
-- The test of a guess.
-- That the guessing screen and a saved file don't give the message away. The screen is compared for two different messages.
-- That a saved strip comes back as it was, even with failing disks and several saves at once.
+- That the guessing screen doesn't give the message away. It's compared for generated pairs of messages with words of the same lengths, as keys are pressed and guesses entered, and may differ only in how close each guess is.
+- That a saved file looks the same above its seal, whatever the message.
+- That a saved strip comes back as it was, even with failing disks and several saves at once, and that every picture keeps its name and sounds.
 - The screens and keys, and a message of 400 words. Nothing limits the length, but at 2,000 words a key takes about a second.
+
+## What's checked as it runs
+- That every word has a sound, and that a subtraction names one of its picture's sounds and leaves another. A saved file that breaks either rule is refused.
 
 ## Where things are
 | In src/ | What it has |
 |-|-|
-| sounds, lineup, lineup_proofs | the sounds, their costs and the line-up |
+| sounds, lineup | the sounds, their costs and the line-up |
 | gallery, gallery/, tile | the pictures, and subtraction |
 | message, dictionary, words.txt, phonics | how a message is said |
 | strip, draft, ideas | judging and building a strip |
 | round | guessing, and keeping the message secret |
 | postcard, album, samples | saved strips, and built-in ones |
+| *_proofs | the terms that the claims use, and the lemmas |
+| golden/pictures.txt | what saved strips rely on, which needs a line for each new picture |
 | main, app, view, *_screen, strip_view, cards, widgets | the screens |
