@@ -38,3 +38,9 @@ test "the pictures are kept while the message is changed, and thrown away only a
   _ = player.press(escape)
   expect player.press("y").contains("Make a new strip")
 }
+
+test "a marked word shows at the end of a message that doesn't fit" {
+  var player = Player.new()
+  screen = player.press("n{"will you marry me ".repeat(16)}Kate").replace("\u{a0}", " ")
+  expect screen.contains("Kate k ay t ?") and screen.contains("so check it")
+}

@@ -208,3 +208,18 @@ test "a friend can't leave for the builder's screen without giving up" {
   screen = player.press("l")
   expect screen.contains("Give up, and see the message?") and not screen.contains("marry")
 }
+
+test "a message of 400 words leaves room for its pictures, before the round is over and after" {
+  var player = Player.new()
+  made = Strip {
+    message: message.parse("{"will you marry me ".repeat(99)}will you marry Kate"),
+    tiles: tile.parse_all("well ewe mare knee ".repeat(100)) else panic("no such picture"),
+  }
+
+  player.app.screen = :guessing(Guessing.new(Round.new(made), :home))
+  expect player.press("").contains("[#_#_#_#]")
+  _ = player.press(escape)
+  _ = player.press("y")
+  screen = player.press(down.repeat(15))
+  expect screen.contains("marry Kate”") and screen.contains("[#_#_#_#]")
+}
