@@ -5,7 +5,9 @@ import ./app { App }
 import ./view
 
 pub const escape = "\x1b"
+pub const up = "\x1b[A"
 pub const down = "\x1b[B"
+pub const page_down = "\x1b[6~"
 pub const left = "\x1b[D"
 pub const backspace = "\x7f"
 pub const right = "\x1b[C"

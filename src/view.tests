@@ -1,5 +1,14 @@
 import system { FakeDisk }
-import ./player { Player, down, escape, left, right }
+import ./compose_screen { Compose }
+import ./dictionary
+import ./gallery
+import ./guess_screen { Guessing }
+import ./message
+import ./player { Player, down, escape, left, page_down, right, up }
+import ./round { Round }
+import ./sounds
+import ./strip { Strip }
+import ./tile { Tile }
 
 with Fs, Disk, FileInfo, FileControl = FakeDisk.new()
 
@@ -47,4 +56,87 @@ test "no keys and no size of screen make the game panic" (steps: List<Step>) {
 
     expect player.frame() succeeds
   }
+}
+
+const stored: List<Text> = dictionary.words.keys().filter(word => not word.has('\''))
+
+// The rows of the screen, as a key is pressed until it changes nothing.
+fn Player.scroll(edit self, key: Str) -> List<List<Text>> {
+  var screens = [@press("")].map(each => copy each)
+  loop {
+    next = @press(key)
+    if next == screens[screens.size - 1] { break }
+    screens.push(next)
+  }
+
+  screens.map(screen => screen.replace("┃", "").lines().map(line => "{line.trim()}"))
+}
+
+// The words of the rows that are wanted, with each row counted where it's first seen.
+fn words_seen(screens: [List<Text>], is_wanted: fn(Str) -> Bool) -> List<Text> {
+  rows = Set.of(screens.flat_map(rows => rows.filter(row => is_wanted(row)))).keys()
+  rows.flat_map(row => row.words().map(word => "{word}"))
+}
+
+fn shows_whole(screens: [List<Text>], shown: Tile) -> Bool {
+  art = gallery.pictures[shown.picture].art
+  screens.any(rows => art.all(line => rows.any(row => row.contains(line.trim()))))
+}
+
+const blank_letters = ascii_set("_ ")
+
+fn is_blanks(row: Str) -> Bool { row.trim_chars(blank_letters).is_empty() }
+
+fn is_message(row: Str) -> Bool {
+  row.trim_prefix("“").trim_suffix("”").bytes.all(letter => letter is 'A'..='Z' | ' ')
+}
+
+type Extra = u8 where it <= 40
+type Sizes { seed: u16, extra_words: Extra, extra_columns: Extra, extra_rows: Extra }
+
+fn Sizes.player(self) -> Player { Player.new((80 + @extra_columns, 24 + @extra_rows)) }
+
+// No word comes twice, and they're in capitals, as nothing else on a screen is.
+fn Sizes.strip(self, least_words: Size) -> Strip {
+  count = least_words + @extra_words
+  words = List.filled_by(count, at => stored[(@seed + at * 3) % stored.size].upper_ascii())
+  Strip {
+    message: message.parse("{words.join(" ")} KATE"),
+    tiles: tile.parse_all("well {"eye ".repeat(count / 10)}sea") else panic("no such picture"),
+  }
+}
+
+test "however long a message is, its builder can see every word's sounds and mark" (sizes: Sizes) {
+  set_time_limit(120s)
+  secret = sizes.strip(each(1, 50, 150, 400)).message
+  var player = sizes.player()
+  player.app.screen = :compose(Compose { written: secret.written })
+  _ = player.scroll(up)
+  said = words_seen(player.scroll(down), row => row.contains("\u{a0}"))
+  expected = secret.words.map(word => "{word.text} {sounds.spell(word.sounds)}")
+  expect said.join(" ").replace("\u{a0}", " ") == "{expected.join(" ")} ?"
+}
+
+test "however long a message is, a guesser can see every picture and blank" (sizes: Sizes) {
+  set_time_limit(120s)
+  made = sizes.strip(each(1, 50, 150, 400))
+  var player = sizes.player()
+  player.app.screen = :guessing(Guessing.new(Round.new(made), :home))
+  screens = player.scroll(down)
+  expect made.tiles.all(each => shows_whole(screens, each))
+  expect words_seen(screens, is_blanks)
+    == made.message.words.map(word => "_".repeat(word.text.size))
+}
+
+test "however long a message is, its solution has all of it, and every picture" (sizes: Sizes) {
+  set_time_limit(120s)
+  made = sizes.strip(each(1, 50, 150, 400))
+  var player = sizes.player(), round = Round.new(made)
+  round.guess(made.message.text)
+  player.app.screen = :guessing(Guessing.new(round, :home))
+
+  // This goes a page at a time, so a picture may be split between two.
+  rows = player.scroll(page_down).flat_map(screen => screen)
+  expect words_seen([rows], is_message).join(" ") == "“{made.message.text}”"
+  expect made.tiles.all(each => shows_whole([rows], each))
 }
