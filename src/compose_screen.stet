@@ -50,7 +50,12 @@ pub fn show(edit state: Compose) -> Screen? {
 
     ui.text("To change how a word is said, put its sounds in brackets: Sean[sh aw n]", style: muted)
     ui.column(() => widgets.sound_key())
-    widgets.keys([("Enter", "choose the pictures"), ("Tab", "suggest a message"), ("Esc", "back")])
+    widgets.keys([
+      ("Enter", "choose the pictures"),
+      ("Tab", "suggest a message"),
+      ("↑↓", "scroll"),
+      ("Esc", "back"),
+    ])
   })
 
   if ui.is_pressed(:escape) {
@@ -79,7 +84,21 @@ fn pronunciation(parsed: Message) {
     })
   }
 
-  ui.styled_text(runs)
+  ui.with_size(height: :fit, (columns, _) => {
+    // The last column is for the scroll bar. The list stays at its end, where the typing is.
+    rows = tui.wrap(runs, max(columns - 1, 1))
+    ui.scroll_list(
+      "sounds",
+      rows.size,
+      follows_end: true,
+      takes_focus: false,
+      height: :fit,
+      at => ui.styled_text(rows[at], wraps: false),
+    )
+  })
+
+  if ui.is_pressed(:up) { ui.scroll_by("sounds", -1) }
+  if ui.is_pressed(:down) { ui.scroll_by("sounds", 1) }
   if parsed.words.any(word => word.is_guessed) {
     ui.text("A word with ? was sounded out from its spelling, so check it.", style: warning)
   }

@@ -49,10 +49,7 @@ pub fn show(edit state: Guessing, folder: Path) -> Screen? {
 
   ui.column(height: :fill, gap: 1, () => {
     widgets.title("What does this say?", "Name the pictures out loud")
-    picture_rows(state.round.tiles, state.shows_clues)
-    blanks = state.round.blanks.map(count => "_".repeat(count)).join("  ")
-    ui.text(blanks, style: Style { bold: true }, align: :center)
-
+    puzzle(state.round, state.shows_clues)
     if widgets.input("guess", edit state.typed, "type your guess") {
       state.round.guess(replace(edit state.typed, ""))
     }
@@ -101,19 +98,37 @@ fn leave(state: Guessing, folder: Path) -> Screen? {
   }
 }
 
+// The blanks stay in view below the pictures. If they would crowd those out, they scroll with them.
+fn puzzle(round: Round, shows_clues: Bool) {
+  blanks = round.blanks.map(count => "_".repeat(count)).join("  ")
+  ui.with_size((columns, rows) => ui.column(height: :fill, gap: 1, () => {
+    if tui.wrap([Run { text: blanks }], columns).size <= rows / 3 {
+      picture_rows(round.tiles, shows_clues)
+      widgets.headline(blanks)
+    } else {
+      picture_rows(round.tiles, shows_clues, below: blanks)
+    }
+  }))
+}
+
 // A picture's name could be a word of the message, so this shows a clue in its place.
-pub fn picture_rows(tiles: [Tile], shows_clues: Bool) {
+pub fn picture_rows(tiles: [Tile], shows_clues: Bool, below: Str? = none) {
   ui.with_size((columns, _) => {
     // Two columns are for the scroll bar and the gap before the first picture.
     rows = tiles.chunks(max((columns - 2) / (clue_columns + 1), 1)).list()
-    ui.scroll_list("pictures", rows.size, takes_focus: false, at => ui.row(gap: 1, () => {
-      ui.spacer()
-      for each in rows[at] {
-        ui.column(width: :fixed(clue_columns), () => card(each, shows_clues))
-      }
+    count = if below is none { rows.size } else { rows.size + 1 }
+    ui.scroll_list("pictures", count, takes_focus: false, at => {
+      if at == rows.size and below is some(text) { return widgets.headline(text) }
 
-      ui.spacer()
-    }))
+      ui.row(gap: 1, () => {
+        ui.spacer()
+        for each in rows[at] {
+          ui.column(width: :fixed(clue_columns), () => card(each, shows_clues))
+        }
+
+        ui.spacer()
+      })
+    })
   })
 }
 
@@ -157,8 +172,7 @@ fn solution(round: Round, strip: Strip) {
       ui.label("Here's what it says.", style: warning)
     }
 
-    ui.text("“{strip.message.text}”", style: Style { bold: true }, align: :center)
-    strip_view.whole(strip, strip.judge())
+    strip_view.whole(strip, strip.judge(), above: "“{strip.message.text}”")
     strip_view.legend()
     widgets.keys([("↑↓", "scroll"), ("Esc", "back")])
   })

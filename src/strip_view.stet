@@ -98,12 +98,17 @@ pub fn around(strip: Strip, verdict: Verdict, focus: Focus) {
   })
 }
 
-// Draws the whole strip, which scrolls if it doesn't fit.
-pub fn whole(strip: Strip, verdict: Verdict) {
+// Draws the whole strip, which scrolls if it doesn't fit. Any text above it scrolls too.
+pub fn whole(strip: Strip, verdict: Verdict, above: Str? = none) {
   ui.with_size((columns, _) => {
     // The last column is for the scroll bar.
     all = bands(verdict, max(columns - 1, 0))
     ui.scroll_list("strip", all.size, at => {
+      if at == 0 and above is some(text) {
+        widgets.headline(text)
+        ui.label("")
+      }
+
       ui.canvas(
         height: :fixed(band_rows + 1),
         (edit frame) => draw_band(edit frame, 0, strip, all[at], none),

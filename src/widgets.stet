@@ -30,6 +30,8 @@ pub fn title(name: Str, detail: Str = "") {
   })
 }
 
+pub fn headline(text: Str) { ui.text(text, style: Style { bold: true }, align: :center) }
+
 // One line of keys, each with what it does.
 pub fn keys(entries: [(Str, Str)]) {
   var runs = List<Run>()
