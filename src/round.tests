@@ -129,3 +129,18 @@ test "a word that no guess sounds like is solved by its letters and digits, and 
     expect (after_guess(secret, typed(guess)).stage is :solved) == (plain(guess) == plain(word))
   }
 }
+
+test "a word of the message is heard as the message says it, when another is only right by its sound" {
+  (secret, guess) = each(
+    ("Sean[sh aw n], you're mine", "Sean, your mine"),
+    ("Sean[sh aw n] is 8[ay t]", "Sean is eight"),
+    ("see you at 8[ay t]", "sea ewe at 8"),
+    ("I don't love you too", "I dont love you two"),
+  )
+  expect after_guess(secret, guess).stage is :solved
+}
+
+test "a word that's right counts toward how close a miss is" {
+  expect after_guess("see you at 8[ay t]", "see me at 8").misses[0].closeness == 71
+  expect after_guess("see you at eight", "see me at eight").misses[0].closeness == 71
+}
