@@ -1,5 +1,6 @@
 import unicode
 import ./dictionary
+import ./sounds
 
 fn after_guess(secret: Str, guess: Str) -> Round {
   var round = Round.new(Strip { message: message.parse(secret) })
@@ -143,4 +144,43 @@ test "a word of the message is heard as the message says it, when another is onl
 test "a word that's right counts toward how close a miss is" {
   expect after_guess("see you at 8[ay t]", "see me at 8").misses[0].closeness == 71
   expect after_guess("see you at eight", "see me at eight").misses[0].closeness == 71
+}
+
+// Some of these are said in a way that a guesser's spelling alone wouldn't give.
+const mixed_words = [
+  "Sean[sh aw n]",
+  "8[ay t]",
+  "猫[k a t]",
+  "read[r e d]",
+  "don't",
+  "I'll",
+  "Kate",
+  "you're",
+  "two",
+]
+
+type Typing = as_shown | letters_only | by_sound
+type Typings = List<(u8, Typing)> where 1 <= it.size <= 5
+
+fn Typing.of(self, word: Word) -> Text {
+  match self {
+    :as_shown => word.text
+    :letters_only => unicode.upper(word.text).replace("'", "")
+    :by_sound => "zz[{sounds.spell(word.sounds)}]"
+  }
+}
+
+test "each word can be right by its letters or by its sounds, and either way is as close" (
+  typings: Typings,
+) {
+  secret = typings.map(((pick, _)) => mixed_words[pick % mixed_words.size]).join(" ")
+  words = message.parse(secret).words
+  guess = List.filled_by(words.size, at => typings[at].1.of(words[at])).join(" ")
+  expect after_guess(secret, guess).stage is :solved
+
+  // With a word missing, it's a miss that's as close as the message's own sounds would be.
+  longer = "{secret} please"
+  expect after_guess(longer, guess).stage is :guessing
+  expect after_guess(longer, guess).misses[0].closeness
+    == after_guess(longer, secret).misses[0].closeness
 }
