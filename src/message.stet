@@ -31,12 +31,33 @@ pub fn Problem.explain(self) -> Text {
   }
 }
 
-pub fn parse(written: Str) -> Message {
+// The sounds of some words, by their `spelling`.
+pub type Vocabulary = Map<Text, Sounds>
+
+// How the message says its words. One that it says in two ways is left out.
+pub fn Message.vocabulary(self) -> Vocabulary {
+  claim every key, spoken in result {
+    any word in @words { spelling(word.text) == key and word.sounds == spoken }
+  }
+
+  var found = Vocabulary(), in_doubt = Set<Text>()
+  for word in @words {
+    key = spelling(word.text)
+    if found.get(key) is some(earlier) and earlier != word.sounds { in_doubt.add(key) }
+    found[key] = word.sounds
+  }
+
+  found.retain((key, _) => not in_doubt.has(key))
+  found
+}
+
+// A word that's `known` is said that way, unless it has brackets.
+pub fn parse(written: Str, known: Vocabulary = Map()) -> Message {
   claim if succeeds { result.written == written and has_good_brackets(written) }
   claim if succeeds { result.text == without_brackets(written).trim() }
   claim if succeeds {
     result.words.size == typed_words(written).size
-      and every at, word in result.words { is_said_rightly(word, typed_words(written)[at]) }
+      and every at, word in result.words { is_said_rightly(word, typed_words(written)[at], known) }
   }
 
   // A message that can be said is never refused.
@@ -52,7 +73,7 @@ pub fn parse(written: Str) -> Message {
     invariant without_brackets(written) == text + without_brackets(rest)
     invariant words.size <= typed_words(written).size
       and typed_words(written)[words.size..] == typed_words(rest)
-    invariant every at, word in words { is_said_rightly(word, typed_words(written)[at]) }
+    invariant every at, word in words { is_said_rightly(word, typed_words(written)[at], known) }
 
     (between, run, after) = next_word(rest)
     if between.has('[') or between.has(']') { fail Problem.bad_brackets }
@@ -66,6 +87,8 @@ pub fn parse(written: Str) -> Message {
       (given, some(following)) = opened.cut(']') else fail Problem.bad_brackets
       words.push(Word { text: word, sounds: read_sounds(given), is_guessed: false })
       rest = following
+    } else if known.get(spelling(word)) is some(given) {
+      words.push(Word { text: word, sounds: given, is_guessed: false })
     } else {
       words.push(pronounce(word))
     }

@@ -54,12 +54,16 @@ spec fn is_a_to_z(word: [u8]) -> Bool {
   every letter in word { letter is 'a'..='z' }
 }
 
-// A word with brackets is said as they say, and a stored one as it's stored. Neither is marked. Any
-// other is marked, unless it's a stored word with a plain ending.
-spec fn is_said_rightly(word: Word, typed: Typed) -> Bool {
+// A word with brackets is said as they say, a known one as it's known, and a stored one as it's
+// stored. None is marked. Any other is marked, unless it's a stored word with a plain ending.
+spec fn is_said_rightly(word: Word, typed: Typed, known: Vocabulary) -> Bool {
   if word.text != typed.text { return false }
   if typed.given is some(given) {
     return sounds.are_named(word.sounds, given.lower_ascii()) and not word.is_guessed
+  }
+
+  if known.get(spelling(word.text)) is some(given) {
+    return word.sounds == given and not word.is_guessed
   }
 
   if dictionary.words.get(simplified(word.text)) is some(stored) {

@@ -3,7 +3,7 @@
 part round_proofs
 
 import ./lineup
-import ./message { Message, Word }
+import ./message { Message, Vocabulary, Word }
 import ./strip { Strip }
 import ./tile { Tile }
 
@@ -71,28 +71,31 @@ pub fn Round.surrender(edit self) {
   if @stage is :guessing { @stage = :surrendered }
 }
 
-// The letters count as well as the sounds, since a word may have been given sounds in brackets.
+// The letters count as well as the sounds, since a word may have been given sounds in brackets. A
+// word of the message can be meant as the message says it, or as it's usually said.
 fn is_right(guess: Str, secret: Message) -> Bool {
   claim result
     == (message.spelling(guess) == message.spelling(secret.text)
-      or message.parse(guess) returns said and said.sounds == secret.sounds)
+      or message.parse(guess) returns plainly and plainly.sounds == secret.sounds
+      or message.parse(guess, secret.vocabulary()) returns said and said.sounds == secret.sounds)
 
-  if message.spelling(guess) == message.spelling(secret.text) { return true }
-  heard(guess) is some(said) and said.sounds == secret.sounds
+  message.spelling(guess) == message.spelling(secret.text)
+    or heard(guess, Map())?.sounds == secret.sounds
+    or heard(guess, secret.vocabulary())?.sounds == secret.sounds
 }
 
 fn closeness(guess: Str, secret: Message) -> Int? {
   // It's the score that the guess's words would get if they were pictures.
-  claim if message.parse(guess) returns said {
+  claim if message.parse(guess, secret.vocabulary()) returns said {
     result == lineup.percent(least_cost(said, secret), secret.sounds.size)
   } else {
     result is none
   }
 
-  said = lineup.spoken((try heard(guess)).words.map(word => word.sounds))
+  said = lineup.spoken((try heard(guess, secret.vocabulary())).words.map(word => word.sounds))
   lineup.score(lineup.line_up(said, secret.sounds).cost, secret.sounds.size)
 }
 
-fn heard(guess: Str) -> Message? {
-  message.parse(guess) catch _ { return none }
+fn heard(guess: Str, known: Vocabulary) -> Message? {
+  message.parse(guess, known) catch _ { return none }
 }

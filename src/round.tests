@@ -184,3 +184,17 @@ test "each word can be right by its letters or by its sounds, and either way is 
   expect after_guess(longer, guess).misses[0].closeness
     == after_guess(longer, secret).misses[0].closeness
 }
+
+test "a word that the message says in its own way can still be meant in the usual one" {
+  expect after_guess("read[r e d] the reed", "red the read").stage is :solved
+}
+
+test "a word that the message says in two ways is heard in the usual one" {
+  expect after_guess("we'll do well today", "we'll do well").misses[0].closeness
+    == after_guess("wheel do well today", "wheel do well").misses[0].closeness
+}
+
+test "the message's words don't solve it in the wrong order, or with other sounds in brackets" {
+  guess = each("8 is Sean", "Sean is Sean", "Sean[s ee n] is eight", "seen is 8")
+  expect after_guess("Sean[sh aw n] is 8[ay t]", guess).stage is :guessing
+}

@@ -3,16 +3,22 @@ part of round
 
 // The message solves its own round, whether it's typed as it's shown or with its brackets.
 pub proof fn the_message_is_right(written: Str) {
-  claim if message.parse(written) returns secret {
-    is_right(secret.text, secret) and is_right(written, secret)
+  claim if message.parse(written) returns secret and is_right(secret.text, secret) returns solves {
+    solves
+  }
+
+  claim if message.parse(written) returns secret and is_right(written, secret) returns solves {
+    solves
   }
 }
 
 // Nobody is told that a guess is wrong, and yet 100% close.
 pub proof fn a_miss_is_never_perfect(guess: Str, secret: Message) {
-  claim if closeness(guess, secret) returns some(100) { is_right(guess, secret) }
+  claim if closeness(guess, secret) returns some(100) and is_right(guess, secret) returns solves {
+    solves
+  }
 
-  if message.parse(guess) returns said {
+  if message.parse(guess, secret.vocabulary()) returns said {
     words_run_together(said.words)
     lineup.free_from(lineup.run_together(said.words.map(word => word.sounds)), secret.sounds, 0)
   }
