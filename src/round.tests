@@ -198,3 +198,12 @@ test "the message's words don't solve it in the wrong order, or with other sound
   guess = each("8 is Sean", "Sean is Sean", "Sean[s ee n] is eight", "seen is 8")
   expect after_guess("Sean[sh aw n] is 8[ay t]", guess).stage is :guessing
 }
+
+test "a word with another vowel sign or voicing mark is another word" {
+  (secret, guess) = each(
+    ("किताब[k i t ah b]", "कातिब"),  // book, and scribe
+    ("ดี[d ee]", "ดู"),                // good, and look
+    ("かぎ[k ah g ee]", "かき"),     // key, and persimmon
+  )
+  expect after_guess(secret, guess).stage is :guessing
+}
