@@ -207,3 +207,56 @@ test "a word with another vowel sign or voicing mark is another word" {
   )
   expect after_guess(secret, guess).stage is :guessing
 }
+
+// The characters of a script that are in a category, such as L for letters or M for marks.
+fn chars_of(script: unicode.Script, category: Str) -> List<Char> {
+  var found = List<Char>()
+  for code in 0..0x1_0000 {
+    char = Char.of(u32(code)) else continue
+    if unicode.script(char) == script and unicode.category(char).label.starts_with(category) {
+      found.push(char)
+    }
+  }
+
+  found
+}
+
+fn solves(guess: Str, word: Str) -> Bool { after_guess("{word}[zh oy]", guess).stage is :solved }
+
+test "where marks spell a word, each has to be guessed, and none gets a blank" {
+  script: unicode.Script = each(
+    :devanagari, :bengali, :gurmukhi, :gujarati, :oriya, :tamil, :telugu, :kannada, :malayalam,
+    :sinhala, :thai, :lao, :tibetan, :myanmar, :khmer,
+  )
+  letter = chars_of(script, "L")[10]
+  marks = chars_of(script, "M").filter(mark => not unicode.is_default_ignorable(mark))
+  for at, mark in marks {
+    word = "{letter}{mark}"
+    expect solves(word, word) and after_guess("{word}[zh oy]", "").blanks == [1]
+    expect not solves("{letter}", word) and not solves(word, "{letter}")
+    expect not solves("{letter}{marks[(at + 1) % marks.size]}", word)
+  }
+}
+
+test "a kana is solved by itself, however it's encoded, and not without its mark" {
+  for kana in chars_of(:hiragana, "L") + chars_of(:katakana, "L") {
+    apart = unicode.nfd("{kana}")
+    expect solves(apart, "{kana}")
+    expect solves("{apart.char_list()[0]}", "{kana}") == (apart.char_count() == 1)
+  }
+}
+
+test "accents, optional vowel points and the marks of an emoji can be left out" {
+  for script in [unicode.Script.latin, :greek, :cyrillic] {
+    for letter in chars_of(script, "L") {
+      expect solves("{unicode.nfd("{letter}").char_list()[0]}", "{letter}")
+    }
+  }
+
+  for script in [unicode.Script.hebrew, :arabic, :syriac] {
+    letter = chars_of(script, "L")[1]
+    for mark in chars_of(script, "M") { expect solves("{letter}", "{letter}{mark}") }
+  }
+
+  expect solves("كتب", "كَتَبَ") and solves("1", "❤\u{fe0f} 1\u{fe0f}\u{20e3}")
+}
