@@ -2,7 +2,6 @@
 
 ## Open questions
 - Should a tie between line-ups go to the one that finishes the strip? For "bye I see you", `bee-ee eye sea ewe` could give the eye to "bye" or to "I" for the same cost. Today it goes to "bye", so the strip scores 84% but isn't finished. Rule 1's "best for me" is taken to mean the lowest cost.
-- Should a vowel sign count as a letter in a guess? Today every combining mark is dropped as an accent, so कातिब solves किताब. The iota below ᾳ is dropped too, so Α solves it and ΑΙ doesn't.
 
 ## Rules that must always hold
 1. My pictures are judged by how they sound, never by how they're spelled, and they're lined up in the way that's best for me.
@@ -25,6 +24,7 @@
 - A second s isn't an ending, so hiss doesn't count as the stored word his with an s.
 - A word with digits, or with letters that aren't a to z once its accents are dropped, needs its sounds in brackets.
 - A guess is right if it has the message's letters and digits, whatever its case, accents, spaces and punctuation, or if it has exactly the message's sounds.
+- The vowel signs of scripts such as Hindi and Thai, and the voicing marks of kana, aren't accents. A guess needs them, and they get no blank. The vowel points of Hebrew and Arabic count as accents, and so does the iota below ᾳ.
 - A guess is compared in capitals, so STRASSE solves Straße. A word's length is its letters and digits, and a Korean syllable counts as one.
 - A guesser sees the pictures, the subtracted sounds, each word's length and how close each wrong guess sounds. Nothing else on that screen depends on the message.
 - A guesser can ask for clues, but never for the pictures' names, which could spell the message.

@@ -121,19 +121,25 @@ fn without_quotes(run: Str) -> Str {
   unicode.trim_where(run, is_apostrophe)
 }
 
-// Keeps only the letters and digits, without their case or accents.
+// Keeps only the letters and digits, with any vowel signs, and without their case or accents.
 pub fn letters(text: Str) -> Text { simplified(text).replace("'", "") }
 
 // What two texts are compared by. Lower case won't do, since σ and ς are both Σ, and ß is SS.
 pub fn spelling(text: Str) -> Text { unicode.upper(letters(text)) }
 
 // Dropping accents takes a Korean syllable apart, so this puts it back together.
-pub fn letter_count(text: Str) -> Size { unicode.nfc(letters(text)).char_count() }
+pub fn letter_count(text: Str) -> Size {
+  unicode.nfc(letters(text)).char_list().count(is_word_start)
+}
 
 fn simplified(text: Str) -> Text {
   var kept = ""
   for char in unicode.nfd(unicode.lower(text)).chars {
-    if is_apostrophe(char) { kept.push('\'') } else if is_word_start(char) { kept.push_char(char) }
+    if is_apostrophe(char) {
+      kept.push('\'')
+    } else if is_in_word(char) and not is_accent(char) {
+      kept.push_char(char)
+    }
   }
 
   kept
@@ -142,8 +148,15 @@ fn simplified(text: Str) -> Text {
 fn is_word_start(char: Char) -> Bool { unicode.is_letter(char) or unicode.is_digit(char) }
 fn is_apostrophe(char: Char) -> Bool { char is '\'' | '’' }
 
-fn is_in_word(char: Char) -> Bool {
-  is_word_start(char) or is_apostrophe(char) or unicode.category(char).label.starts_with("M")
+fn is_mark(char: Char) -> Bool { unicode.category(char).label.starts_with("M") }
+fn is_in_word(char: Char) -> Bool { is_word_start(char) or is_apostrophe(char) or is_mark(char) }
+
+// A mark that a word can be written without. The vowel signs of Hindi or Thai aren't accents, and
+// nor are the two marks that turn は (ha) into ば (ba) and ぱ (pa).
+fn is_accent(char: Char) -> Bool {
+  if not is_mark(char) or char is '\u{3099}' | '\u{309a}' { return false }
+  unicode.is_default_ignorable(char)
+    or unicode.script(char) is :inherited | :cyrillic | :hebrew | :arabic | :syriac
 }
 
 fn read_sounds(given: Str) -> Sounds {
