@@ -1,7 +1,12 @@
 # Notes
 
 ## Open questions
+- Should a guess solve a round by its sounds when the game had to guess those? Today it does, so "sweat dreams" solves "sweet dreams" and "I height you" solves "I hate you", against rule 5. Refusing such guesses would also refuse maid for made, and shawn for `Sean[sh aw n]`, until those words are stored.
+- Should a symbol such as & or ❤ count as a word? Today it's punctuation: it's silent, has no blank or `?`, and can't be given brackets. So "you and me" doesn't solve "you & me", and "I you" solves "I ❤ you". Saying it would change strips that are saved already.
+- Should more words be marked? The rule for the mark leaves SOS (said as so + s), Wes (we + s) and rosé (rose) wrong and unmarked, against rule 7. Storing the first two would mend just those.
 - Should a tie between line-ups go to the one that finishes the strip? For "bye I see you", `bee-ee eye sea ewe` could give the eye to "bye" or to "I" for the same cost. Today it goes to "bye", so the strip scores 84% but isn't finished. Rule 1's "best for me" is taken to mean the lowest cost.
+- Should Tab ask before it replaces a message that was typed? Today it puts a suggestion there at once, and there's no undo.
+- Should a saved strip open when text follows it, such as a mail signature? Today text before it is skipped, but text after it makes it damaged.
 
 ## Rules that must always hold
 1. My pictures are judged by how they sound, never by how they're spelled, and they're lined up in the way that's best for me.
@@ -18,6 +23,7 @@
 - Costs are in tenths of a sound: 2 or 5 for a near miss, 17 for an unrelated sound and 7 for an extra one. A gap costs 10 after the last picture, 11 before another and 14 inside one.
 - The score is 100% less the cost's share of 10 for each sound of the message. It's rounded down, and is never below 0.
 - A sound that's lined up with an unrelated one isn't covered, and shows as a gap.
+- `?` offers ideas only for a gap between pictures or at an end of the strip, and not for one below a picture.
 - A picture can lose one sound, but not its only one. If it has that sound twice, the builder chooses which.
 - Where the spelling shows a long vowel, as in mates, stared and rating, a word doesn't get the sounds of the short word (mat, star, rat).
 - A word is looked up without its case and accents, so rosé counts as the stored word rose.
@@ -25,8 +31,10 @@
 - A word with digits, or with letters that aren't a to z once its accents are dropped, needs its sounds in brackets.
 - A guess is right if it has the message's letters and digits, whatever its case, accents, spaces and punctuation, or if it has exactly the message's sounds.
 - The vowel signs of scripts such as Hindi and Thai, and the voicing marks of kana, aren't accents. A guess needs them, and they get no blank. The vowel points of Hebrew and Arabic count as accents, and so does the iota below ᾳ.
+- A guess's word that's spelled like one of the message is heard as the message says it, so "Sean is eight" solves `Sean[sh aw n] is 8[ay t]`. That doesn't apply to a word that the message says in two ways. A guess that's right as it's usually said is accepted too.
 - A guess is compared in capitals, so STRASSE solves Straße. A word's length is its letters and digits, and a Korean syllable counts as one.
 - A guesser sees the pictures, the subtracted sounds, each word's length and how close each wrong guess sounds. Nothing else on that screen depends on the message.
+- The blanks stay below the pictures, unless they'd take over a third of the room. Then they scroll into view after the last picture.
 - A guesser can ask for clues, but never for the pictures' names, which could spell the message.
 - A strip that's handed over from the builder's screen has to be solved or surrendered, since the way back shows the message. Any other can be left for later.
 - Leaving a strip that isn't saved asks first. Ctrl-C quits at once, and doesn't save.

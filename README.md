@@ -33,7 +33,7 @@ For a first strip, press `n`, Tab and Enter, and type `well ewe mare knee` and E
 Exact matches are green `=`, near misses yellow `~`, gaps red `x` and extra sounds magenta `+`. NOTES.md has the scoring and the other rules.
 
 ## How a message is said
-The game has a list of about 1,600 words in American English. Spelling can't settle how the rest are said, so a word is unmarked only if it's stored itself, has its sounds in brackets, or is a stored word followed by just s, 's, 'll, 've, 'd or 'm. Every other word is marked `?`, and **a marked word may be said wrongly.** A word with two pronunciations, such as read or lives, gets just one of them, and no mark.
+The game has a list of about 1,600 words in American English. Spelling can't settle how the rest are said, so a word is unmarked only if it's stored itself, has its sounds in brackets, or is a stored word followed by just s, 's, 'll, 've, 'd or 'm. Every other word is marked `?`, and **a marked word may be said wrongly.** A word with two pronunciations, such as read or lives, gets just one of them, and no mark. Nor is a word marked that only looks like a stored one with an s, such as SOS. Symbols such as & aren't said, so spell them out.
 
 To correct any word, give its sounds in brackets: `Sean[sh aw n]`.
 
@@ -49,15 +49,15 @@ Each proof is about the calls that return. That the game doesn't crash is only t
 These stop at the verdict. Drawing it, and that the builder's screen goes by it, are only tested.
 
 **Guessing**
-- A guess solves a round just when it has the message's letters or exactly its sounds, so the message itself always does. Picking out a text's letters and digits, without their case and accents, is only tested.
-- A round gives out its message only once it's solved or surrendered. Until then it gives the pictures, each word's number of letters, and for each wrong guess, that guess and the score that its sounds would get. That's never 100%.
+- A guess solves a round just when it has the message's letters, or the game hears exactly the message's sounds in it. So the message itself always does. The game may mishear a word that isn't stored, and then **a wrong guess can solve it**, as sweat does for sweet.
+- A round gives out its message only once it's solved or surrendered. Until then it gives the pictures, each word's number of letters, and for each wrong guess, that guess and the score that its sounds would get, if it can be said. That's never 100%.
 - The guessing screen draws the solution, or goes back to the builder's screen, only once the round is over. The only way to surrender is `y` in its dialog.
 
-These stop short of what's on the terminal, which is only tested.
+These stop short of what's on the terminal, which is only tested. So is picking out a text's letters and digits, without their case and accents, and that a guess's words are heard as the message says them.
 
 **Saying a message**
 - A word with sounds in brackets gets exactly those, and a stored word without brackets gets exactly its stored sounds. Neither is marked. Any other is marked as a guess, unless it's a stored word with s, 's, 'll, 've, 'd or 'm and starts with that word's sounds.
-- The message that's shown is what was typed, less its brackets, what's in them and any space at its ends.
+- The message that's revealed is what was typed, less its brackets, what's in them and any space at its ends.
 - A message is accepted if it has a word, its brackets are in place and name real sounds, and its other words are in the letters a to z. One with a misplaced bracket is refused.
 
 These take it as given where a word begins and ends, and how its case and accents are dropped. Those are only tested, and so is showing the `?`.
@@ -72,7 +72,7 @@ These take it as given where a word begins and ends, and how its case and accent
 - That the guessing screen doesn't give the message away. It's compared for generated pairs of messages with words of the same lengths, as keys are pressed and guesses entered, and may differ only in how close each guess is.
 - That a saved file looks the same above its seal, whatever the message.
 - That a saved strip comes back as it was, even with failing disks and several saves at once, and that every picture keeps its name and sounds.
-- The screens and keys, and a message of 400 words. Nothing limits the length, but at 2,000 words a key takes about a second.
+- The screens and keys, and that all of a message of 400 words can be scrolled into view. Nothing limits the length, but at 2,000 words a key takes about a second.
 
 ## What's checked as it runs
 - That every word has a sound, and that a subtraction names one of its picture's sounds and leaves another. A saved file that breaks either rule is refused.
