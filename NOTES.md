@@ -5,6 +5,7 @@
 - Should a symbol such as & or ❤ count as a word? Today it's punctuation: it's silent, has no blank or `?`, and can't be given brackets. So "you and me" doesn't solve "you & me", and "I you" solves "I ❤ you". Saying it would change strips that are saved already.
 - Should more words be marked? The rule for the mark leaves SOS (said as so + s), Wes (we + s) and rosé (rose) wrong and unmarked, against rule 7. Storing the first two would mend just those.
 - Should a tie between line-ups go to the one that finishes the strip? For "bye I see you", `bee-ee eye sea ewe` could give the eye to "bye" or to "I" for the same cost. Today it goes to "bye", so the strip scores 84% but isn't finished. Rule 1's "best for me" is taken to mean the lowest cost.
+- Should giving up take more than one y? Today a friend who presses Esc, overlooks the question and types a guess such as "you" is shown the message.
 - Should Tab ask before it replaces a message that was typed? Today it puts a suggestion there at once, and there's no undo.
 - Should a saved strip open when text follows it, such as a mail signature? Today text before it is skipped, but text after it makes it damaged.
 

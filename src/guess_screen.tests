@@ -54,6 +54,13 @@ test "giving up takes a y" {
   expect player.press(escape).contains("let a friend guess")
 }
 
+test "a word that's typed at the question gives up only if a y comes before any n" {
+  (word, gives_up) = each(("eye ", true), ("any ", false), ("see ", false))
+  var player = proposal()
+  _ = player.press(escape)
+  expect player.press(word).contains("“Will you marry me?”") == gives_up
+}
+
 test "the pictures' names aren't shown, even with clues, when they spell the message" {
   var player = guessing("sun rose", "sun rose")
   screen = player.press("\t")
@@ -178,10 +185,12 @@ test "any two messages with the same blanks look alike, but for how close each g
   for move in [Move.erase_all, :near_guess(0, 1)] + moves {
     keys = move.keys(one)
     for edit player in players {
+      was_asked = player.frame().text().contains("Give up, and see the message?")
       _ = player.press(keys)
       if player.round()?.stage is some(:solved) { return }
       if player.round()?.stage is some(:surrendered) {
-        expect keys == "y"
+        // A word that's typed at the question answers it with its first y or n.
+        expect was_asked and keys.bytes.first_where(key => key is 'y' | 'n') == 'y'
         return
       }
     }
