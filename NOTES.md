@@ -2,11 +2,8 @@
 
 ## Open questions
 - Should a guess solve a round by its sounds when the game had to guess those? Today it does, so "sweat dreams" solves "sweet dreams" and "I height you" solves "I hate you", against rule 5. Refusing such guesses would also refuse maid for made, and shawn for `Sean[sh aw n]`, until those words are stored.
-- Should a symbol such as & or ❤ count as a word? Today it's punctuation: it's silent, has no blank or `?`, and can't be given brackets. So "you and me" doesn't solve "you & me", and "I you" solves "I ❤ you". Saying it would change strips that are saved already.
-- Should more words be marked? The rule for the mark leaves SOS (said as so + s), Wes (we + s) and rosé (rose) wrong and unmarked, against rule 7. Storing the first two would mend just those.
 - Should a tie between line-ups go to the one that finishes the strip? For "bye I see you", `bee-ee eye sea ewe` could give the eye to "bye" or to "I" for the same cost. Today it goes to "bye", so the strip scores 84% but isn't finished. Rule 1's "best for me" is taken to mean the lowest cost.
 - Should giving up take more than one y? Today a friend who presses Esc, overlooks the question and types a guess such as "you" is shown the message.
-- Should Tab ask before it replaces a message that was typed? Today it puts a suggestion there at once, and there's no undo.
 - Should a saved strip open when text follows it, such as a mail signature? Today text before it is skipped, but text after it makes it damaged.
 
 ## Rules that must always hold
@@ -16,7 +13,7 @@
 4. My friend never sees the message before solving it or giving up.
 5. A right guess is always accepted, and a wrong one never is.
 6. A strip that I saved comes back as I made it, and saving never overwrites another.
-7. If the game had to guess how my word is said, it tells me.
+7. If the game had to guess how my word is said, it tells me. This stops where README.md says, under "How a message is said".
 8. A stored word, or one that I gave sounds in brackets, is said exactly so.
 
 ## Other rules
@@ -30,6 +27,8 @@
 - A word is looked up without its case and accents, so rosé counts as the stored word rose.
 - A second s isn't an ending, so hiss doesn't count as the stored word his with an s.
 - A word with digits, or with letters that aren't a to z once its accents are dropped, needs its sounds in brackets.
+- A symbol is &, @, #, % or any character that Unicode classes as one. It's silent and has no blank. The screen where a message is typed warns of its first symbol, even while the message can't be said for another reason.
+- Tab suggests a message only when the line is empty or holds exactly a suggestion. Otherwise it does nothing, and isn't among the keys shown.
 - A guess is right if it has the message's letters and digits, whatever its case, accents, spaces and punctuation, or if it has exactly the message's sounds.
 - The vowel signs of scripts such as Hindi and Thai, and the voicing marks of kana, aren't accents. A guess needs them, and they get no blank. The vowel points of Hebrew and Arabic count as accents, and so does the iota below ᾳ.
 - A guess's word that's spelled like one of the message is heard as the message says it, so "Sean is eight" solves `Sean[sh aw n] is 8[ay t]`. That doesn't apply to a word that the message says in two ways. A guess that's right as it's usually said is accepted too.
@@ -38,6 +37,7 @@
 - The blanks stay below the pictures, unless they'd take over a third of the room. Then they scroll into view after the last picture.
 - A guesser can ask for clues, but never for the pictures' names, which could spell the message.
 - A strip that's handed over from the builder's screen has to be solved or surrendered, since the way back shows the message. Any other can be left for later.
+- Until its builder goes back to the first screen, a strip counts as saved whenever its typed message and its pictures are those that were last saved. Then `s` writes nothing, and neither `m` nor Esc on the message's screen asks before leaving.
 - Leaving a strip that isn't saved asks first. Ctrl-C quits at once, and doesn't save.
 - A saved file takes the first free name from strip-1.txt on. It keeps the message from a casual look, but isn't encrypted. A damaged one is refused.
 - A saved file has its message as it was typed, so it's judged by how the game says that message today.
