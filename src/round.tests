@@ -260,3 +260,12 @@ test "accents, optional vowel points and the marks of an emoji can be left out" 
 
   expect solves("كتب", "كَتَبَ") and solves("1", "❤\u{fe0f} 1\u{fe0f}\u{20e3}")
 }
+
+test "a wrong word that the game mishears doesn't solve a round" {
+  (secret, guess) = each(
+    ("sweet dreams", "sweat dreams"),
+    ("I hate you", "I height you"),
+    ("you made my day", "you maid my day"),
+  )
+  expect after_guess(secret, guess).stage is :guessing
+}
