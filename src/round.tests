@@ -269,3 +269,26 @@ test "a wrong word that the game mishears doesn't solve a round" {
   )
   expect after_guess(secret, guess).stage is :guessing
 }
+
+// Other ways to spell a word, many of which the game sounds out just as it says that word.
+fn respellings(word: Str) -> List<Text> {
+  swaps = [("ee", "ea"), ("ea", "ee"), ("c", "k"), ("f", "ph"), ("i", "y"), ("ay", "eigh")]
+  swaps.map(((from, to)) => word.replace(from, to)) + ["{word}{word.last_bytes(1)}", "{word}e"]
+}
+
+test "another spelling solves a stored word just when it sounds the same, and isn't marked" {
+  // The second of these is heard in the usual way, and the third as the message says it.
+  (before_secret, before_guess) = each(("", ""), ("read[r e d]", "red"), ("8[ay t]", "8"))
+  var misheard = 0
+  for word, spoken in dictionary.words {
+    for other in respellings(word).filter(each => each != word) {
+      heard = message.parse(other).words[0]
+      if heard.sounds != spoken { continue }
+      if heard.is_guessed { misheard += 1 }
+      round = after_guess("{before_secret} {word}", "{before_guess} {other}")
+      expect (round.stage is :solved) == (not heard.is_guessed)
+    }
+  }
+
+  expect misheard > 1000
+}

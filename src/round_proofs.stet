@@ -12,6 +12,25 @@ pub proof fn the_message_is_right(written: Str) {
   }
 }
 
+// A guess without the message's letters wins only if the game is sure of the sounds of its words.
+pub proof fn guessed_sounds_never_win(guess: Str, secret: Message) {
+  require message.spelling(guess) != message.spelling(secret.text)
+
+  claim if is_right(guess, secret) {
+    message.parse(guess) returns plainly and is_sure(plainly, secret)
+      or message.parse(guess, secret.vocabulary()) returns said and is_sure(said, secret)
+  }
+}
+
+// No word of the guess is marked, unless the message has that word and says it the same way.
+spec fn is_sure(guess: Message, secret: Message) -> Bool {
+  every word in guess.words {
+    not word.is_guessed or any own in secret.words {
+      own.sounds == word.sounds and message.spelling(own.text) == message.spelling(word.text)
+    }
+  }
+}
+
 // Nobody is told that a guess is wrong, and yet 100% close.
 pub proof fn a_miss_is_never_perfect(guess: Str, secret: Message) {
   claim if closeness(guess, secret) returns some(100) and is_right(guess, secret) returns solves {
