@@ -1,7 +1,6 @@
 # Notes
 
 ## Open questions
-- Should a guess solve a round by its sounds when the game had to guess those? Today it does, so "sweat dreams" solves "sweet dreams" and "I height you" solves "I hate you", against rule 5. Refusing such guesses would also refuse maid for made, and shawn for `Sean[sh aw n]`, until those words are stored.
 - Should a tie between line-ups go to the one that finishes the strip? For "bye I see you", `bee-ee eye sea ewe` could give the eye to "bye" or to "I" for the same cost. Today it goes to "bye", so the strip scores 84% but isn't finished. Rule 1's "best for me" is taken to mean the lowest cost.
 - Should giving up take more than one y? Today a friend who presses Esc, overlooks the question and types a guess such as "you" is shown the message.
 - Should a saved strip open when text follows it, such as a mail signature? Today text before it is skipped, but text after it makes it damaged.
@@ -11,7 +10,7 @@
 2. A similar sound always costs me less than an unrelated one, and the right sound costs nothing.
 3. No sound of my message is covered twice, and none goes missing from the line-up.
 4. My friend never sees the message before solving it or giving up.
-5. A right guess is always accepted, and a wrong one never is.
+5. A right guess is always accepted, and a wrong one never is. A guess never wins on sounds that the game had to guess for it, and the message itself always wins.
 6. A strip that I saved comes back as I made it, and saving never overwrites another.
 7. If the game had to guess how my word is said, it tells me. This stops where README.md says, under "How a message is said".
 8. A stored word, or one that I gave sounds in brackets, is said exactly so.
@@ -29,7 +28,8 @@
 - A word with digits, or with letters that aren't a to z once its accents are dropped, needs its sounds in brackets.
 - A symbol is &, @, #, % or any character that Unicode classes as one. It's silent and has no blank. The screen where a message is typed warns of its first symbol, even while the message can't be said for another reason.
 - Tab suggests a message only when the line is empty or holds exactly a suggestion. Otherwise it does nothing, and isn't among the keys shown.
-- A guess is right if it has the message's letters and digits, whatever its case, accents, spaces and punctuation, or if it has exactly the message's sounds.
+- A guess is right if it has the message's letters and digits, whatever its case, accents, spaces and punctuation, or if it has exactly the message's sounds and none of its words would be marked `?`. A word counts as unmarked if the message has it, and says it as it was heard.
+- A mark in the message doesn't stop a guess from solving it by sounds. So where the game says "sweat" as sweet, and its builder leaves that, "sweet" solves it.
 - The vowel signs of scripts such as Hindi and Thai, and the voicing marks of kana, aren't accents. A guess needs them, and they get no blank. The vowel points of Hebrew and Arabic count as accents, and so does the iota below ᾳ.
 - A guess's word that's spelled like one of the message is heard as the message says it, so "Sean is eight" solves `Sean[sh aw n] is 8[ay t]`. That doesn't apply to a word that the message says in two ways. A guess that's right as it's usually said is accepted too.
 - A guess is compared in capitals, so STRASSE solves Straße. A word's length is its letters and digits, and a Korean syllable counts as one.

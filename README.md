@@ -32,6 +32,8 @@ For a first strip, press `n`, Tab and Enter, and type `well ewe mare knee` and E
 
 Exact matches are green `=`, near misses yellow `~`, gaps red `x` and extra sounds magenta `+`. NOTES.md has the scoring and the other rules.
 
+A guess solves a strip if it has the message's letters, or exactly its sounds, as "eye love ewe" has for "I love you". **Sounds count only if the game needn't guess them,** so each word has to be one that wouldn't be marked `?`, or one that's heard as the message says it. So maid, which isn't stored, doesn't solve made. A miss that would score 100% shows `check spelling` in place of a score.
+
 ## How a message is said
 The game has a list of about 1,600 words in American English. Spelling can't settle how the rest are said, so a word is unmarked only if it's stored itself, has its sounds in brackets, or is a stored word followed by just s, 's, 'll, 've, 'd or 'm. Every other word is marked `?`, and **a marked word may be said wrongly.** A word with two pronunciations, such as read or lives, gets just one of them, and no mark. Nor is a word marked that only looks like a stored one with an s, such as SOS. Symbols such as & aren't said, so spell them out.
 
@@ -49,8 +51,8 @@ Each proof is about the calls that return. That the game doesn't crash is only t
 These stop at the verdict. Drawing it, and that the builder's screen goes by it, are only tested.
 
 **Guessing**
-- A guess solves a round just when it has the message's letters, or the game hears exactly the message's sounds in it. So the message itself always does. The game may mishear a word that isn't stored, and then **a wrong guess can solve it**, as sweat does for sweet.
-- A round gives out its message only once it's solved or surrendered. Until then it gives the pictures, each word's number of letters, and for each wrong guess, that guess and the score that its sounds would get, if it can be said. That's never 100%.
+- A guess solves a round just when it has the message's letters, or the game hears exactly the message's sounds in it, with no marked word but those that the message has and says the same way. So the message itself always does.
+- A round gives out its message only once it's solved or surrendered. Until then it gives the pictures, each word's number of letters, and for each wrong guess, that guess and the score that its sounds would get, if it can be said. That's never 100%. In its place the round says that the sounds are the same, just when they are.
 - The guessing screen draws the solution, or goes back to the builder's screen, only once the round is over. The only way to surrender is `y` in its dialog.
 
 These stop short of what's on the terminal, which is only tested. So is picking out a text's letters and digits, without their case and accents, and that a guess's words are heard as the message says them.

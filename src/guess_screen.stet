@@ -156,7 +156,12 @@ table warmth(closeness: Int) -> Str {
 }
 
 fn show_miss(miss: Miss) {
-  verdict = if miss.closeness is some(percent) { "{warmth(percent)}, {percent}%" } else { "no" }
+  verdict = match miss.closeness {
+    :cant_say => "no"
+    :score(percent) => "{warmth(percent)}, {percent}%"
+    :same_sounds => "check spelling"
+  }
+
   ui.styled_text(
     [Run { text: verdict.pad_end(16), style: warning }, Run { text: miss.guess }],
     wraps: false,

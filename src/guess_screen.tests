@@ -45,6 +45,19 @@ test "a guess with a short vowel in place of a long one is a miss" {
   expect player.press("soul mates\r").contains("You got it in 2 guesses!")
 }
 
+test "a miss that the game hears as the message says to check its spelling, and has no score" {
+  var player = guessing("sweet dreams", "sea-ee wheat duck-k ring-ng mow-oh zoo-oo")
+  screen = player.press("sweat dreams\r")
+  expect screen.contains("check spelling  sweat dreams") and not screen.contains("%")
+  expect player.press("sweat dream\r").contains("very warm, 88%  sweat dream\n")
+  expect player.press("SWEET-DREAMS!\r").contains("You got it in 3 guesses!")
+}
+
+test "maid doesn't solve made, since it isn't stored" {
+  var player = guessing("you made my day", "ewe mow-oh eight mow-oh eye duck-k weigh-w")
+  expect player.press("you maid my day\r").contains("check spelling  you maid my day")
+}
+
 test "giving up takes a y" {
   var player = proposal()
   expect not player.press(escape).contains("marry")
@@ -136,10 +149,15 @@ fn Player.round(self) -> Round? {
 fn Player.apart_from_warmth(edit self) -> List<List<Run>> {
   var rows = @frame().runs()
   for miss in @round()?.misses else [] {
-    percent = miss.closeness else continue
+    shown = match miss.closeness {
+      :cant_say => continue
+      :score(percent) => "{warmth(percent)}, {percent}%"
+      :same_sounds => "check spelling"
+    }
+
     for edit row in rows {
       for edit run in row {
-        run.text = run.text.replace("{warmth(percent)}, {percent}%".pad_end(16), "#".repeat(16))
+        run.text = run.text.replace(shown.pad_end(16), "#".repeat(16))
       }
     }
   }

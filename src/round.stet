@@ -9,8 +9,10 @@ import ./tile { Tile }
 
 pub type Stage = guessing | solved | surrendered
 
-// `closeness` is a percentage, and is none for a guess that can't be said.
-pub data Miss { guess: Text, closeness: Int? }
+// A score is a percentage. A miss has the same sounds if the game had to guess some of them.
+pub type Closeness = cant_say | score(Int) | same_sounds
+
+pub data Miss { guess: Text, closeness: Closeness }
 
 pub type Round {
   secret: Message,
@@ -76,24 +78,49 @@ pub fn Round.surrender(edit self) {
 fn is_right(guess: Str, secret: Message) -> Bool {
   claim result
     == (message.spelling(guess) == message.spelling(secret.text)
-      or message.parse(guess) returns plainly and plainly.sounds == secret.sounds
-      or message.parse(guess, secret.vocabulary()) returns said and said.sounds == secret.sounds)
+      or message.parse(guess) returns plainly and is_sure_match(plainly, secret)
+      or message.parse(guess, secret.vocabulary()) returns said and is_sure_match(said, secret))
 
   message.spelling(guess) == message.spelling(secret.text)
-    or heard(guess, Map())?.sounds == secret.sounds
-    or heard(guess, secret.vocabulary())?.sounds == secret.sounds
+    or sounds_right(guess, Map(), secret)
+    or sounds_right(guess, secret.vocabulary(), secret)
 }
 
-fn closeness(guess: Str, secret: Message) -> Int? {
-  // It's the score that the guess's words would get if they were pictures.
+// Sounds that were guessed from a word's spelling count only where the message says it that way.
+fn sounds_right(guess: Str, known: Vocabulary, secret: Message) -> Bool {
+  said = heard(guess, known) else return false
+  said.sounds == secret.sounds and said.words.all(word => not word.is_guessed or says(secret, word))
+}
+
+fn says(secret: Message, word: Word) -> Bool {
+  secret.words.any(
+    own => own.sounds == word.sounds and message.spelling(own.text) == message.spelling(word.text)
+  )
+}
+
+fn closeness(guess: Str, secret: Message) -> Closeness {
+  // It's the score that the guess's words would get if they were pictures, unless that's 100%.
   claim if message.parse(guess, secret.vocabulary()) returns said {
-    result == lineup.percent(least_cost(said, secret), secret.sounds.size)
+    percent = lineup.percent(least_cost(said, secret), secret.sounds.size)
+    if percent == 100 {
+      result is :same_sounds
+    } else {
+      result is :score(shown) and shown == percent
+    }
   } else {
-    result is none
+    result is :cant_say
   }
 
-  said = lineup.spoken((try heard(guess, secret.vocabulary())).words.map(word => word.sounds))
-  lineup.score(lineup.line_up(said, secret.sounds).cost, secret.sounds.size)
+  claim (result is :same_sounds)
+    == (message.parse(guess, secret.vocabulary()) returns said and said.sounds == secret.sounds)
+
+  words = heard(guess, secret.vocabulary())?.words else return :cant_say
+  said = lineup.spoken(words.map(word => word.sounds))
+  proof words_run_together(words)
+  proof lineup.free_from(said, secret.sounds, 0)
+
+  score = lineup.score(lineup.line_up(said, secret.sounds).cost, secret.sounds.size)
+  if score == 100 { :same_sounds } else { :score(score) }
 }
 
 fn heard(guess: Str, known: Vocabulary) -> Message? {

@@ -14,9 +14,10 @@ test "a guess is right whatever its case, spaces and punctuation, or if it sound
   expect round.stage is :solved and round.answer()?.message.text == "Will you marry me?"
 }
 
-test "a word that was given its own sounds can be guessed by its spelling or by them" {
-  expect after_guess("Sean[sh aw n] is 8[ay t]", each("sean is 8", "shawn is eight")).stage
-    is :solved
+test "a word that was given its own sounds can be guessed by its spelling, or by sure sounds" {
+  secret = "Sean[sh aw n] is 8[ay t]"
+  expect after_guess(secret, each("sean is 8", "shawn[sh aw n] is eight")).stage is :solved
+  expect after_guess(secret, "shawn is eight").misses[0].closeness is :same_sounds
 }
 
 test "a guess that's nearly right, or only part, or too much, doesn't open the answer" {
@@ -33,9 +34,9 @@ test "a guess that's nearly right, or only part, or too much, doesn't open the a
 }
 
 test "a miss says how close it was" {
-  expect after_guess("will you marry me", "will you carry me").misses[0].closeness == 84
-  expect after_guess("will you marry me", "dog").misses[0].closeness == 0
-  expect after_guess("will you marry me", "42").misses[0].closeness is none
+  expect after_guess("will you marry me", "will you carry me").misses[0].closeness == :score(84)
+  expect after_guess("will you marry me", "dog").misses[0].closeness == :score(0)
+  expect after_guess("will you marry me", "42").misses[0].closeness is :cant_say
   expect after_guess("will you marry me", "  ").misses.is_empty()
 }
 
@@ -142,8 +143,8 @@ test "a word of the message is heard as the message says it, when another is onl
 }
 
 test "a word that's right counts toward how close a miss is" {
-  expect after_guess("see you at 8[ay t]", "see me at 8").misses[0].closeness == 71
-  expect after_guess("see you at eight", "see me at eight").misses[0].closeness == 71
+  expect after_guess("see you at 8[ay t]", "see me at 8").misses[0].closeness == :score(71)
+  expect after_guess("see you at eight", "see me at eight").misses[0].closeness == :score(71)
 }
 
 // Some of these are said in a way that a guesser's spelling alone wouldn't give.
@@ -291,4 +292,20 @@ test "another spelling solves a stored word just when it sounds the same, and is
   }
 
   expect misheard > 1000
+}
+
+test "a word that isn't stored can help to solve a round if it's heard as the message says it" {
+  (secret, guess) = each(
+    ("I love you", "eye love ewe"),
+    ("sweat it", "sweat it"),
+    ("Kate, you're mine", "Kate, your mine"),
+    ("read[r e d] the reed, Kate", "red the read, Kate"),
+    ("Kate, you're Kate[k a t]", "Kate, your cat"),
+    ("Kate, you're Kate[k a t]", "Kate, you're Kate[k a t]"),
+  )
+  expect after_guess(secret, guess).stage is :solved
+}
+
+test "guessed sounds don't count just because the message has that word with others" {
+  expect after_guess("sweet sweat[s w e t]", "sweat swet[s w e t]").stage is :guessing
 }

@@ -22,6 +22,10 @@ pub proof fn guessed_sounds_never_win(guess: Str, secret: Message) {
   }
 }
 
+spec fn is_sure_match(guess: Message, secret: Message) -> Bool {
+  guess.sounds == secret.sounds and is_sure(guess, secret)
+}
+
 // No word of the guess is marked, unless the message has that word and says it the same way.
 spec fn is_sure(guess: Message, secret: Message) -> Bool {
   every word in guess.words {
@@ -33,14 +37,7 @@ spec fn is_sure(guess: Message, secret: Message) -> Bool {
 
 // Nobody is told that a guess is wrong, and yet 100% close.
 pub proof fn a_miss_is_never_perfect(guess: Str, secret: Message) {
-  claim if closeness(guess, secret) returns some(100) and is_right(guess, secret) returns solves {
-    solves
-  }
-
-  if message.parse(guess, secret.vocabulary()) returns said {
-    words_run_together(said.words)
-    lineup.free_from(lineup.run_together(said.words.map(word => word.sounds)), secret.sounds, 0)
-  }
+  claim closeness(guess, secret) is not :score(100)
 }
 
 proof fn words_run_together(words: [Word]) {
