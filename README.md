@@ -40,7 +40,7 @@ The game has a list of about 1,600 words in American English. Spelling can't set
 To correct any word, give its sounds in brackets: `Sean[sh aw n]`.
 
 ## What's proved
-Each proof is about the calls that return. That the game doesn't crash is only tested.
+Deciding whether a guess is right never crashes, whatever is typed. The other proofs are about the calls that return, and that the rest of the game doesn't crash is only tested.
 
 **Judging a strip**
 - A strip is judged by its pictures' stored sounds, less any that are subtracted, and the sounds of its message's words. The verdict has each of those once, in order, and in its own picture or word, so none is covered twice or lost.

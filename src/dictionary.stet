@@ -1,13 +1,13 @@
 // The stored sounds of words: those in words.txt, the pictures' names, and those with an ending.
 import ./gallery
-import ./sounds { Sound }
+import ./sounds { Sound, Sounds }
 
 const word_list: [u8] = embed "words.txt"
 
-pub const words: Map<Text, List<Sound>> = read_words()
+pub const words: Map<Text, Sounds> = read_words()
 
 // The sounds of a stored word, alone or with a plain ending. Takes a word in lower case.
-pub fn look_up(word: Str) -> List<Sound>? {
+pub fn look_up(word: Str) -> Sounds? {
   if words.get(word) is some(listed) { return listed }
 
   // "Hiss" doesn't come from "his".
@@ -22,7 +22,7 @@ pub fn look_up(word: Str) -> List<Sound>? {
 }
 
 // Takes a word to be a stored one with some other ending, which is wrong for some, like "hissed".
-pub fn guess_from_stem(word: Str) -> List<Sound>? {
+pub fn guess_from_stem(word: Str) -> Sounds? {
   for ending in Ending.all {
     if ending.is_plain { continue }
     base = word.strip_suffix(ending.letters) else continue
@@ -52,7 +52,7 @@ table Ending | letters: Str | is_plain: Bool | starts_with_vowel: Bool {
   ness       | "ness"       | false          | false
 }
 
-fn find_stem(base: Str, ending: Ending) -> List<Sound>? {
+fn find_stem(base: Str, ending: Ending) -> Sounds? {
   if not could_be_stem(base) { return none }
 
   var spellings: List<Text> = [base]
@@ -93,7 +93,7 @@ fn shows_long_vowel(base: Str, ending: Ending) -> Bool {
 
 fn ends_with_consonant(base: Str) -> Bool { not "aeiou".bytes.has(base[base.size - 1]) }
 
-fn Ending.sounds_after(self, stem: [Sound]) -> List<Sound> {
+fn Ending.sounds_after(self, stem: Sounds) -> List<Sound> {
   last = stem[stem.size - 1]
   match self {
     :owner | :s | :es => plural_after(last)
@@ -129,9 +129,8 @@ pub fn past_after(last: Sound) -> List<Sound> {
 }
 
 // This runs when the program is built, so a mistake in the list stops the build.
-fn read_words() -> Map<Text, List<Sound>> {
-  var found: Map<Text, List<Sound>> =
-    Map.of(gallery.pictures, picture => (picture.name, picture.sounds))
+fn read_words() -> Map<Text, Sounds> {
+  var found: Map<Text, Sounds> = Map.of(gallery.pictures, picture => (picture.name, picture.sounds))
   text = word_list.utf8() else panic("words.txt isn't UTF-8")
   for line in text.lines() {
     for entry in line.split_text(", ") {

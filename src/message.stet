@@ -168,6 +168,7 @@ fn read_sounds(given: Str) -> Sounds {
 }
 
 fn pronounce(text: Str) -> Word {
+  claim never panics
   claim if succeeds { result.text == text }
   claim if is_a_to_z(letters(text)) { succeeds }
 
@@ -184,7 +185,10 @@ fn pronounce(text: Str) -> Word {
   }
 
   plain = letters(text)
-  if not plain.bytes.all(letter => letter is 'a'..='z') { fail Problem.cant_say(text) }
+  if plain.is_empty() or not plain.bytes.all(letter => letter is 'a'..='z') {
+    fail Problem.cant_say(text)
+  }
+
   guessed = dictionary.guess_from_stem(simplified(text)) else phonics.sound_out(plain)
   Word { text, sounds: guessed, is_guessed: true }
 }

@@ -51,7 +51,7 @@ spec fn names_sounds(given: Str) -> Bool {
 }
 
 spec fn is_a_to_z(word: [u8]) -> Bool {
-  every letter in word { letter is 'a'..='z' }
+  word.size > 0 and every letter in word { letter is 'a'..='z' }
 }
 
 // A word with brackets is said as they say, a known one as it's known, and a stored one as it's

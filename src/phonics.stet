@@ -40,14 +40,39 @@ const written_rules = [
   "z=z",
 ]
 
-const rules: List<Rule> = written_rules.flat_map(line => line.split_text(", ").map(read_rule))
+// The build stops if the rules could leave a word with no sound.
+type Rules = List<Rule> where has_every_letter(it) and none_starts_silent(it)
+
+// Each letter has a rule that always fits.
+fn has_every_letter(all: [Rule]) -> Bool {
+  "abcdefghijklmnopqrstuvwxyz".bytes.all(
+    letter => all.any(
+      rule => rule.letters.bytes == [letter] and rule.after.is_empty() and not rule.is_initial
+    )
+  )
+}
+
+// At the start of a word, an earlier rule takes the letters of any that's silent.
+fn none_starts_silent(all: [Rule]) -> Bool {
+  every at, rule in all {
+    not rule.sounds.is_empty()
+      or all[..at].any(earlier => earlier.letters == rule.letters and earlier.after.is_empty())
+  }
+}
+
+const rules: Rules = written_rules.flat_map(line => line.split_text(", ").map(read_rule))
 
 // Takes a word in the letters a to z, and gives it at least one sound.
 pub fn sound_out(word: Str) -> List<Sound> {
   require not word.is_empty() and word.bytes.all(letter => letter is 'a'..='z')
 
+  claim never panics
+  claim result.size > 0
+
   var spoken = List<Sound>(), at: Size = 0
   while at < word.size {
+    invariant at == 0 or spoken.size > 0
+
     if spoken.last() is some(last)
         and word[..at].bytes.any(is_vowel)
         and ending(word[at..], last) is some(rest) {
@@ -55,7 +80,10 @@ pub fn sound_out(word: Str) -> List<Sound> {
     }
 
     rule = rules.first_where(rule => rule.fits(word, at)) else panic("no rule for {word[at..]}")
-    for sound in rule.sounds {
+    prove at > 0 or not rule.sounds.is_empty()
+    for done, sound in rule.sounds {
+      invariant at == 0 and done == 0 or spoken.size > 0
+
       // A doubled letter is said once.
       if spoken.last() != sound { spoken.push(sound) }
     }
@@ -81,6 +109,14 @@ fn ending(rest: Str, last: Sound) -> List<Sound>? {
 fn is_vowel(letter: u8) -> Bool { letter is 'a' | 'e' | 'i' | 'o' | 'u' | 'y' }
 
 fn Rule.fits(self, word: Str, at: Size) -> Bool {
+  proved require at <= word.size and word.is_ascii()
+
+  claim never panics
+  claim if result { word[at..].starts_with(@letters) }
+  claim if @after.is_empty() and (at == 0 or not @is_initial) and word[at..].starts_with(@letters) {
+    result
+  }
+
   if @is_initial and at > 0 { return false }
 
   var rest = word[at..].strip_prefix(@letters) else return false

@@ -76,6 +76,7 @@ pub fn Round.surrender(edit self) {
 // The letters count as well as the sounds, since a word may have been given sounds in brackets. A
 // word of the message can be meant as the message says it, or as it's usually said.
 fn is_right(guess: Str, secret: Message) -> Bool {
+  claim never panics
   claim result
     == (message.spelling(guess) == message.spelling(secret.text)
       or message.parse(guess) returns plainly and is_sure_match(plainly, secret)

@@ -3,12 +3,8 @@ part of round
 
 // The message solves its own round, whether it's typed as it's shown or with its brackets.
 pub proof fn the_message_is_right(written: Str) {
-  claim if message.parse(written) returns secret and is_right(secret.text, secret) returns solves {
-    solves
-  }
-
-  claim if message.parse(written) returns secret and is_right(written, secret) returns solves {
-    solves
+  claim if message.parse(written) returns secret {
+    is_right(secret.text, secret) and is_right(written, secret)
   }
 }
 
@@ -35,9 +31,13 @@ spec fn is_sure(guess: Message, secret: Message) -> Bool {
   }
 }
 
-// Nobody is told that a guess is wrong, and yet 100% close.
+// Nobody is told that a guess is wrong, and yet 100% close. They're told to check their spelling
+// only if the game had to guess how a word is said.
 pub proof fn a_miss_is_never_perfect(guess: Str, secret: Message) {
   claim closeness(guess, secret) is not :score(100)
+  claim if closeness(guess, secret) is :same_sounds and not is_right(guess, secret) {
+    message.parse(guess, secret.vocabulary()) returns said and not is_sure(said, secret)
+  }
 }
 
 proof fn words_run_together(words: [Word]) {
