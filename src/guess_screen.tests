@@ -74,6 +74,12 @@ test "a word that's typed at the question gives up only if a y comes before any 
   expect player.press(word).contains("“Will you marry me?”") == gives_up
 }
 
+test "a friend who overlooks the question and types a guess isn't shown the message" {
+  var player = proposal()
+  _ = player.press(escape)
+  expect not player.press("is it you").contains("marry")
+}
+
 test "the pictures' names aren't shown, even with clues, when they spell the message" {
   var player = guessing("sun rose", "sun rose")
   screen = player.press("\t")
