@@ -1,7 +1,8 @@
 import system { FakeDisk }
 import ./dictionary
 import ./message
-import ./player { Player, down, escape }
+import ./player { Player, down, escape, right }
+import ./samples
 
 with Fs, Disk, FileInfo, FileControl = FakeDisk.new()
 
@@ -78,6 +79,48 @@ test "a friend who overlooks the question and types a guess isn't shown the mess
   var player = proposal()
   _ = player.press(escape)
   expect not player.press("is it you").contains("marry")
+}
+
+type Typing = typed(Text) | pasted(Text) | enter | ask
+type Typings = List<Typing> where it.size <= 8
+
+// What's typed may have Tab and Enter in it, and what's pasted may even have the codes of arrows.
+fn Player.send(edit self, typing: Typing) {
+  match typing {
+    :typed(text) => for char in text.chars {
+      if char is '\t' | '\r' | '\n' or not char.is_unsafe_to_print() {
+        @session.send_keys("{char}")
+      }
+    }
+    :pasted(text) => @session.send_event(:paste("{text}{right}\r"))
+    :enter => @session.send_keys("\r")
+    :ask => @session.send_keys(escape)
+  }
+
+  _ = @frame()
+}
+
+test "no text that's typed or pasted gives up, or leaves" (typings: Typings, origin: Origin) {
+  var player = Player.new()
+  player.app.screen = :guessing(Guessing.new(Round.new(samples.strips[0]), origin))
+  for typing in [Typing.ask] + typings {
+    player.send(typing)
+    expect player.round()?.stage == :guessing
+  }
+}
+
+test "no character answers the question, or changes the guess behind it" {
+  var player = proposal()
+  _ = player.press("wi")
+  _ = player.press(escape)
+  _ = player.press(each("", right))
+  asked = player.frame().runs()
+  for code in 0x20..0x7f {
+    char = Char(u8(code))
+    player.send(:typed("{char}\t"))
+    player.send(:pasted("{char}"))
+    expect player.frame().runs() == asked
+  }
 }
 
 test "the pictures' names aren't shown, even with clues, when they spell the message" {
