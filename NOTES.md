@@ -2,14 +2,13 @@
 
 ## Open questions
 - Should a tie between line-ups go to the one that finishes the strip? For "bye I see you", `bee-ee eye sea ewe` could give the eye to "bye" or to "I" for the same cost. Today it goes to "bye", so the strip scores 84% but isn't finished. Rule 1's "best for me" is taken to mean the lowest cost.
-- Should giving up take more than one y? Today a friend who presses Esc, overlooks the question and types a guess such as "you" is shown the message.
 - Should a saved strip open when text follows it, such as a mail signature? Today text before it is skipped, but text after it makes it damaged.
 
 ## Rules that must always hold
 1. My pictures are judged by how they sound, never by how they're spelled, and they're lined up in the way that's best for me.
 2. A similar sound always costs me less than an unrelated one, and the right sound costs nothing.
 3. No sound of my message is covered twice, and none goes missing from the line-up.
-4. My friend never sees the message before solving it or giving up.
+4. My friend never sees the message before solving it or giving up, and no text that they type or paste gives up for them.
 5. A right guess is always accepted, and a wrong one never is. A guess never wins on sounds that the game had to guess for it, and the message itself always wins.
 6. A strip that I saved comes back as I made it, and saving never overwrites another.
 7. If the game had to guess how my word is said, it tells me. This stops where README.md says, under "How a message is said".
@@ -36,6 +35,7 @@
 - A guesser sees the pictures, the subtracted sounds, each word's length and how close each wrong guess sounds. Nothing else on that screen depends on the message.
 - The blanks stay below the pictures, unless they'd take over a third of the room. Then they scroll into view after the last picture.
 - A guesser can ask for clues, but never for the pictures' names, which could spell the message.
+- Esc asks a guesser whether to "keep guessing", "give up" or "leave it for later", and opens on the first every time. ← and → choose, without wrapping, Enter confirms and Esc closes it. Text does nothing there, and a half-typed guess is kept.
 - A strip that's handed over from the builder's screen has to be solved or surrendered, since the way back shows the message. Any other can be left for later.
 - Until its builder goes back to the first screen, a strip counts as saved whenever its typed message and its pictures are those that were last saved. Then `s` writes nothing, and neither `m` nor Esc on the message's screen asks before leaving.
 - Leaving a strip that isn't saved asks first. Ctrl-C quits at once, and doesn't save.

@@ -53,7 +53,7 @@ These stop at the verdict. Drawing it, and that the builder's screen goes by it,
 **Guessing**
 - A guess solves a round just when it has the message's letters, or the game hears exactly the message's sounds in it, with no marked word but those that the message has and says the same way. So the message itself always does.
 - A round gives out its message only once it's solved or surrendered. Until then it gives the pictures, each word's number of letters, and for each wrong guess, that guess and the score that its sounds would get, if it can be said. That's never 100%. In its place the round says that the sounds are the same, just when they are.
-- The guessing screen draws the solution, or goes back to the builder's screen, only once the round is over. The only way to surrender is `y` in its dialog.
+- The guessing screen draws the solution, or goes back to the builder's screen, only once the round is over. The only way to surrender is Enter in its dialog while "give up" is chosen, and the dialog never opens on that.
 
 These stop short of what's on the terminal, which is only tested. So is picking out a text's letters and digits, without their case and accents, and that a guess's words are heard as the message says them.
 
@@ -72,6 +72,7 @@ These take it as given where a word begins and ends, and how its case and accent
 - That the costs are the numbers in NOTES.md, and which of two equally cheap line-ups is chosen.
 - The sounds of endings and of marked words, and that a long vowel in the spelling is said long.
 - That the guessing screen doesn't give the message away. It's compared for generated pairs of messages with words of the same lengths, as keys are pressed and guesses entered, and may differ only in how close each guess is.
+- That only the arrows change what's chosen in that dialog, so that no typed or pasted text gives up.
 - That a saved file looks the same above its seal, whatever the message.
 - That a saved strip comes back as it was, even with failing disks and several saves at once, and that every picture keeps its name and sounds.
 - The screens and keys, and that all of a message of 400 words can be scrolled into view. Nothing limits the length, but at 2,000 words a key takes about a second.

@@ -1,5 +1,5 @@
 import system { FakeDisk }
-import ./player { Player, down, escape }
+import ./player { Player, down, escape, right }
 
 with Fs, Disk, FileInfo, FileControl = FakeDisk.new()
 
@@ -14,7 +14,7 @@ test "a saved strip is listed by its pictures alone, and can be guessed" {
 test "a round can be left for later, with its message unseen and its place in the list kept" {
   var player = Player.new()
   _ = player.press("p{down}\r{escape}")
-  screen = player.press("l")
+  screen = player.press("{right}{right}\r")
   expect screen.contains("Choose a strip") and not screen.contains("Before")
   expect ui.highlighted_text(player.frame()).trim() == "Sample 2"
 }

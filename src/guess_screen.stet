@@ -9,18 +9,25 @@ import ./round { Miss, Round }
 import ./strip { Strip }
 import ./strip_view
 import ./tile { Tile }
-import ./widgets { muted, success, warning }
+import ./widgets { accent, muted, success, warning }
 import ./workshop_screen { Saving, Workshop }
 
 // Where the game goes after the round. `album` has the name of the entry that was chosen.
 pub type Origin = home | album(Text) | workshop(Saving)
+
+table Choice    | label: Str {
+  keep_guessing | "keep guessing"
+  give_up       | "give up"
+  leave         | "leave it for later"
+}
 
 pub type Guessing {
   round: Round,
   origin: Origin,
   typed: Text = "",
   shows_clues: Bool = false,
-  is_giving_up: Bool = false,
+  // What's chosen in the question about giving up, while that's open.
+  choice: Choice? = none,
 }
 
 pub fn Guessing.new(take round: Round, take origin: Origin) -> Guessing {
@@ -36,13 +43,17 @@ pub fn show(edit state: Guessing, folder: Path) -> Screen? {
   claim if old state.round.stage is :guessing { solution never called and Strip.judge never called }
   claim if result is some(:workshop(_)) { state.round.stage is not :guessing }
 
+  // Giving up has to be chosen first, and it never is when the question opens.
+  claim if old state.choice is not some(:give_up) { Round.surrender never called }
+  claim if old state.choice is none { state.choice is none | some(:keep_guessing) }
+
   if state.round.answer() is some(strip) {
     solution(state.round, strip)
     return if ui.is_pressed(:escape) { leave(state, folder) } else { none }
   }
 
   ui.intercept_keys(event => {
-    if state.is_giving_up or event is not :key(:tab, :plain) { return false }
+    if state.choice is not none or event is not :key(:tab, :plain) { return false }
     state.shows_clues = not state.shows_clues
     true
   })
@@ -63,31 +74,50 @@ pub fn show(edit state: Guessing, folder: Path) -> Screen? {
 
   if ui.is_pressed(:up) { ui.scroll_by("pictures", -scroll_rows) }
   if ui.is_pressed(:down) { ui.scroll_by("pictures", scroll_rows) }
-  if ui.is_pressed(:escape) { state.is_giving_up = true }
-  if state.is_giving_up and give_up_dialog(edit state) { leave(state, folder) } else { none }
+  if state.choice is some(chosen) {
+    if give_up_dialog(edit state, chosen) { return leave(state, folder) }
+  } else if ui.is_pressed(:escape) {
+    state.choice = :keep_guessing
+  }
+
+  none
 }
 
 // Returns true if the friend leaves with the round unfinished. That isn't offered when the way back
-// is to the workshop, which shows the message.
-fn give_up_dialog(edit state: Guessing) -> Bool {
+// is to the workshop, which shows the message. No letter may act here, since a friend who overlooks
+// the question goes on typing guesses.
+fn give_up_dialog(edit state: Guessing, chosen: Choice) -> Bool {
   claim before Round.surrender(_) {
-    last ui.is_pressed(key, _, _) returned true and key == :char('y')
+    chosen is :give_up and last ui.is_pressed(key, _, _) returned true and key == :enter
   }
 
+  offered = Choice.all.filter(each => each is not :leave or state.origin is not :workshop(_))
   var is_leaving = false
-  ui.dialog("give up", "Give up, and see the message?", () => {
-    if state.origin is :workshop(_) {
-      widgets.keys([("y", "yes"), ("n", "no")])
-    } else {
-      widgets.keys([("y", "yes"), ("n", "no"), ("l", "leave it for later")])
-      is_leaving = ui.is_pressed(:char('l'))
+  ui.dialog("give up", "Give up, and see the message?", gap: 1, () => {
+    choices(offered, chosen)
+    widgets.keys([("←→", "choose"), ("Enter", "confirm"), ("Esc", "close")])
+    if ui.is_pressed(:left) and offered.get(Int(chosen) - 1) is some(next) { state.choice = next }
+    if ui.is_pressed(:right) and offered.get(Int(chosen) + 1) is some(next) { state.choice = next }
+    if ui.is_pressed(:escape) { state.choice = none }
+    if ui.is_pressed(:enter) {
+      state.choice = none
+      if chosen is :give_up { state.round.surrender() }
+      is_leaving = chosen is :leave
     }
-
-    if ui.is_pressed(:char('y')) { state.round.surrender() }
-    if ui.is_pressed(:char('n')) or ui.is_pressed(:escape) { state.is_giving_up = false }
   })
 
   is_leaving
+}
+
+// The chosen one has brackets as well as a color, for those who can't see the color.
+fn choices(offered: [Choice], chosen: Choice) {
+  runs = offered.map(each => if each == chosen {
+    Run { text: "[{each.label}]", style: Style { ..accent, reverse: true } }
+  } else {
+    Run { text: " {each.label} " }
+  })
+
+  ui.styled_text(runs, wraps: false)
 }
 
 fn leave(state: Guessing, folder: Path) -> Screen? {

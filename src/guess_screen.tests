@@ -1,7 +1,7 @@
 import system { FakeDisk }
 import ./dictionary
 import ./message
-import ./player { Player, down, escape, right }
+import ./player { Player, down, escape, left, right }
 import ./samples
 
 with Fs, Disk, FileInfo, FileControl = FakeDisk.new()
@@ -59,20 +59,53 @@ test "maid doesn't solve made, since it isn't stored" {
   expect player.press("you maid my day\r").contains("check spelling  you maid my day")
 }
 
-test "giving up takes a y" {
-  var player = proposal()
-  expect not player.press(escape).contains("marry")
-  expect not player.press("\r\tn").contains("marry")
-  _ = player.press(escape)
-  expect player.press("y").contains("“Will you marry me?”")
-  expect player.press(escape).contains("let a friend guess")
+fn Player.chosen(edit self) -> Text { ui.highlighted_text(@frame()).trim() }
+
+// A round of a saved strip, which can be left for later.
+fn love() -> Player {
+  var player = Player.new()
+  _ = player.press("nI love you\reye glove-g ewe \rsmp\r")
+  player
 }
 
-test "a word that's typed at the question gives up only if a y comes before any n" {
-  (word, gives_up) = each(("eye ", true), ("any ", false), ("see ", false))
-  var player = proposal()
+test "typing at the question does nothing, and Enter goes back to the half-typed guess" {
+  var player = love()
+  before = player.press("I l")
+  asked = player.press(escape)
+  expect player.press("lovely you") == asked
+  expect player.press("\r") == before and before.contains("> I l\n")
+  expect player.round()?.misses == []
+
   _ = player.press(escape)
-  expect player.press(word).contains("“Will you marry me?”") == gives_up
+  expect player.press("{right}\r").contains("Here's what it says.")
+}
+
+test "the question shows its choices and keys, and the arrows choose without wrapping" {
+  var player = love()
+  screen = player.press(escape)
+  expect screen.contains("[keep guessing] give up  leave it for later")
+  expect screen.contains("←→ choose  Enter confirm  Esc close")
+  for (key, chosen) in [
+    (left, "keep guessing"),
+    (right, "give up"),
+    (right, "leave it for later"),
+    (right, "leave it for later"),
+    (left, "give up"),
+  ] {
+    _ = player.press(key)
+    expect player.chosen() == "[{chosen}]"
+  }
+}
+
+test "Esc closes the question, which opens on keep guessing every time" {
+  var player = love()
+  before = player.press("I l")
+  _ = player.press(escape)
+  _ = player.press(right.repeat(each(1, 2)))
+  expect player.press(escape) == before
+  _ = player.press(escape)
+  expect player.chosen() == "[keep guessing]"
+  expect player.press("\rove you\r").contains("You got it in 1 guess!")
 }
 
 test "a friend who overlooks the question and types a guess isn't shown the message" {
@@ -151,9 +184,12 @@ const tried_keys = [
   "\x7f",
   "f",
   "s",
+  left,
+  right,
 ]
 
-// This one starts from the builder's screen, and enters no guess.
+// This one starts from the builder's screen, and enters no guess, so Enter is only for the
+// question.
 test "two messages with the same pictures and blanks look alike until the end" (choices: List<u8>) {
   var first = proposal(), second = Player.new()
   tiles = tile.parse_all("well ewe bear-b knee") else panic("no such picture")
@@ -162,10 +198,12 @@ test "two messages with the same pictures and blanks look alike until the end" (
   _ = second.frame()
 
   for choice in choices.first_items(30) {
-    keys = tried_keys[choice % tried_keys.size]
+    was_chosen = first.chosen()
+    presses_enter = not was_chosen.is_empty() and choice >= 192
+    keys = if presses_enter { "\r" } else { tried_keys[choice % tried_keys.size] }
     screen = first.press(keys)
     if screen.contains("Here's what it says.") {
-      expect keys == "y"
+      expect keys == "\r" and was_chosen == "[give up]"
       return
     }
 
@@ -252,12 +290,11 @@ test "any two messages with the same blanks look alike, but for how close each g
   for move in [Move.erase_all, :near_guess(0, 1)] + moves {
     keys = move.keys(one)
     for edit player in players {
-      was_asked = player.frame().text().contains("Give up, and see the message?")
+      was_chosen = player.chosen()
       _ = player.press(keys)
       if player.round()?.stage is some(:solved) { return }
       if player.round()?.stage is some(:surrendered) {
-        // A word that's typed at the question answers it with its first y or n.
-        expect was_asked and keys.bytes.first_where(key => key is 'y' | 'n') == 'y'
+        expect was_chosen == "[give up]" and keys.ends_with("\r")
         return
       }
     }
@@ -281,8 +318,11 @@ test "no editing key brings back what the builder typed, or an earlier friend" {
 test "a friend can't leave for the builder's screen without giving up" {
   var player = proposal()
   _ = player.press(escape)
-  screen = player.press("l")
-  expect screen.contains("Give up, and see the message?") and not screen.contains("marry")
+  screen = player.press("l{right}{right}")
+  expect screen.contains("keep guessing [give up]") and not screen.contains("later")
+  expect not screen.contains("marry")
+  expect player.press("\r").contains("“Will you marry me?”")
+  expect player.press(escape).contains("let a friend guess")
 }
 
 test "a message of 400 words leaves room for its pictures, before the round is over and after" {
@@ -295,7 +335,7 @@ test "a message of 400 words leaves room for its pictures, before the round is o
   player.app.screen = :guessing(Guessing.new(Round.new(made), :home))
   expect player.press("").contains("[#_#_#_#]")
   _ = player.press(escape)
-  _ = player.press("y")
+  _ = player.press("{right}\r")
   screen = player.press(down.repeat(15))
   expect screen.contains("marry Kate”") and screen.contains("[#_#_#_#]")
 }

@@ -24,7 +24,7 @@ Options is cli.Cli { file as "FILE", strips as "--strips FOLDER" }
 // Saving never replaces or removes a file.
 claim never uses files except [io.save_new, io.make_folders, io.exists, io.read, io.list_names]
 
-// Only a player's y gives up, so no screen can peek by surrendering a copy of the round.
+// Only a player's answer gives up, so no screen can peek by surrendering a copy of the round.
 claim never uses Round.surrender except [guess_screen.give_up_dialog]
 
 // How long the program has to finish after a signal such as SIGTERM.
