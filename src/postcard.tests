@@ -24,6 +24,23 @@ test "a postcard survives being mailed" {
   expect read(mailed) == proposal()
 }
 
+fn seeing() -> Strip {
+  Strip {
+    message: message.parse("I see you"),
+    tiles: tile.parse_all("eye sea ewe") else panic("no such picture"),
+  }
+}
+
+test "a postcard opens with a signature below it" {
+  signature = each("\nLove, Ann\n", "Ann\n", "-- \nAnn\n")
+  expect read("Hi!\n{write(seeing())}{signature}") == seeing()
+}
+
+test "a signature doesn't make up for a missing line" {
+  lines = write(seeing()).trim_end().lines()
+  expect read("{lines[..lines.size - 1].join("\n")}\nAnn\n") fails :damaged
+}
+
 test "a changed or missing byte never gives a different strip" {
   text = write(proposal()).into_bytes()
   for at in 0..text.size {
