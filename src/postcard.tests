@@ -41,6 +41,57 @@ test "a signature doesn't make up for a missing line" {
   expect read("{lines[..lines.size - 1].join("\n")}\nAnn\n") fails :damaged
 }
 
+// Over 57 lengths of message, the last sealed line has every length and every kind of padding.
+fn lengthened(extra: Size) -> Strip {
+  Strip { ..seeing(), message: message.parse("I see you{"!".repeat(extra)}") }
+}
+
+// Most of these could be more base64.
+const signatures: List<Text> = [
+  "",
+  "Ann",
+  "Anne\nAnne",
+  "\nLove, Ann",
+  "==",
+  "-".repeat(76),
+  write(proposal()),
+]
+
+test "whatever follows a postcard is skipped, wherever its last line ends" (after: List<u8>) {
+  for extra in 0..57 {
+    made = lengthened(extra)
+    expect read(concat([write(made), after])) == made
+  }
+}
+
+test "a postcard with a signature opens however its lines were wrapped, padded or ended" {
+  made = lengthened(each(0..57))
+  (above, some(encoded)) = write(made).cut_text(seal) else panic("no seal")
+  letters = encoded.replace("\n", "")
+  for kept in [letters, letters.replace("=", "")] {
+    for (width, ending) in [(76, "\n"), (76, "\r\n"), (70, " \n\n\t"), (1, "\n"), (999, "\n")] {
+      lines = kept.bytes.chunks(width).map(line => concat([line, ending])).flat_map(line => line)
+      for signature in signatures {
+        expect read(concat([above, seal, ending, lines, signature])) == made
+      }
+    }
+  }
+}
+
+test "a sealed line that's lost, cut or changed is refused, whatever follows" {
+  (above, some(encoded)) = write(lengthened(each(0..57))).cut_text("{seal}\n") else panic("no seal")
+  lines = encoded.trim_end().lines().map(line => "{line}")
+  for at, line in lines {
+    for damaged in ["", "{line[1..]}", "_{line[1..]}", "{line}Ann", "{line} Love, Ann"] {
+      var changed = copy lines
+      changed[at] = damaged
+      for signature in signatures {
+        expect read("{above}{seal}\n{changed.join("\n")}\n{signature}") fails :damaged
+      }
+    }
+  }
+}
+
 test "a changed or missing byte never gives a different strip" {
   text = write(proposal()).into_bytes()
   for at in 0..text.size {
