@@ -2,7 +2,6 @@
 
 ## Open questions
 - Should a tie between line-ups go to the one that finishes the strip? For "bye I see you", `bee-ee eye sea ewe` could give the eye to "bye" or to "I" for the same cost. Today it goes to "bye", so the strip scores 84% but isn't finished. Rule 1's "best for me" is taken to mean the lowest cost.
-- Should a saved strip open when text follows it, such as a mail signature? Today text before it is skipped, but text after it makes it damaged.
 
 ## Rules that must always hold
 1. My pictures are judged by how they sound, never by how they're spelled, and they're lined up in the way that's best for me.
@@ -39,6 +38,7 @@
 - A strip that's handed over from the builder's screen has to be solved or surrendered, since the way back shows the message. Any other can be left for later.
 - Until its builder goes back to the first screen, a strip counts as saved whenever its typed message and its pictures are those that were last saved. Then `s` writes nothing, and neither `m` nor Esc on the message's screen asks before leaving.
 - Leaving a strip that isn't saved asks first. Ctrl-C quits at once, and doesn't save.
-- A saved file takes the first free name from strip-1.txt on. It keeps the message from a casual look, but isn't encrypted. A damaged one is refused.
+- A saved file takes the first free name from strip-1.txt on. It keeps the message from a casual look, but isn't encrypted.
+- Lines before and after a file's sealed part, such as a mail's greeting and signature, are skipped. A file whose sealed part is cut or changed is refused.
 - A saved file has its message as it was typed, so it's judged by how the game says that message today.
 - Saved files name their pictures, so a picture must keep its name and the order of its sounds.

@@ -74,7 +74,7 @@ These take it as given where a word begins and ends, and how its case and accent
 - That the guessing screen doesn't give the message away. It's compared for generated pairs of messages with words of the same lengths, as keys are pressed and guesses entered, and may differ only in how close each guess is.
 - That only the arrows change what's chosen in that dialog, so that no typed or pasted text gives up.
 - That a saved file looks the same above its seal, whatever the message.
-- That a saved strip comes back as it was, even with failing disks and several saves at once, and that every picture keeps its name and sounds.
+- That a saved strip comes back as it was, even with failing disks, several saves at once or a mail's text around it, and that every picture keeps its name and sounds.
 - The screens and keys, and that all of a message of 400 words can be scrolled into view. Nothing limits the length, but at 2,000 words a key takes about a second.
 
 ## What's checked as it runs

@@ -48,12 +48,27 @@ fn sealed(contents: [u8]) -> Text {
   "{seal}\n{codec.base64_wrapped(checked, line_ending: "\n").trim_end()}\n"
 }
 
+// Nothing marks the end of the sealed part, and a signature such as Ann could be more base64. So it
+// ends with the first line at which the checksum is right.
 fn unsealed(file: [u8]) -> List<u8> {
   (_, some(encoded)) = file.cut_bytes(seal) else fail Unreadable.not_a_strip
-  checked = codec.from_base64_wrapped(encoded.trim()) else fail Unreadable.damaged
-  checksum = checked.be32(0) else fail Unreadable.damaged
-  if crc.crc32(0, checked[checksum_size..]) != checksum { fail Unreadable.damaged }
-  checked[checksum_size..]
+  var checked = List<u8>(), sum: u32 = 0, summed = checksum_size, left_over = List<u8>()
+  for line in encoded.split('\n') {
+    // Mail may have wrapped a line inside one of base64's groups of four.
+    letters = left_over + line.filter(letter => not letter.is_space())
+    in_groups = letters.size - letters.size % 4
+    checked.append(codec.from_base64(letters[..in_groups]) else break)
+    left_over = letters[in_groups..]
+
+    checksum = checked.be32(0) else continue
+    sum = crc.crc32(sum, checked[summed..])
+    summed = checked.size
+    if codec.from_base64(left_over) is some(unpadded) and crc.crc32(sum, unpadded) == checksum {
+      return checked[checksum_size..] + unpadded
+    }
+  }
+
+  fail Unreadable.damaged
 }
 
 // A failure never quotes the file, since that could give the message away.
