@@ -64,8 +64,8 @@ test "the matches hold each sound of the message and of the pictures once, in or
   }
 }
 
-// The eye could say "I" for the same cost, which would finish the strip. See NOTES.md.
-test "a sound that two words could share goes to the first" {
+test "a sound that two words could share goes to the one that nothing else says" {
   verdict = judged("bye I see you", "bee-ee eye sea ewe")
-  expect marks(verdict) == "==_====" and verdict.silent_word == 1
+  expect marks(verdict) == "=_=====" and verdict.score == 84 and verdict.is_finished()
+  expect verdict.matches[2] == Match { said: :ie, tile: 1, wanted: :ie, word: 1 }
 }

@@ -52,6 +52,16 @@ test "it names a word that nothing says" {
   expect player.press("nI would not see you\reye wood sea ewe ").contains(`Nothing says "not" yet.`)
 }
 
+test "it doesn't name a word that a picture could say for the same cost" {
+  var player = Player.new()
+  screen = player.press("nbye I see you\rbee-ee eye sea ewe ")
+  expect screen.contains(" 84%") and screen.contains("That says it!")
+
+  player = Player.new()
+  missing = player.press("nI see you\rsea ewe ")
+  expect missing.contains(" 78%") and missing.contains(`Nothing says "I" yet.`)
+}
+
 test "? offers pictures for the next gap, wherever it is" {
   var player = proposing()
   expect player.press("well ewe mare knee ?").contains("bee-b")
