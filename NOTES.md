@@ -1,7 +1,7 @@
 # Notes
 
 ## Open questions
-- Should a tie between line-ups go to the one that finishes the strip? For "bye I see you", `bee-ee eye sea ewe` could give the eye to "bye" or to "I" for the same cost. Today it goes to "bye", so the strip scores 84% but isn't finished. Rule 1's "best for me" is taken to mean the lowest cost.
+There are none.
 
 ## Rules that must always hold
 1. My pictures are judged by how they sound, never by how they're spelled, and they're lined up in the way that's best for me.
@@ -15,6 +15,7 @@
 
 ## Other rules
 - A strip is finished when it scores 70% and covers a sound of every word.
+- If any of the cheapest line-ups covers a sound of every word, a strip is shown and judged by one that does. Otherwise a tie goes to the one that pairs its sounds soonest.
 - Costs are in tenths of a sound: 2 or 5 for a near miss, 17 for an unrelated sound and 7 for an extra one. A gap costs 10 after the last picture, 11 before another and 14 inside one.
 - The score is 100% less the cost's share of 10 for each sound of the message. It's rounded down, and is never below 0.
 - A sound that's lined up with an unrelated one isn't covered, and shows as a gap.

@@ -45,6 +45,7 @@ Deciding whether a guess is right never crashes, whatever is typed. The other pr
 **Judging a strip**
 - A strip is judged by its pictures' stored sounds, less any that are subtracted, and the sounds of its message's words. The verdict has each of those once, in order, and in its own picture or word, so none is covered twice or lost.
 - No other line-up costs less than the verdict's, and the score follows from that cost as NOTES.md says. It's 100% just when the sounds are the same.
+- If any of the cheapest line-ups covers a sound of every word, so does the verdict.
 - Only the right sound is free or marked exact, and a sound that's listed as similar always costs less than an unrelated one. That holds for a whole line-up too: where a sound is lined up with an unrelated one, saying a similar one there lowers the total. The score is rounded, so it may not rise, but it never falls.
 - A strip counts as finished just when it scores 70% and covers a sound of every word. One with exactly the right sounds always does, and one with a word that no picture sounds at all like never does.
 
@@ -69,7 +70,7 @@ These take it as given where a word begins and ends, and how its case and accent
 
 ## What else is only tested
 - The pronunciations, and which sounds are listed as similar. Both were written by hand.
-- That the costs are the numbers in NOTES.md, and which of two equally cheap line-ups is chosen.
+- That the costs are the numbers in NOTES.md, and how other ties between line-ups are settled.
 - The sounds of endings and of marked words, and that a long vowel in the spelling is said long.
 - That the guessing screen doesn't give the message away. It's compared for generated pairs of messages with words of the same lengths, as keys are pressed and guesses entered, and may differ only in how close each guess is.
 - That only the arrows change what's chosen in that dialog, so that no typed or pasted text gives up.

@@ -41,77 +41,147 @@ fn gap_cost(said: [Spoken], said_at: Size) -> Int {
   if next.starts_picture { skipped_cost } else { split_cost }
 }
 
-// A tie goes to the step that was tried first.
-fn cheaper(best: (Step, Int)?, step: Step, cost: Int) -> (Step, Int) {
-  if best is some(earlier) and earlier.1 <= cost { earlier } else { (step, cost) }
+// The best that the end of a line-up can come to. At this cost, it can cover a sound of every word
+// from `heard_from` on.
+data Rest { cost: Int, heard_from: Int }
+
+fn word_count(word_of: [Size]) -> Int {
+  if word_of.last() is some(last) { last + 1 } else { 0 }
 }
 
-// For each pair of positions, finds the first step of the cheapest way on from there. Returns those
-// steps, and the cost from the start.
-fn best_steps(said: [Spoken], wanted: [Sound]) -> (List<List<Step>>, Int) {
-  claim result.1 == least_cost(said, wanted, 0, 0)
-  claim result.0.size == said.size + 1
-  claim every at, row in result.0 { is_best_row(said, wanted, at, row) }
+// Where the words that are heard begin, once this pair is put before a rest.
+fn heard_with(said: Sound, wanted: Sound, word: Size?, heard_from: Int) -> Int {
+  if word is some(own)
+      and own + 1 == heard_from
+      and sounds.likeness(said, wanted) is not :unrelated {
+    own
+  } else {
+    heard_from
+  }
+}
 
-  var steps = List.filled(said.size + 1, List<Step>()), below = List<Int>()
+// Which of two equally cheap steps is taken: the one that was tried first, or the one that has more
+// words heard.
+type Tiebreak = soonest | fullest
+
+// Whichever step is taken, the rest that's returned is the better of the two.
+fn better(best: (Step, Rest)?, step: Step, rest: Rest, tiebreak: Tiebreak) -> (Step, Rest) {
+  (earlier_step, earlier) = best else return (step, rest)
+  if rest.cost < earlier.cost { return (step, rest) }
+  if rest.cost > earlier.cost or rest.heard_from >= earlier.heard_from {
+    return (earlier_step, earlier)
+  }
+
+  (if tiebreak is :fullest { step } else { earlier_step }, rest)
+}
+
+fn Rest.plus(self, cost: Int) -> Rest { Rest { ..self, cost: @cost + cost } }
+
+// For each pair of positions, finds the first step of the best way on from there. Returns those
+// steps, and what's possible from the start.
+fn best_steps(
+  said: [Spoken],
+  wanted: [Sound],
+  word_of: [Size],
+  tiebreak: Tiebreak,
+) -> (List<List<Step>>, Rest) {
+  claim is_best_rest(said, wanted, word_of, 0, 0, result.1)
+  claim result.0.size == said.size + 1
+  claim every at, row in result.0 { is_best_row(said, wanted, word_of, tiebreak, at, row) }
+
+  var steps = List.filled(said.size + 1, List<Step>()), below = List<Rest>()
   for said_at in reverse 0..said.size + 1 {
-    (row, costs) = best_row(said, wanted, said_at, below)
+    (row, rests) = best_row(said, wanted, word_of, tiebreak, said_at, below)
     steps[said_at] = row
-    below = costs
+    below = rests
   }
 
   (steps, below[0])
 }
 
-// Finds the best steps and their costs for one said position, from the costs for the next.
+// Finds the best steps and what they come to for one said position, from those for the next.
 fn best_row(
   said: [Spoken],
   wanted: [Sound],
+  word_of: [Size],
+  tiebreak: Tiebreak,
   said_at: Size,
-  below: [Int],
-) -> (List<Step>, List<Int>) {
+  below: [Rest],
+) -> (List<Step>, List<Rest>) {
   proved require said_at <= said.size
-  proved require if said_at < said.size { is_cost_row(said, wanted, said_at + 1, below) }
+  proved require if said_at < said.size { is_rest_row(said, wanted, word_of, said_at + 1, below) }
 
-  claim is_best_row(said, wanted, said_at, result.0)
-  claim is_cost_row(said, wanted, said_at, result.1)
+  claim is_best_row(said, wanted, word_of, tiebreak, said_at, result.0)
+  claim is_rest_row(said, wanted, word_of, said_at, result.1)
 
-  var row = List.filled(wanted.size + 1, Step.pair), costs = List.filled(wanted.size + 1, 0)
-  for wanted_at in reverse 0..wanted.size + 1 {
-    invariant every at in 0..wanted_at { costs[at] == 0 }
-    invariant every at in wanted_at..costs.size {
-      costs[at] == least_cost(said, wanted, said_at, at)
-    }
-
-    invariant every at in wanted_at..row.size { is_best(said, wanted, said_at, at, row[at]) }
-
-    var best: (Step, Int)? = none
-    if said_at < said.size and wanted_at < wanted.size {
-      best = (:pair, sounds.cost(said[said_at].sound, wanted[wanted_at]) + below[wanted_at + 1])
-    }
-
-    if said_at < said.size { best = cheaper(best, :extra, extra_cost + below[wanted_at]) }
-    if wanted_at < wanted.size {
-      best = cheaper(best, :gap, gap_cost(said, said_at) + costs[wanted_at + 1])
-    }
-
-    if best is some((step, cost)) { (row[wanted_at], costs[wanted_at]) = (step, cost) }
+  // It's much quicker to look these up than to work one out for each pair.
+  pair_costs = if said.get(said_at) is some(own) {
+    Sound.all.map(other => sounds.cost(own.sound, other))
+  } else {
+    []
   }
 
-  (row, costs)
+  nothing = Rest { cost: 0, heard_from: word_count(word_of) }
+  var row = List.filled(wanted.size + 1, Step.pair), rests = List.filled(wanted.size + 1, nothing)
+  for wanted_at in reverse 0..wanted.size + 1 {
+    invariant every at in 0..wanted_at { rests[at] == nothing }
+    invariant every at in wanted_at..rests.size {
+      is_best_rest(said, wanted, word_of, said_at, at, rests[at])
+    }
+
+    invariant every at in wanted_at..row.size {
+      is_best(said, wanted, word_of, tiebreak, said_at, at, row[at])
+    }
+
+    var best: (Step, Rest)? = none
+    if said_at < said.size and wanted_at < wanted.size {
+      (sound, next) = (said[said_at].sound, below[wanted_at + 1])
+      best = (
+        :pair,
+        Rest {
+          cost: pair_costs[Int(wanted[wanted_at])] + next.cost,
+          heard_from: heard_with(sound, wanted[wanted_at], word_of.get(wanted_at), next.heard_from),
+        },
+      )
+    }
+
+    if said_at < said.size {
+      best = better(best, :extra, below[wanted_at].plus(extra_cost), tiebreak)
+    }
+
+    if wanted_at < wanted.size {
+      best = better(best, :gap, rests[wanted_at + 1].plus(gap_cost(said, said_at)), tiebreak)
+    }
+
+    if best is some((step, rest)) { (row[wanted_at], rests[wanted_at]) = (step, rest) }
+  }
+
+  (row, rests)
 }
 
-pub fn line_up(said: [Spoken], wanted: [Sound]) -> Lineup {
-  claim is_lineup(said, wanted, result.columns, said.size, wanted.size)
-  claim result.cost == total_cost(said, wanted, result.columns)
-  claim result.cost == least_cost(said, wanted, 0, 0)
+// Also returns whether any of the cheapest line-ups covers a sound of every word.
+fn best_lineup(
+  said: [Spoken],
+  wanted: [Sound],
+  word_of: [Size],
+  tiebreak: Tiebreak,
+) -> (Lineup, Bool) {
+  claim is_lineup(said, wanted, result.0.columns, said.size, wanted.size)
+  claim result.0.cost == total_cost(said, wanted, result.0.columns)
+  claim result.0.cost == least_cost(said, wanted, 0, 0)
+  claim result.1 == can_hear_all(said, wanted, word_of)
+  claim if tiebreak is :fullest and result.1 { hears_all(said, wanted, word_of, result.0.columns) }
 
-  (steps, cost) = best_steps(said, wanted)
+  (steps, whole) = best_steps(said, wanted, word_of, tiebreak)
   var columns = List<Column>(), said_at: Size = 0, wanted_at: Size = 0
   while said_at < said.size or wanted_at < wanted.size {
     invariant is_lineup(said, wanted, columns, said_at, wanted_at)
     invariant total_cost(said, wanted, columns) + least_cost(said, wanted, said_at, wanted_at)
-      == cost
+      == whole.cost
+    invariant if tiebreak is :fullest {
+      after = best_heard_from(said, wanted, word_of, said_at, wanted_at)
+      heard_from(said, wanted, word_of, columns, after) == whole.heard_from
+    }
 
     step = steps[said_at][wanted_at]
     columns.push(Column { step, said_at, wanted_at })
@@ -119,7 +189,47 @@ pub fn line_up(said: [Spoken], wanted: [Sound]) -> Lineup {
     if step is not :extra { wanted_at += 1 }
   }
 
-  Lineup { columns, cost }
+  (Lineup { columns, cost: whole.cost }, whole.heard_from == 0)
+}
+
+fn covers_every_word(said: [Spoken], wanted: [Sound], word_of: [Size], columns: [Column]) -> Bool {
+  proved require every column in columns {
+    can_step(said, wanted, column.said_at, column.wanted_at, column.step)
+  }
+
+  claim result == hears_all(said, wanted, word_of, columns)
+
+  var from = word_count(word_of)
+  for at, column in reverse columns {
+    invariant heard_from(said, wanted, word_of, columns[..at], from)
+      == heard_from(said, wanted, word_of, columns, word_count(word_of))
+
+    if column.step is :pair {
+      from = heard_with(
+        said[column.said_at].sound,
+        wanted[column.wanted_at],
+        word_of.get(column.wanted_at),
+        from,
+      )
+    }
+  }
+
+  from == 0
+}
+
+// Of the cheapest line-ups, this is the one that pairs its sounds soonest. But if that leaves a
+// word with no sound covered, and another leaves none, it's that other. `word_of` has the position
+// of each wanted sound's word, and can be left out where words don't matter.
+pub fn line_up(said: [Spoken], wanted: [Sound], word_of: [Size] = []) -> Lineup {
+  claim is_lineup(said, wanted, result.columns, said.size, wanted.size)
+  claim result.cost == total_cost(said, wanted, result.columns)
+  claim result.cost == least_cost(said, wanted, 0, 0)
+  claim if can_hear_all(said, wanted, word_of) { hears_all(said, wanted, word_of, result.columns) }
+
+  (soonest, can_cover) = best_lineup(said, wanted, word_of, :soonest)
+  proof columns_are_in_range(said, wanted, soonest.columns, said.size, wanted.size)
+  if not can_cover or covers_every_word(said, wanted, word_of, soonest.columns) { return soonest }
+  best_lineup(said, wanted, word_of, :fullest).0
 }
 
 // Turns a cost into a percentage. Saying nothing scores 0, and so does anything worse.

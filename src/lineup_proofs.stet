@@ -3,24 +3,29 @@ part of lineup
 
 // Each wanted sound is in exactly one column, so none is covered twice and none goes missing. Nor
 // does one said sound do two jobs.
-pub proof fn each_sound_has_one_column(said: [Spoken], wanted: [Sound]) {
-  claim has_each_once(line_up(said, wanted).columns, said.size, wanted.size)
+pub proof fn each_sound_has_one_column(said: [Spoken], wanted: [Sound], word_of: [Size]) {
+  claim has_each_once(line_up(said, wanted, word_of).columns, said.size, wanted.size)
 
-  counts_are_one(said, wanted, line_up(said, wanted).columns, said.size, wanted.size)
+  counts_are_one(said, wanted, line_up(said, wanted, word_of).columns, said.size, wanted.size)
 }
 
 // No other way to line up the same sounds costs less.
-pub proof fn no_lineup_is_cheaper(said: [Spoken], wanted: [Sound], other: [Column]) {
+pub proof fn no_lineup_is_cheaper(
+  said: [Spoken],
+  wanted: [Sound],
+  word_of: [Size],
+  other: [Column],
+) {
   require is_lineup(said, wanted, other, said.size, wanted.size)
 
-  claim line_up(said, wanted).cost <= total_cost(said, wanted, other)
+  claim line_up(said, wanted, word_of).cost <= total_cost(said, wanted, other)
 
   least_is_least(said, wanted, other, said.size, wanted.size)
 }
 
 // A line-up is free, and so scores 100%, just when the right sounds are said in the right order.
-pub proof fn only_the_same_sounds_are_free(said: [Spoken], wanted: [Sound]) {
-  claim (line_up(said, wanted).cost == 0) == is_same_from(said, wanted, 0)
+pub proof fn only_the_same_sounds_are_free(said: [Spoken], wanted: [Sound], word_of: [Size]) {
+  claim (line_up(said, wanted, word_of).cost == 0) == is_same_from(said, wanted, 0)
 
   free_from(said, wanted, 0)
 }
@@ -30,31 +35,55 @@ pub proof fn only_the_same_sounds_are_free(said: [Spoken], wanted: [Sound]) {
 pub proof fn a_similar_sound_is_cheaper(
   said: [Spoken],
   wanted: [Sound],
+  word_of: [Size],
   column: Column,
   better: [Spoken],
 ) {
-  require line_up(said, wanted).columns.has(column) and column.step is :pair
+  require line_up(said, wanted, word_of).columns.has(column) and column.step is :pair
   require column.said_at < said.size and column.wanted_at < wanted.size
   require differs_only_at(said, better, column.said_at)
   require sounds.likeness(said[column.said_at].sound, wanted[column.wanted_at]) is :unrelated
   require sounds.likeness(better[column.said_at].sound, wanted[column.wanted_at]) is not :unrelated
 
-  claim line_up(better, wanted).cost < line_up(said, wanted).cost
+  claim line_up(better, wanted, word_of).cost < line_up(said, wanted, word_of).cost
 
-  columns = line_up(said, wanted).columns
+  columns = line_up(said, wanted, word_of).columns
   cost_of_one_change(said, better, wanted, columns, column, said.size, wanted.size)
   least_is_least(better, wanted, columns, said.size, wanted.size)
 }
 
 // Saying a whole message with one sound wrong costs just what that pair of sounds does. So a
 // similar sound beats an unrelated one there too, and no way of lining up can get round that.
-pub proof fn one_wrong_sound_costs_its_price(said: [Spoken], wanted: [Sound], wrong: Size) {
+pub proof fn one_wrong_sound_costs_its_price(
+  said: [Spoken],
+  wanted: [Sound],
+  word_of: [Size],
+  wrong: Size,
+) {
   require said.size == wanted.size and wrong < said.size
   require every at, each in said { at == wrong or each.sound == wanted[at] }
 
-  claim line_up(said, wanted).cost == sounds.cost(said[wrong].sound, wanted[wrong])
+  claim line_up(said, wanted, word_of).cost == sounds.cost(said[wrong].sound, wanted[wrong])
 
   one_wrong_from(said, wanted, wrong, 0)
+}
+
+// No cheapest line-up that covers a sound of every word is missed.
+pub proof fn no_covering_lineup_is_missed(
+  said: [Spoken],
+  wanted: [Sound],
+  word_of: [Size],
+  other: [Column],
+) {
+  require is_in_order(word_of)
+  require is_lineup(said, wanted, other, said.size, wanted.size)
+  require total_cost(said, wanted, other) == least_cost(said, wanted, 0, 0)
+  require covers_up_to(said, wanted, word_of, other, words_in(word_of))
+
+  claim can_hear_all(said, wanted, word_of)
+
+  covered_is_heard(said, wanted, word_of, other, said.size, wanted.size, words_in(word_of))
+  best_is_best(said, wanted, word_of, other, said.size, wanted.size, words_in(word_of))
 }
 
 // The score is rounded, so in a long message a small saving may not show. But it never counts
@@ -191,21 +220,178 @@ pub spec fn least_cost(said: [Spoken], wanted: [Sound], said_at: Int, wanted_at:
   min(by_pair, min(by_extra, by_gap))
 }
 
-spec fn is_best(said: [Spoken], wanted: [Sound], said_at: Int, wanted_at: Int, step: Step) -> Bool {
-  if said_at == said.size and wanted_at == wanted.size { return true }
+// Whether this column pairs a sound of this word with the same sound, or a similar one.
+pub spec fn covers_word(
+  said: [Spoken],
+  wanted: [Sound],
+  word_of: [Size],
+  column: Column,
+  word: Int,
+) -> Bool {
+  covers_at(said, wanted, word_of, column.said_at, column.wanted_at, column.step, word)
+}
+
+// Whether the columns cover a sound of each of the first words.
+pub spec fn covers_up_to(
+  said: [Spoken],
+  wanted: [Sound],
+  word_of: [Size],
+  columns: [Column],
+  count: Int,
+) -> Bool {
+  every word in 0..count {
+    any column in columns { covers_word(said, wanted, word_of, column, word) }
+  }
+}
+
+spec fn covers_at(
+  said: [Spoken],
+  wanted: [Sound],
+  word_of: [Size],
+  said_at: Int,
+  wanted_at: Int,
+  step: Step,
+  word: Int,
+) -> Bool {
+  step is :pair
+    and can_step(said, wanted, said_at, wanted_at, step)
+    and wanted_at < word_of.size
+    and word_of[wanted_at] == word
+    and sounds.likeness(said[said_at].sound, wanted[wanted_at]) is not :unrelated
+}
+
+// Where the words that are heard begin, if those from `after` on are heard after these columns.
+pub spec fn heard_from(
+  said: [Spoken],
+  wanted: [Sound],
+  word_of: [Size],
+  columns: [Column],
+  after: Int,
+) -> Int {
+  decreases columns.size
+
+  last = columns.last() else return after
+  next = if covers_word(said, wanted, word_of, last, after - 1) { after - 1 } else { after }
+  heard_from(said, wanted, word_of, columns[..columns.size - 1], next)
+}
+
+// Whether one of the cheapest ways on from these positions begins with this step.
+spec fn is_cheapest(
+  said: [Spoken],
+  wanted: [Sound],
+  said_at: Int,
+  wanted_at: Int,
+  step: Step,
+) -> Bool {
   rest = least_cost(said, wanted, next_said(step, said_at), next_wanted(step, wanted_at))
   can_step(said, wanted, said_at, wanted_at, step)
     and step_cost(said, wanted, said_at, wanted_at, step) + rest
       == least_cost(said, wanted, said_at, wanted_at)
 }
 
-spec fn is_best_row(said: [Spoken], wanted: [Sound], said_at: Int, row: [Step]) -> Bool {
-  row.size == wanted.size + 1 and every at, step in row { is_best(said, wanted, said_at, at, step) }
+// The lowest `heard_from` of the cheapest ways on from these positions.
+pub spec fn best_heard_from(
+  said: [Spoken],
+  wanted: [Sound],
+  word_of: [Size],
+  said_at: Int,
+  wanted_at: Int,
+) -> Int {
+  decreases said.size - said_at + wanted.size - wanted_at
+  claim 0 <= result <= words_in(word_of)
+
+  var lowest = words_in(word_of)
+  if is_cheapest(said, wanted, said_at, wanted_at, :pair) {
+    after = best_heard_from(said, wanted, word_of, said_at + 1, wanted_at + 1)
+    lowest = if covers_at(said, wanted, word_of, said_at, wanted_at, :pair, after - 1) {
+      after - 1
+    } else {
+      after
+    }
+  }
+
+  if is_cheapest(said, wanted, said_at, wanted_at, :extra) {
+    lowest = min(lowest, best_heard_from(said, wanted, word_of, said_at + 1, wanted_at))
+  }
+
+  if is_cheapest(said, wanted, said_at, wanted_at, :gap) {
+    lowest = min(lowest, best_heard_from(said, wanted, word_of, said_at, wanted_at + 1))
+  }
+
+  lowest
 }
 
-spec fn is_cost_row(said: [Spoken], wanted: [Sound], said_at: Int, row: [Int]) -> Bool {
+pub spec fn hears_all(said: [Spoken], wanted: [Sound], word_of: [Size], columns: [Column]) -> Bool {
+  heard_from(said, wanted, word_of, columns, words_in(word_of)) == 0
+}
+
+pub spec fn can_hear_all(said: [Spoken], wanted: [Sound], word_of: [Size]) -> Bool {
+  best_heard_from(said, wanted, word_of, 0, 0) == 0
+}
+
+pub spec fn is_in_order(word_of: [Size]) -> Bool {
+  every later, word in word_of {
+    every earlier in 0..later { word_of[earlier] <= word }
+  }
+}
+
+pub spec fn words_in(word_of: [Size]) -> Int {
+  if word_of.size == 0 { 0 } else { word_of[word_of.size - 1] + 1 }
+}
+
+spec fn is_best(
+  said: [Spoken],
+  wanted: [Sound],
+  word_of: [Size],
+  tiebreak: Tiebreak,
+  said_at: Int,
+  wanted_at: Int,
+  step: Step,
+) -> Bool {
+  if said_at == said.size and wanted_at == wanted.size { return true }
+  if not is_cheapest(said, wanted, said_at, wanted_at, step) { return false }
+
+  after =
+    best_heard_from(said, wanted, word_of, next_said(step, said_at), next_wanted(step, wanted_at))
+  is_heard = covers_at(said, wanted, word_of, said_at, wanted_at, step, after - 1)
+  tiebreak is :soonest
+    or best_heard_from(said, wanted, word_of, said_at, wanted_at)
+      == if is_heard { after - 1 } else { after }
+}
+
+spec fn is_best_row(
+  said: [Spoken],
+  wanted: [Sound],
+  word_of: [Size],
+  tiebreak: Tiebreak,
+  said_at: Int,
+  row: [Step],
+) -> Bool {
   row.size == wanted.size + 1
-    and every at, cost in row { cost == least_cost(said, wanted, said_at, at) }
+    and every at, step in row { is_best(said, wanted, word_of, tiebreak, said_at, at, step) }
+}
+
+spec fn is_best_rest(
+  said: [Spoken],
+  wanted: [Sound],
+  word_of: [Size],
+  said_at: Int,
+  wanted_at: Int,
+  rest: Rest,
+) -> Bool {
+  rest.cost == least_cost(said, wanted, said_at, wanted_at)
+    and rest.heard_from == best_heard_from(said, wanted, word_of, said_at, wanted_at)
+}
+
+spec fn is_rest_row(
+  said: [Spoken],
+  wanted: [Sound],
+  word_of: [Size],
+  said_at: Int,
+  row: [Rest],
+) -> Bool {
+  row.size == wanted.size + 1
+    and every at, rest in row { is_best_rest(said, wanted, word_of, said_at, at, rest) }
 }
 
 proof fn least_is_least(
@@ -222,6 +408,97 @@ proof fn least_is_least(
 
   if columns.last() is some(last) {
     least_is_least(said, wanted, columns[..columns.size - 1], last.said_at, last.wanted_at)
+  }
+}
+
+proof fn best_is_best(
+  said: [Spoken],
+  wanted: [Sound],
+  word_of: [Size],
+  columns: [Column],
+  said_end: Int,
+  wanted_end: Int,
+  after: Int,
+) {
+  require is_lineup(said, wanted, columns, said_end, wanted_end)
+  require total_cost(said, wanted, columns) + least_cost(said, wanted, said_end, wanted_end)
+    == least_cost(said, wanted, 0, 0)
+  require best_heard_from(said, wanted, word_of, said_end, wanted_end) <= after
+  decreases columns.size
+
+  claim best_heard_from(said, wanted, word_of, 0, 0)
+    <= heard_from(said, wanted, word_of, columns, after)
+
+  if columns.last() is some(last) {
+    earlier = columns[..columns.size - 1]
+    least_is_least(said, wanted, earlier, last.said_at, last.wanted_at)
+    prove is_cheapest(said, wanted, last.said_at, last.wanted_at, last.step)
+    next = if covers_word(said, wanted, word_of, last, after - 1) { after - 1 } else { after }
+    best_is_best(said, wanted, word_of, earlier, last.said_at, last.wanted_at, next)
+  }
+}
+
+// The words come in order, so a line-up that covers them all covers them in that order.
+proof fn covered_is_heard(
+  said: [Spoken],
+  wanted: [Sound],
+  word_of: [Size],
+  columns: [Column],
+  said_end: Int,
+  wanted_end: Int,
+  after: Int,
+) {
+  require is_in_order(word_of) and is_lineup(said, wanted, columns, said_end, wanted_end)
+  require covers_up_to(said, wanted, word_of, columns, after)
+  decreases columns.size
+
+  claim heard_from(said, wanted, word_of, columns, after) <= 0
+
+  if columns.last() is some(last) {
+    earlier = columns[..columns.size - 1]
+    columns_are_in_range(said, wanted, earlier, last.said_at, last.wanted_at)
+    next = if covers_word(said, wanted, word_of, last, after - 1) { after - 1 } else { after }
+    covered_is_heard(said, wanted, word_of, earlier, last.said_at, last.wanted_at, next)
+  } else {
+    prove after <= 0
+  }
+}
+
+pub proof fn heard_is_covered(
+  said: [Spoken],
+  wanted: [Sound],
+  word_of: [Size],
+  columns: [Column],
+  after: Int,
+) {
+  decreases columns.size
+
+  claim every word in heard_from(said, wanted, word_of, columns, after)..after {
+    any column in columns { covers_word(said, wanted, word_of, column, word) }
+  }
+
+  if columns.last() is some(last) {
+    next = if covers_word(said, wanted, word_of, last, after - 1) { after - 1 } else { after }
+    heard_is_covered(said, wanted, word_of, columns[..columns.size - 1], next)
+  }
+}
+
+proof fn columns_are_in_range(
+  said: [Spoken],
+  wanted: [Sound],
+  columns: [Column],
+  said_end: Int,
+  wanted_end: Int,
+) {
+  require is_lineup(said, wanted, columns, said_end, wanted_end)
+
+  claim every column in columns {
+    can_step(said, wanted, column.said_at, column.wanted_at, column.step)
+      and column.wanted_at <= wanted_end
+  }
+
+  if columns.last() is some(last) {
+    columns_are_in_range(said, wanted, columns[..columns.size - 1], last.said_at, last.wanted_at)
   }
 }
 

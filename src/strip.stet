@@ -55,12 +55,15 @@ pub fn Strip.judge(self) -> Verdict {
     == (result.score >= 70
       and every word in 0..@message.words.size { is_word_heard(result.matches, word) })
 
+  // A tie never leaves a word out.
+  claim if lineup.can_hear_all(@said(), @message.sounds, @word_of()) { result.silent_word is none }
+
   groups = @tiles.map(tile => tile.sounds())
   said = lineup.spoken(groups)
-  lined_up = lineup.line_up(said, @message.sounds)
-
   tile_of = owners(groups)
   word_of = owners(@message.words.map(word => word.sounds))
+  lined_up = lineup.line_up(said, @message.sounds, word_of)
+
   matches = lined_up.columns.map(column => {
     is_said = column.step is not :gap
     is_wanted = column.step is not :extra
@@ -86,6 +89,14 @@ pub fn Strip.judge(self) -> Verdict {
     said.size,
     @message.sounds.size,
   )
+
+  proof words_are_numbered(@message.words)
+  prove word_of == @word_of()
+  prove if lineup.hears_all(said, @message.sounds, word_of, lined_up.columns) {
+    every word in 0..@message.words.size { is_word_heard(matches, word) }
+  } by {
+    lineup.heard_is_covered(said, @message.sounds, word_of, lined_up.columns, @message.words.size)
+  }
 
   Verdict {
     matches,

@@ -58,6 +58,30 @@ pub proof fn a_perfect_strip_is_finished(strip: Strip) {
   }
 }
 
+// If any of the cheapest line-ups covers a sound of every word, so does the verdict.
+pub proof fn a_tie_leaves_no_word_out(strip: Strip, other: [Column]) {
+  require lineup.is_lineup(
+    strip.said(),
+    strip.message.sounds,
+    other,
+    strip.said().size,
+    strip.message.sounds.size,
+  )
+  require lineup.total_cost(strip.said(), strip.message.sounds, other) == strip.least_cost()
+  require lineup.covers_up_to(
+    strip.said(),
+    strip.message.sounds,
+    strip.word_of(),
+    other,
+    strip.message.words.size,
+  )
+
+  claim if strip.judge() returns verdict { verdict.silent_word is none }
+
+  words_are_numbered(strip.message.words)
+  lineup.no_covering_lineup_is_missed(strip.said(), strip.message.sounds, strip.word_of(), other)
+}
+
 // A sound, and the position of the picture or word that it's in.
 spec data Placed { sound: Sound, owner: Int }
 
@@ -68,6 +92,14 @@ spec fn placed(groups: [List<Sound>]) -> [Placed] {
 
 spec fn Strip.picture_sounds(self) -> [List<Sound>] { @tiles.map(each => tile.stored_sounds(each)) }
 spec fn Strip.word_sounds(self) -> [List<Sound>] { @message.words.map(word => word.sounds) }
+
+spec fn Strip.word_of(self) -> [Size] { word_numbers(@message.words) }
+
+// For each sound of these words in turn, the word that it's in.
+spec fn word_numbers(words: [Word]) -> [Size] {
+  last = words.last() else return []
+  word_numbers(words[..words.size - 1]) + last.sounds.map(_ => Size(words.size - 1))
+}
 
 // What the matches have above the marks, and what they have below them.
 spec fn said_row(matches: [Match]) -> [Placed] {
@@ -180,6 +212,15 @@ proof fn placed_as_said(groups: [List<Sound>]) {
 proof fn placed_as_wanted(words: [Word]) {
   claim placed(words.map(word => word.sounds)).map(each => each.sound)
     == words.flat_map(word => word.sounds)
+}
+
+proof fn words_are_numbered(words: [Word]) {
+  claim word_numbers(words) == placed(words.map(word => word.sounds)).map(each => each.owner)
+  claim lineup.is_in_order(word_numbers(words))
+    and every word in word_numbers(words) { word < words.size }
+  claim lineup.words_in(word_numbers(words)) == words.size
+
+  if not words.is_empty() { words_are_numbered(words[..words.size - 1]) }
 }
 
 proof fn rows_have(matches: [Match], each: Match) {
