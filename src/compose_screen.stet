@@ -29,7 +29,7 @@ pub fn show(edit state: Compose) -> Screen? {
   var next: Screen? = none
   ui.intercept_keys(event => {
     if state.is_leaving or event is not :key(:tab, :plain) { return false }
-    state.written = next_suggestion(state.written)
+    if next_suggestion(state.written) is some(suggested) { state.written = suggested }
     true
   })
 
@@ -50,12 +50,9 @@ pub fn show(edit state: Compose) -> Screen? {
 
     ui.text("To change how a word is said, put its sounds in brackets: Sean[sh aw n]", style: muted)
     ui.column(() => widgets.sound_key())
-    widgets.keys([
-      ("Enter", "choose the pictures"),
-      ("Tab", "suggest a message"),
-      ("↑↓", "scroll"),
-      ("Esc", "back"),
-    ])
+    var keys: List<(Str, Str)> = [("Enter", "choose the pictures")]
+    if next_suggestion(state.written) is not none { keys.push(("Tab", "suggest a message")) }
+    widgets.keys(keys + [("↑↓", "scroll"), ("Esc", "back")])
   })
 
   if ui.is_pressed(:escape) {
@@ -66,8 +63,12 @@ pub fn show(edit state: Compose) -> Screen? {
   next
 }
 
-fn next_suggestion(current: Str) -> Text {
-  at = suggestions.find_where(each => each == current) else return suggestions[0]
+fn next_suggestion(current: Str) -> Text? {
+  // Nothing that the builder wrote is replaced.
+  claim (result is not none) == (current.is_empty() or suggestions.any(each => each == current))
+
+  if current.is_empty() { return suggestions[0] }
+  at = try suggestions.find_where(each => each == current)
   suggestions[(at + 1) % suggestions.size]
 }
 

@@ -1,4 +1,4 @@
-import ./player { Player, escape }
+import ./player { Player, backspace, escape }
 
 test "the message's sounds show as it's typed, with a guess marked" {
   var player = Player.new()
@@ -27,6 +27,23 @@ test "Tab goes through the suggestions, whose words are all stored" {
   for each in suggestions {
     expect message.parse(each).words.all(word => not word.is_guessed)
   }
+}
+
+test "Tab leaves a message that was typed, and is shown only when it does something" {
+  var player = Player.new()
+  expect player.press("n").contains("Tab suggest")
+  expect player.press("\t\t").contains("Tab suggest")
+  typed = player.press(" too")
+  expect typed.contains("> I believe in you too\n") and not typed.contains("Tab")
+  expect player.press("\t") == typed
+  expect player.press(backspace.repeat(4)).contains("Tab suggest")
+  expect player.press("\t").contains("> happy birthday\n")
+}
+
+test "Tab doesn't replace what's only nearly empty, or nearly a suggestion" {
+  var player = Player.new()
+  typed = player.press("n{each(" ", "Happy birthday", "happy birthday ", "happy", "8")}")
+  expect player.press("\t") == typed and not typed.contains("Tab")
 }
 
 test "the pictures are kept while the message is changed, and thrown away only after y" {
