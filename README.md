@@ -35,7 +35,7 @@ Exact matches are green `=`, near misses yellow `~`, gaps red `x` and extra soun
 A guess solves a strip if it has the message's letters, or exactly its sounds, as "eye love ewe" has for "I love you". **Sounds count only if the game needn't guess them,** so each word has to be one that wouldn't be marked `?`, or one that's heard as the message says it. So maid, which isn't stored, doesn't solve made. A miss that would score 100% shows `check spelling` in place of a score.
 
 ## How a message is said
-The game has a list of about 1,600 words in American English. Spelling can't settle how the rest are said, so a word is unmarked only if it's stored itself, has its sounds in brackets, or is a stored word followed by just s, 's, 'll, 've, 'd or 'm. Every other word is marked `?`, and **a marked word may be said wrongly.** A word with two pronunciations, such as read or lives, gets just one of them, and no mark. Nor is a word marked that only looks like a stored one with an s, such as SOS. Symbols such as & aren't said, so spell them out.
+The game has a list of about 1,600 words in American English. Spelling can't settle how the rest are said, so a word is unmarked only if it's stored itself, has its sounds in brackets, or is a stored word followed by just s, 's, 'll, 've, 'd or 'm. Every other word is marked `?`, and **a marked word may be said wrongly.** A word with two pronunciations, such as read or lives, gets just one of them, and no mark. Nor is a word marked that only looks like a stored one with an s, such as SOS. Symbols such as & aren't said, so the game warns you to spell them out.
 
 To correct any word, give its sounds in brackets: `Sean[sh aw n]`.
 

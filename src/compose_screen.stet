@@ -38,13 +38,12 @@ pub fn show(edit state: Compose) -> Screen? {
     is_entered =
       widgets.input("message", edit state.written, "type a message, or press Tab for one")
     ui.column(height: :fill, () => {
-      parsed = message.parse(state.written) catch problem {
-        return if not state.written.is_empty() { ui.text(problem.explain(), style: warning) }
+      if preview(state.written) is some(parsed) and is_entered {
+        next = :workshop(Workshop.new(Strip { message: parsed, tiles: state.tiles }))
       }
 
-      pronunciation(parsed)
-      if is_entered {
-        next = :workshop(Workshop.new(Strip { message: parsed, tiles: state.tiles }))
+      if message.first_symbol(state.written) is some(symbol) {
+        ui.text("\"{symbol}\" isn't said, so spell it out.", style: warning)
       }
     })
 
@@ -70,6 +69,17 @@ fn next_suggestion(current: Str) -> Text? {
   if current.is_empty() { return suggestions[0] }
   at = try suggestions.find_where(each => each == current)
   suggestions[(at + 1) % suggestions.size]
+}
+
+// Shows how the message is said and returns it, or else shows why it can't be.
+fn preview(written: Str) -> Message? {
+  parsed = message.parse(written) catch problem {
+    if not written.is_empty() { ui.text(problem.explain(), style: warning) }
+    return none
+  }
+
+  pronunciation(parsed)
+  parsed
 }
 
 fn pronunciation(parsed: Message) {

@@ -61,3 +61,23 @@ test "a marked word shows at the end of a message that doesn't fit" {
   screen = player.press("n{"will you marry me ".repeat(16)}Kate").replace("\u{a0}", " ")
   expect screen.contains("Kate k ay t ?") and screen.contains("so check it")
 }
+
+test "the first symbol is warned of, beside any ?, and the message is still accepted" {
+  var player = Player.new()
+  screen = player.press("n{"will you marry me ".repeat(each(0, 100))}you & me + Zorp")
+  expect screen.contains(`"&" isn't said, so spell it out.`) and not screen.contains(`"+"`)
+  expect screen.contains("A word with ? was sounded out from its spelling, so check it.")
+  expect screen.replace("\u{a0}", " ").contains("Zorp z aw r p ?")
+  expect player.press("\r").contains("Picture:")
+}
+
+test "a symbol is warned of whether or not the message can be said" {
+  var player = Player.new()
+  expect player.press("n{each("I ❤ you", "❤", "❤ 8")}").contains(`"❤" isn't said, so spell it out.`)
+}
+
+test "punctuation and brackets aren't symbols" {
+  var player = Player.new()
+  screen = player.press("n{each("Well, you're mine - aren't you?!", "Sean[sh aw n]")}")
+  expect not screen.contains("isn't said")
+}

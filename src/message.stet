@@ -132,6 +132,9 @@ pub fn letter_count(text: Str) -> Size {
   unicode.nfc(letters(text)).char_list().count(is_word_start)
 }
 
+// A symbol is silent, like punctuation, but its writer may have meant it as a word.
+pub fn first_symbol(written: Str) -> Char? { written.char_list().first_where(is_symbol) }
+
 fn simplified(text: Str) -> Text {
   var kept = ""
   for char in unicode.nfd(unicode.lower(text)).chars {
@@ -150,6 +153,10 @@ fn is_apostrophe(char: Char) -> Bool { char is '\'' | '’' }
 
 fn is_mark(char: Char) -> Bool { unicode.category(char).label.starts_with("M") }
 fn is_in_word(char: Char) -> Bool { is_word_start(char) or is_apostrophe(char) or is_mark(char) }
+
+fn is_symbol(char: Char) -> Bool {
+  char is '&' | '@' | '#' | '%' or unicode.category(char).label.starts_with("S")
+}
 
 // A mark that a word can be written without. The vowel signs of Hindi or Thai aren't accents, and
 // nor are the two marks that turn は (ha) into ば (ba) and ぱ (pa).

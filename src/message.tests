@@ -229,3 +229,15 @@ test "a message that's put together from words comes apart into those words" (pi
 
   expect parse(written).words == expected and parse(written).text == shown.trim()
 }
+
+test "the symbols of ASCII are &, @, #, % and those that Unicode names" {
+  ascii = List.filled_by(128, code => Char(u8(code)))
+  expect ascii.filter_map(char => first_symbol("a{char}")).map(char => "{char}").join("")
+    == "#$%&+<=>@^`|~"
+}
+
+test "the first symbol is named, and is silent" {
+  symbol = each('❤', '€', '×', '¨', '©', '😀')
+  written = "“you” — {symbol}\u{fe0f} & me…"
+  expect first_symbol(written) == symbol and parse(written).sounds == parse("you me").sounds
+}
