@@ -89,7 +89,7 @@ These take it as given where a word begins and ends, and how its case and accent
 | message, dictionary, words.txt, phonics | how a message is said |
 | strip, draft, ideas | judging and building a strip |
 | round | guessing, and keeping the message secret |
-| postcard, album, samples | saved strips, and built-in ones |
+| postcard, album, saving, samples | saved strips, whether the one being built is saved, and built-in ones |
 | *_proofs | the terms that the claims use, and the lemmas |
 | golden/pictures.txt | what saved strips rely on, which needs a line for each new picture |
 | main, app, view, *_screen, strip_view, cards, widgets | the screens |

@@ -3,6 +3,7 @@ import extra/term_ui as ui
 import extra/tui { Run, Style }
 import ./app { Screen }
 import ./message { Message }
+import ./saving { Saving }
 import ./sounds
 import ./strip { Strip }
 import ./tile { Tile }
@@ -22,8 +23,13 @@ pub const suggestions: List<Text> = [
   "beware of the cat",
 ]
 
-// `tiles` are those of a strip whose message is being changed.
-pub data Compose { written: Text = "", tiles: List<Tile> = [], is_leaving: Bool = false }
+// `tiles` and `saving` are those of a strip whose message is being changed.
+pub data Compose {
+  written: Text = "",
+  tiles: List<Tile> = [],
+  saving: Saving = Saving.new(),
+  is_leaving: Bool = false,
+}
 
 pub fn show(edit state: Compose) -> Screen? {
   var next: Screen? = none
@@ -39,7 +45,7 @@ pub fn show(edit state: Compose) -> Screen? {
       widgets.input("message", edit state.written, "type a message, or press Tab for one")
     ui.column(height: :fill, () => {
       if preview(state.written) is some(parsed) and is_entered {
-        next = :workshop(Workshop.new(Strip { message: parsed, tiles: state.tiles }))
+        next = :workshop(Workshop.new(Strip { message: parsed, tiles: state.tiles }, state.saving))
       }
 
       if message.first_symbol(state.written) is some(symbol) {
@@ -55,7 +61,8 @@ pub fn show(edit state: Compose) -> Screen? {
   })
 
   if ui.is_pressed(:escape) {
-    if state.tiles.is_empty() { next = :home } else { state.is_leaving = true }
+    is_saved = state.saving.path_of(state.written, state.tiles) is not none
+    if state.tiles.is_empty() or is_saved { next = :home } else { state.is_leaving = true }
   }
 
   if widgets.confirm(edit state.is_leaving, "Throw away this strip?") { next = :home }

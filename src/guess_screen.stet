@@ -6,11 +6,12 @@ import ./app { Screen }
 import ./cards
 import ./gallery { art_columns, art_rows, pictures }
 import ./round { Miss, Round }
+import ./saving { Saving }
 import ./strip { Strip }
 import ./strip_view
 import ./tile { Tile }
 import ./widgets { accent, muted, success, warning }
-import ./workshop_screen { Saving, Workshop }
+import ./workshop_screen { Workshop }
 
 // Where the game goes after the round. `album` has the name of the entry that was chosen.
 pub type Origin = home | album(Text) | workshop(Saving)

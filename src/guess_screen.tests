@@ -194,7 +194,7 @@ test "two messages with the same pictures and blanks look alike until the end" (
   var first = proposal(), second = Player.new()
   tiles = tile.parse_all("well ewe bear-b knee") else panic("no such picture")
   other = Strip { message: message.parse("Fill two berry pi"), tiles }
-  second.app.screen = :guessing(Guessing.new(Round.new(other), :workshop(:unsaved)))
+  second.app.screen = :guessing(Guessing.new(Round.new(other), :workshop(Saving.new())))
   _ = second.frame()
 
   for choice in choices.first_items(30) {

@@ -1,7 +1,6 @@
 // Where a strip is built.
 import extra/term_ui as ui
 import extra/tui { Event, Run, Style }
-import ./album
 import ./app { Screen }
 import ./cards { card_columns }
 import ./compose_screen { Compose }
@@ -10,21 +9,22 @@ import ./gallery { art_columns, art_rows, pictures }
 import ./gallery_screen
 import ./guess_screen { Guessing }
 import ./round { Round }
+import ./saving { Saving }
 import ./sounds
 import ./strip { Strip, Verdict, passing_score }
 import ./strip_view
 import ./widgets { accent, muted, success, warning }
 
-pub type Saving = unsaved | saved(Text) | failed(Text)
+type Mode = building | browsing(Size) | finished
 
-type Mode = building | browsing(Size) | finished(Saving)
+pub type Workshop { draft: Draft, saving: Saving, mode: Mode = :building, is_leaving: Bool = false }
 
-pub type Workshop { draft: Draft, mode: Mode = :building, is_leaving: Bool = false }
-
-pub fn Workshop.new(take strip: Strip) -> Workshop { Workshop { draft: Draft.new(strip) } }
+pub fn Workshop.new(take strip: Strip, take saving: Saving) -> Workshop {
+  Workshop { draft: Draft.new(strip), saving }
+}
 
 pub fn Workshop.finished(take strip: Strip, take saving: Saving) -> Workshop {
-  Workshop { draft: Draft.new(strip), mode: :finished(saving) }
+  Workshop { draft: Draft.new(strip), saving, mode: :finished }
 }
 
 const shelf_rows = art_rows + 2
@@ -36,7 +36,7 @@ pub fn show(edit state: Workshop, folder: Path) -> Screen? {
       browse(edit state, selected)
       none
     }
-    :finished(saving) => admire(edit state, saving, folder)
+    :finished => admire(edit state, folder)
   }
 }
 
@@ -68,9 +68,13 @@ fn build(edit state: Workshop) -> Screen? {
       ("Bksp", "remove"),
       ("Esc", "message"),
     ])
-    if verdict.is_finished() and ui.is_pressed(:enter) { state.mode = :finished(:unsaved) }
+    if verdict.is_finished() and ui.is_pressed(:enter) { state.mode = :finished }
     if ui.is_pressed(:escape) {
-      return :compose(Compose { written: shown.message.written, tiles: state.draft.strip.tiles })
+      return :compose(Compose {
+        written: shown.message.written,
+        tiles: state.draft.strip.tiles,
+        saving: state.saving,
+      })
     }
   }
 
@@ -118,18 +122,21 @@ table praise(score: Int) -> Str {
   else    => "★☆☆ A groaner, but it works."
 }
 
-fn admire(edit state: Workshop, saving: Saving, folder: Path) -> Screen? {
+fn admire(edit state: Workshop, folder: Path) -> Screen? {
   made = state.draft.strip
   verdict = made.judge()
+  saved_as = state.saving.path_of(made.message.written, made.tiles)
   strip_view.heading(made, verdict)
   strip_view.whole(made, verdict)
   ui.separator()
   ui.column(gap: 1, () => {
     ui.label(praise(verdict.score), style: success)
-    match saving {
-      :unsaved => ui.text("It isn't saved yet.", style: muted)
-      :saved(name) => ui.text("Saved as {name}, which you can send to a friend.")
-      :failed(reason) => ui.text("Not saved: {reason}", style: warning)
+    if saved_as is some(path) {
+      ui.text("Saved as {path}, which you can send to a friend.")
+    } else if state.saving.failure is some(reason) {
+      ui.text("Not saved: {reason}", style: warning)
+    } else {
+      ui.text("It isn't saved yet.", style: muted)
     }
 
     widgets.keys([
@@ -140,24 +147,22 @@ fn admire(edit state: Workshop, saving: Saving, folder: Path) -> Screen? {
     ])
   })
 
-  is_saved = saving is :saved(_)
-  if not is_saved and ui.is_pressed(:char('s')) { state.mode = :finished(save(folder, made)) }
-  if ui.is_pressed(:escape) { state.mode = :building }
+  if ui.is_pressed(:char('s')) { state.saving.save(folder, made) }
+  if ui.is_pressed(:escape) {
+    state.saving.dismiss_failure()
+    state.mode = :building
+  }
+
   if ui.is_pressed(:char('f')) {
-    return :guessing(Guessing.new(Round.new(made), :workshop(saving)))
+    return :guessing(Guessing.new(Round.new(made), :workshop(state.saving)))
   }
 
   if ui.is_pressed(:char('m')) {
-    if is_saved { return :home }
+    if saved_as is not none { return :home }
     state.is_leaving = true
   }
 
   if widgets.confirm(edit state.is_leaving, "Throw away this strip?") { :home } else { none }
-}
-
-fn save(folder: Path, made: Strip) -> Saving {
-  path = album.save(folder, made) catch e { return :failed(e.unquoted()) }
-  :saved(path.display())
 }
 
 fn prompt(draft: Draft) {

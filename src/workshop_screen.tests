@@ -1,5 +1,6 @@
 import system { FakeDisk }
 import ./player { Player, backspace, escape, left, right }
+import ./album
 
 with Fs, Disk, FileInfo, FileControl = FakeDisk.new()
 
@@ -85,6 +86,58 @@ test "s saves a finished strip once, even after a friend has had a go" {
   expect names == ["well", "ewe", "mare", "knee"]
 }
 
+fn saved() -> Player {
+  var player = Player.new()
+  _ = player.press("nI see you\reye sea ewe \rs")
+  player
+}
+
+// Presses Esc this many times, and then the keys.
+fn Player.back(edit self, times: Size, keys: Str) -> Text {
+  for _ in 0..times { _ = @press(escape) }
+  @press(keys)
+}
+
+test "a strip is saved whenever its pictures are those that were saved" {
+  var player = saved()
+  expect player.back(1, "\rs").contains("Saved as strips/strip-1.txt")
+  expect player.back(1, "bee \r").contains("It isn't saved yet.")
+  expect player.back(1, "{backspace}\r").contains("Saved as strips/strip-1.txt")
+  expect player.press("m").contains("Make a new strip")
+  expect album.names("strips") == ["strip-1.txt"]
+}
+
+test "a strip is saved whenever its typed message is the one that was saved" {
+  added = each("!", " ", "[y oo]")
+  var player = saved()
+  expect player.back(2, "{added}\r\r").contains("It isn't saved yet.")
+  expect player.press("fI see you\r{escape}").contains("It isn't saved yet.")
+  expect player.back(2, "{backspace.repeat(added.size)}\r\rs")
+    .contains("Saved as strips/strip-1.txt")
+  expect album.names("strips") == ["strip-1.txt"]
+}
+
+test "only the last save counts, and one that fails isn't a save" {
+  var player = saved()
+  Fs.free_bytes = 0
+  expect player.back(1, "bee \rs").contains("Not saved: ")
+  expect player.back(1, "\r").contains("It isn't saved yet.")
+  expect player.back(1, "{backspace}\r").contains("Saved as strips/strip-1.txt")
+
+  Fs.free_bytes = 1 << 20
+  expect player.back(1, "bee \rs").contains("Saved as strips/strip-2.txt")
+  expect player.back(1, "{backspace}\r").contains("It isn't saved yet.")
+}
+
+test "the message's screen asks before it's left only if the strip isn't saved" {
+  var player = saved()
+  expect player.back(2, "!{escape}").contains("Throw away this strip?")
+  expect player.press("n{backspace}{escape}").contains("Make a new strip")
+
+  // A new strip has never been saved, even if it's the same.
+  expect player.press("nI see you\reye sea ewe \r").contains("It isn't saved yet.")
+}
+
 test "a save that fails says so, keeps the strip, and can be tried again" {
   var player = proposing()
   Fs.free_bytes = 0
@@ -128,7 +181,7 @@ test "whatever is pressed, a strip can be saved or handed over only if it's fini
   _ = player.press("nI see you\r{each("eye sea ", "eye sea ewe ")}")
   for step in steps + [:enter, :enter] {
     _ = player.press(keys_for(step))
-    if player.app.screen is :workshop(state) and state.mode is :finished(_) {
+    if player.app.screen is :workshop(state) and state.mode is :finished {
       expect state.draft.strip.judge().is_finished()
     }
   }

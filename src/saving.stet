@@ -1,0 +1,35 @@
+// What has come of saving the strip that's being built. This goes from screen to screen with the
+// strip, even to a friend's, so the message in it is private.
+import ./album
+import ./strip { Strip }
+import ./tile { Tile }
+
+data Save { path: Text, written: Text, tiles: List<Tile> }
+
+pub type Saving {
+  last: Save? = none,
+  // Why the latest try failed, until that's dismissed.
+  pub readonly failure: Text? = none,
+}
+
+pub fn Saving.new() -> Saving { Saving {} }
+
+// Where this typed message and these pictures are saved, if they're the ones that were saved last.
+pub fn Saving.path_of(self, written: Str, tiles: [Tile]) -> Text? {
+  last = try @last
+  if last.written == written and last.tiles == tiles { last.path } else { none }
+}
+
+pub fn Saving.save(edit self, folder: Path, made: Strip) {
+  if @path_of(made.message.written, made.tiles) is not none { return }
+
+  path = album.save(folder, made) catch e {
+    @failure = e.unquoted()
+    return
+  }
+
+  @last = Save { path: path.display(), written: made.message.written, tiles: made.tiles }
+  @failure = none
+}
+
+pub fn Saving.dismiss_failure(edit self) { @failure = none }
