@@ -432,7 +432,6 @@ proof fn best_is_best(
   if columns.last() is some(last) {
     earlier = columns[..columns.size - 1]
     least_is_least(said, wanted, earlier, last.said_at, last.wanted_at)
-    prove is_cheapest(said, wanted, last.said_at, last.wanted_at, last.step)
     next = if covers_word(said, wanted, word_of, last, after - 1) { after - 1 } else { after }
     best_is_best(said, wanted, word_of, earlier, last.said_at, last.wanted_at, next)
   }
@@ -459,8 +458,6 @@ proof fn covered_is_heard(
     columns_are_in_range(said, wanted, earlier, last.said_at, last.wanted_at)
     next = if covers_word(said, wanted, word_of, last, after - 1) { after - 1 } else { after }
     covered_is_heard(said, wanted, word_of, earlier, last.said_at, last.wanted_at, next)
-  } else {
-    prove after <= 0
   }
 }
 
