@@ -19,7 +19,7 @@ Build it with `stet build`, and run it in a terminal of at least 80 by 24.
     tmp/main --strips ours         # save them in another folder
     tmp/main strips/strip-1.txt    # guess a strip that was saved or sent to you
 
-For a first strip, press `n`, Tab and Enter, and type `well ewe mare knee` and Enter. Enter again finishes it. Then `s` saves it as a text file that you can send, and `f` hides the message for a friend to guess. To do some guessing yourself, press `p` on the first screen.
+For a first strip, press `n`, Tab and Enter, and type `well ewe mare knee` and Enter. Enter again finishes it. Then `s` saves it as a text file that you can send, and `f` hides the message for a friend to guess. To do some guessing yourself, press `p` on the first screen. A guesser who's stuck presses Esc, and then → and Enter to give up.
 
 | While you build | Does |
 |-|-|
@@ -53,7 +53,7 @@ These stop at the verdict. Drawing it, and that the builder's screen goes by it,
 
 **Guessing**
 - A guess solves a round just when it has the message's letters, or the game hears exactly the message's sounds in it, with no marked word but those that the message has and says the same way. So the message itself always does.
-- A round gives out its message only once it's solved or surrendered. Until then it gives the pictures, each word's number of letters, and for each wrong guess, that guess and the score that its sounds would get, if it can be said. That's never 100%. In its place the round says that the sounds are the same, just when they are.
+- A round gives out its message only once it's solved or surrendered. Until then it gives the pictures, each word's number of letters, and for each wrong guess, that guess and the score that its sounds would get, if it can be said. That's never 100%. In its place the round says to check the spelling, and it says that only of a guess with the message's sounds and a marked word.
 - The guessing screen draws the solution, or goes back to the builder's screen, only once the round is over. The only way to surrender is Enter in its dialog while "give up" is chosen, and the dialog never opens on that.
 
 These stop short of what's on the terminal, which is only tested. So is picking out a text's letters and digits, without their case and accents, and that a guess's words are heard as the message says them.
@@ -76,7 +76,8 @@ These take it as given where a word begins and ends, and how its case and accent
 - That only the arrows change what's chosen in that dialog, so that no typed or pasted text gives up.
 - That a saved file looks the same above its seal, whatever the message.
 - That a saved strip comes back as it was, even with failing disks, several saves at once or a mail's text around it, and that every picture keeps its name and sounds.
-- The screens and keys, and that all of a message of 400 words can be scrolled into view. Nothing limits the length, but at 2,000 words a key takes about a second.
+- Which characters are warned of as symbols, and when a strip counts as saved.
+- The screens and keys, and that all of a message of 400 words can be scrolled into view. Nothing limits the length, but at 2,000 words a key takes about half a second.
 
 ## What's checked as it runs
 - That every word has a sound, and that a subtraction names one of its picture's sounds and leaves another. A saved file that breaks either rule is refused.
