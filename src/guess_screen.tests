@@ -253,7 +253,7 @@ fn Player.apart_from_warmth(edit self) -> List<List<Run>> {
 }
 
 // A near guess is the first message with a stored word in place of one of its own.
-type Move = key(u8) | guess(u16) | near_guess(u8, u16) | type_message | erase_all
+type Move = key(u8) | guess(u16) | near_guess(u8, u16) | type_message | erase_all | ask | answer
 type Moves = List<Move> where it.size <= 12
 type Picks = List<(u16, u16)> where 1 <= it.size <= 4
 type Tiles = List<Tile> where it.size <= 8
@@ -269,6 +269,8 @@ fn Move.keys(self, secret: Str) -> Text {
     }
     :type_message => secret
     :erase_all => "\x15"
+    :ask => escape
+    :answer => "{right}\r"
   }
 }
 
@@ -294,7 +296,12 @@ test "any two messages with the same blanks look alike, but for how close each g
       _ = player.press(keys)
       if player.round()?.stage is some(:solved) { return }
       if player.round()?.stage is some(:surrendered) {
-        expect was_chosen == "[give up]" and keys.ends_with("\r")
+        expect if move is :answer {
+          not was_chosen.is_empty()
+        } else {
+          was_chosen == "[give up]" and keys.ends_with("\r")
+        }
+
         return
       }
     }
