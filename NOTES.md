@@ -8,7 +8,7 @@ There are none.
 2. A similar sound always costs me less than an unrelated one, and the right sound costs nothing.
 3. No sound of my message is covered twice, and none goes missing from the line-up.
 4. My friend never sees the message before solving it or giving up, and no text that they type or paste gives up for them.
-5. A right guess is always accepted, and a wrong one never is. A guess never wins on sounds that the game had to guess for it, and the message itself always wins.
+5. A right guess is always accepted, and a wrong one never is. A guess never wins on sounds that the game had to guess for it, even if that refuses maid for made, and the message itself always wins.
 6. A strip that I saved comes back as I made it, and saving never overwrites another.
 7. If the game had to guess how my word is said, it tells me. This stops where README.md says, under "How a message is said".
 8. A stored word, or one that I gave sounds in brackets, is said exactly so.
