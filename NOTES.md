@@ -7,11 +7,13 @@ There are none.
 1. My pictures are judged by how they sound, never by how they're spelled, and they're lined up in the way that's best for me.
 2. A similar sound always costs me less than an unrelated one, and the right sound costs nothing.
 3. No sound of my message is covered twice, and none goes missing from the line-up.
-4. My friend never sees the message before solving it or giving up, and no text that they type or paste gives up for them.
+4. My friend never sees the message before solving it or giving up, and no text that they type or paste takes a hint or gives up for them.
 5. A right guess is always accepted, and a wrong one never is. A guess never wins on sounds that the game had to guess for it, even if that refuses maid for made, and the message itself always wins.
 6. A strip that I saved comes back as I made it, and saving never overwrites another.
 7. If the game had to guess how my word is said, it tells me. This stops where README.md says, under "How a message is said".
 8. A stored word, or one that I gave sounds in brackets, is said exactly so.
+9. Until a round is over, some word is at least half hidden, and no letter is filled in unless my friend found its word or took a hint for it.
+10. Found words and hints never change which guesses solve a strip, or what a miss scores.
 
 ## Other rules
 - A strip is finished when it scores 70% and covers a sound of every word.
@@ -32,11 +34,21 @@ There are none.
 - The vowel signs of scripts such as Hindi and Thai, and the voicing marks of kana, aren't accents. A guess needs them, and they get no blank. The vowel points of Hebrew and Arabic count as accents, and so does the iota below ᾳ.
 - A guess's word that's spelled like one of the message is heard as the message says it, so "Sean is eight" solves `Sean[sh aw n] is 8[ay t]`. That doesn't apply to a word that the message says in two ways. A guess that's right as it's usually said is accepted too.
 - A guess is compared in capitals, so STRASSE solves Straße. A word's length is its letters and digits, and a Korean syllable counts as one.
-- A guesser sees the pictures, the subtracted sounds, each word's length and how close each wrong guess sounds. Nothing else on that screen depends on the message.
+- A guesser sees the pictures, the subtracted sounds, each word's length, how close each wrong guess sounds, the words they've found, their hints and the notice that a miss had all the words. Nothing else on that screen depends on the message.
+- A miss finds a word of the message if any of its own words has that word's letters, or has exactly its sounds and counts as unmarked. Letters, marks and hearing go as they do for solving.
+- Each word of a miss is judged alone, with any brackets right after it, so a miss that can't be said still finds words. What's in those brackets isn't a word, and any other bracket counts as punctuation.
+- A found word replaces its blanks wherever it occurs, with the message's case, accents and apostrophes. An apostrophe at either end could be a quotation mark, so it isn't part of the word. Words that are spelled alike but said differently, such as we'll and well, are found together by their letters, and apart by their sounds.
+- If a miss would leave no word unfound, it finds none, and until the next miss the screen says "That's all of its words. Now type the whole message."
+- The first hint numbers the words, and labels each picture with the first and last word of which it covers a sound in the solution's line-up, or with "no word". A message of one word skips this hint.
+- Each later hint shows the next letter of an unfound word, up to half of its letters, rounded down. It goes to the word that shows the fewest, of those that may show another, and to the leftmost on a tie.
+- A hinted letter is whatever has one blank, with its case and any accents or vowel signs. An apostrophe has no blank, so hints never show one.
+- A hint isn't a guess. A round that's solved with hints says how many.
 - The blanks stay below the pictures, unless they'd take over a third of the room. Then they scroll into view after the last picture.
 - A guesser can ask for clues, but never for the pictures' names, which could spell the message.
-- Esc asks a guesser whether to "keep guessing", "give up" or "leave it for later", and opens on the first every time. ← and → choose, without wrapping, Enter confirms and Esc closes it. Text does nothing there, and a half-typed guess is kept.
+- Esc asks a guesser "Stuck?", with the choices "keep guessing", "take a hint", "give up" and "leave it for later", and opens on the first every time. ← and → choose, without wrapping, Enter confirms and Esc closes it. Text does nothing there, and a half-typed guess is kept. With no hint to give, the second choice reads "no hints left", and only closes the question.
 - A strip that's handed over from the builder's screen has to be solved or surrendered, since the way back shows the message. Any other can be left for later.
+- A round that was opened from the list and left resumes from that entry until the game quits, with its misses, found words, notice, hints and half-typed guess. Its clues start hidden, as always. The list shows none of this, and it's never written to disk.
+- An entry starts afresh once it's solved or surrendered, or if the list finds other pictures or another message in its file. Any change to the message as it was typed counts, even in its brackets. A round that's handed over by `f`, or opened from the command line, always starts afresh and isn't kept.
 - Until its builder goes back to the first screen, a strip counts as saved whenever its typed message and its pictures are those that were last saved. Then `s` writes nothing, and neither `m` nor Esc on the message's screen asks before leaving.
 - Leaving a strip that isn't saved asks first. Ctrl-C quits at once, and doesn't save.
 - A saved file takes the first free name from strip-1.txt on. It keeps the message from a casual look, but isn't encrypted.
