@@ -98,6 +98,24 @@ pub fn parse(written: Str, known: Vocabulary = Map()) -> Message {
   Message { written, text: text.trim(), words, sounds: spoken }
 }
 
+// One word, and that word as it was written, with any brackets.
+pub data WrittenWord { text: Str, written: Str }
+
+// Splits a text into its words, even if it can't be said. A bracket that's out of place is skipped,
+// like other punctuation.
+pub fn split_words(text: Str) -> List<WrittenWord> {
+  var found = List<WrittenWord>(), rest = text
+  loop {
+    (between, run, after) = next_word(rest)
+    if run.is_empty() { return found }
+
+    following = if after.starts_with("[") { after.cut(']').1 else after } else { after }
+    written = rest[between.size..rest.size - following.size]
+    found.push(WrittenWord { text: without_quotes(run), written })
+    rest = following
+  }
+}
+
 // Returns what's before the first word, that word, and what's after it.
 fn next_word(text: Str) -> (Str, Str, Str) {
   claim never panics

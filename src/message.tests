@@ -241,3 +241,37 @@ test "the first symbol is named, and is silent" {
   written = "“you” — {symbol}\u{fe0f} & me…"
   expect first_symbol(written) == symbol and parse(written).sounds == parse("you me").sounds
 }
+
+fn split(text: Str) -> Text { split_words(text).map(each => each.written).join("|") }
+
+test split {
+  "'Well-DONE,' she said!"    => "Well|DONE|she|said"
+  "Sean[sh aw n] is 8[ay t]s" => "Sean[sh aw n]|is|8[ay t]|s"
+  "12 of a[no such] kind"     => "12|of|a[no such]|kind"
+  "I [love] you] so[much"     => "I|love|you|so|much"
+  "?!"                        => ""
+}
+
+type Part = word | quoted | accented | sounds | opening | closing | space | dash
+
+table part_text(part: Part) -> Str {
+  :word     => "sweat"
+  :quoted   => "'I’m'"
+  :accented => "e\u{301}"
+  :sounds   => "[zh oy]"
+  :opening  => "["
+  :closing  => "]"
+  :space    => " "
+  :dash     => "—"
+}
+
+type Parts = List<Part> where it.size <= 6
+
+test "a message splits into its own words, and each is said alone as it is there" (parts: Parts) {
+  written = parts.map(part_text).join("")
+  words = parse(written).words catch _ { return }
+  expect split_words(written).size == words.size
+  for at, each in split_words(written) {
+    expect each.text == words[at].text and parse(each.written).words == [words[at]]
+  }
+}

@@ -1,9 +1,11 @@
-// A friend's try at guessing a strip. The message is private to this module, which gives it out
-// only through `answer`, so keep this module small.
+// A friend's try at guessing a strip. The message is private to this module, which gives out the
+// whole of it only through `answer`, so keep this module small.
 part round_proofs
 
+import ./blanks { Filling }
 import ./lineup
 import ./message { Message, Vocabulary, Word }
+import ./sounds { Sounds }
 import ./strip { Strip }
 import ./tile { Tile }
 
@@ -19,11 +21,21 @@ pub type Round {
   pub readonly tiles: List<Tile>,
   // How many letters each word has.
   pub readonly blanks: List<Size>,
+  pub readonly fillings: List<Filling>,
   pub readonly misses: List<Miss> = [],
+  // Whether the latest miss had every word that was left to find, and so found none.
+  pub readonly had_all_words: Bool = false,
   pub readonly stage: Stage = :guessing,
 }
   claim @blanks.size == @secret.words.size
   claim every at, count in @blanks { count == message.letter_count(@secret.words[at].text) }
+
+  // A word that's found is shown as the message has it, and one is always left to find.
+  claim @fillings.size == @secret.words.size
+  claim every at, filling in @fillings {
+    if filling is :found(text) { text == @secret.words[at].text }
+  }
+  claim any filling in @fillings { filling is not :found(_) }
 
   // The message never changes, and a round that's over stays as it ended.
   claim every method {
@@ -33,9 +45,11 @@ pub type Round {
 pub fn Round.new(strip: Strip) -> Round {
   claim result.stage is :guessing and result.secret == strip.message
   claim result.tiles == strip.tiles and result.misses.is_empty()
+  claim not result.had_all_words and every filling in result.fillings { filling is :unfound }
 
   blanks: List<Size> = strip.message.words.map(word => message.letter_count(word.text))
-  Round { secret: strip.message, tiles: strip.tiles, blanks }
+  fillings = List.filled(blanks.size, Filling.unfound)
+  Round { secret: strip.message, tiles: strip.tiles, blanks, fillings }
 }
 
 pub fn Round.answer(self) -> Strip? {
@@ -50,12 +64,30 @@ pub fn Round.guess(edit self, text: Str) {
     @stage == if is_right(text, @secret) { Stage.solved } else { Stage.guessing }
   }
 
-  // A wrong guess adds one miss, which tells nothing about the message but how close it was.
-  claim identical(self, Round { ..old self, stage: @stage, misses: @misses })
+  // A wrong guess adds one miss, which tells nothing about the message but how close it was, and
+  // which words it has.
+  claim identical(self, Round {
+    ..old self,
+    stage: @stage,
+    misses: @misses,
+    fillings: @fillings,
+    had_all_words: @had_all_words,
+  })
+
   claim if @stage is :guessing and not text.is_blank() {
     @misses == old @misses + [Miss { guess: text.trim(), closeness: closeness(text, @secret) }]
+      and @had_all_words == every at, word in @secret.words {
+        (old @fillings)[at] is :found(_) or finds(text, word, @secret)
+      }
+      and every at, word in @secret.words {
+        if finds(text, word, @secret) and not @had_all_words {
+          @fillings[at] is :found(_)
+        } else {
+          @fillings[at] == (old @fillings)[at]
+        }
+      }
   } else {
-    @misses == old @misses
+    @misses == old @misses and @fillings == old @fillings and @had_all_words == old @had_all_words
   }
 
   if @stage is not :guessing { return }
@@ -63,6 +95,9 @@ pub fn Round.guess(edit self, text: Str) {
     @stage = :solved
   } else if not text.is_blank() {
     @misses.push(Miss { guess: text.trim(), closeness: closeness(text, @secret) })
+    filled = with_words_found(@fillings, text, @secret)
+    @had_all_words = filled.all(filling => filling is :found(_))
+    if not @had_all_words { @fillings = filled }
   }
 }
 
@@ -87,16 +122,48 @@ fn is_right(guess: Str, secret: Message) -> Bool {
     or sounds_right(guess, secret.vocabulary(), secret)
 }
 
-// Sounds that were guessed from a word's spelling count only where the message says it that way.
 fn sounds_right(guess: Str, known: Vocabulary, secret: Message) -> Bool {
   said = heard(guess, known) else return false
-  said.sounds == secret.sounds and said.words.all(word => not word.is_guessed or says(secret, word))
+  said.sounds == secret.sounds and said.words.all(word => counts_as_unmarked(word, secret))
+}
+
+// Sounds that were guessed from a word's spelling count only where the message says it that way.
+fn counts_as_unmarked(word: Word, secret: Message) -> Bool {
+  not word.is_guessed or says(secret, word)
 }
 
 fn says(secret: Message, word: Word) -> Bool {
   secret.words.any(
     own => own.sounds == word.sounds and message.spelling(own.text) == message.spelling(word.text)
   )
+}
+
+// Each of the guess's words is heard alone, in both of the ways that could solve the round.
+fn with_words_found(fillings: [Filling], guess: Str, secret: Message) -> List<Filling> {
+  require fillings.size == secret.words.size
+
+  claim result.size == fillings.size
+  claim every at, word in secret.words {
+    result[at] == if finds(guess, word, secret) { Filling.found(word.text) } else { fillings[at] }
+  }
+
+  typed = message.split_words(guess)
+  known = secret.vocabulary()
+  spellings = Set.of(typed.map(each => message.spelling(each.text)))
+  usual = Set.of(typed.filter_map(each => sure_sounds(each.written, Map(), secret)))
+  as_known = Set.of(typed.filter_map(each => sure_sounds(each.written, known, secret)))
+  List.filled_by(fillings.size, at => {
+    word = secret.words[at]
+    is_found = spellings.has(message.spelling(word.text))
+      or usual.has(word.sounds)
+      or as_known.has(word.sounds)
+    if is_found { Filling.found(word.text) } else { fillings[at] }
+  })
+}
+
+fn sure_sounds(written: Str, known: Vocabulary, secret: Message) -> Sounds? {
+  said = try heard(written, known)
+  if said.words.all(word => counts_as_unmarked(word, secret)) { said.sounds } else { none }
 }
 
 fn closeness(guess: Str, secret: Message) -> Closeness {

@@ -1,6 +1,5 @@
 import unicode
 import ./dictionary
-import ./sounds
 
 fn after_guess(secret: Str, guess: Str) -> Round {
   var round = Round.new(Strip { message: message.parse(secret) })
@@ -308,4 +307,66 @@ test "a word that isn't stored can help to solve a round if it's heard as the me
 
 test "guessed sounds don't count just because the message has that word with others" {
   expect after_guess("sweet sweat[s w e t]", "sweat swet[s w e t]").stage is :guessing
+}
+
+// The words that a first guess finds, with a dash for each of the others.
+fn found_by(secret: Str, guess: Str) -> Text {
+  fillings = after_guess(secret, guess).fillings
+  fillings.map(filling => if filling is :found(text) { text } else { "-" }).join(" ")
+}
+
+// By letters, wherever they stand, and spelled as the message has them.
+test found_by {
+  "Where are the car keys?", "keys? my car!"             => "- - - car keys"
+  "Where are the car keys?", "carkeys key"               => "- - - - -"
+  "No, no, you're mine", "NO youre"                      => "No no you're -"
+  "Rosé, Straße[sh t r ah s uh] 8[ay t]", "STRASSE rose" => "Rosé Straße -"
+  "'I’m here'", "im"                                     => "I’m -"
+  "we'll do well", "well"                                => "we'll - well"
+}
+
+// By sounds that count as unmarked.
+test found_by {
+  "I love you", "eye glove ewe"             => "I - you"
+  "to be two", "too"                        => "to - two"
+  "we'll do well", "wheel"                  => "we'll - -"
+  "sweet dreams", "sweat dreams"            => "- dreams"
+  "sweat it out", "sweet"                   => "sweat - -"
+  "Sean[sh aw n] is", "shawn"               => "- -"
+  "Sean[sh aw n] is", "shawn[sh aw n]"      => "Sean -"
+  "I ate at 8[ay t]", "8"                   => "- ate - 8"
+  "read[r e d] the reed", "read"            => "read - reed"
+  "sweet sweat[s w e t] now", "sweat"       => "- sweat -"
+  "sweet sweat sweat[s w e t] now", "sweat" => "sweet sweat sweat -"
+}
+
+// In a miss that can't be said.
+test found_by {
+  "see you at noon", "sea me at 12"   => "see - at -"
+  "see you at noon", "[ewe] sea[at"   => "see you at -"
+  "see you at noon", "see[at] ewe[x]" => "see - - -"
+}
+
+test "words that are found stay found, and finding the last of them neither shows it nor solves" {
+  var round = after_guess("I love you", "you")
+  round.guess("eye")
+  expect round.fillings == [:found("I"), :unfound, :found("you")] and not round.had_all_words
+
+  round.guess("love")
+  expect round.fillings == [:found("I"), :unfound, :found("you")] and round.had_all_words
+  expect round.stage is :guessing
+
+  // An empty guess isn't a miss.
+  round.guess(" ")
+  expect round.had_all_words
+  round.guess("you")
+  expect not round.had_all_words
+}
+
+test "one stored word finds another just when it would solve it" {
+  secret = each("you", "bear", "to", "no", "we'll", "sweat")
+  for word, _ in dictionary.words {
+    is_found = after_guess("{secret} zz[zh oy]", word).fillings[0] is :found(_)
+    expect is_found == (after_guess(secret, word).stage is :solved)
+  }
 }

@@ -31,6 +31,19 @@ spec fn is_sure(guess: Message, secret: Message) -> Bool {
   }
 }
 
+// One of the guess's words has this word's letters, or is surely heard with just its sounds.
+spec fn finds(guess: Str, word: Word, secret: Message) -> Bool {
+  any each in message.split_words(guess) {
+    message.spelling(each.text) == message.spelling(word.text)
+      or message.parse(each.written) returns plainly
+        and plainly.sounds == word.sounds
+        and is_sure(plainly, secret)
+      or message.parse(each.written, secret.vocabulary()) returns said
+        and said.sounds == word.sounds
+        and is_sure(said, secret)
+  }
+}
+
 // Nobody is told that a guess is wrong, and yet 100% close. They're told to check their spelling
 // only if the game had to guess how a word is said.
 pub proof fn a_miss_is_never_perfect(guess: Str, secret: Message) {
