@@ -3,6 +3,7 @@ import extra/term_ui as ui
 import extra/tui { Run, Style }
 import ./album_screen { Choosing }
 import ./app { Screen }
+import ./blanks
 import ./cards
 import ./gallery { art_columns, art_rows, pictures }
 import ./round { Miss, Round }
@@ -35,6 +36,7 @@ pub fn Guessing.new(take round: Round, take origin: Origin) -> Guessing {
   Guessing { round, origin }
 }
 
+const all_words_notice = "That's all of its words. Now type the whole message."
 const clue_columns = 14
 const misses_shown = 3
 const scroll_rows = 3
@@ -62,12 +64,16 @@ pub fn show(edit state: Guessing, folder: Path) -> Screen? {
   ui.column(height: :fill, gap: 1, () => {
     widgets.title("What does this say?", "Name the pictures out loud")
     puzzle(state.round, state.shows_clues)
-    if widgets.input("guess", edit state.typed, "type your guess") {
-      state.round.guess(replace(edit state.typed, ""))
-    }
+    ui.column(() => {
+      if widgets.input("guess", edit state.typed, "type your guess") {
+        state.round.guess(replace(edit state.typed, ""))
+      }
 
-    ui.column(height: :fixed(misses_shown), () => {
-      for miss in reverse state.round.misses.last_items(misses_shown) { show_miss(miss) }
+      // The notice has a row of its own, so it takes no room from the pictures.
+      ui.label(if state.round.had_all_words { all_words_notice } else { "" }, style: success)
+      ui.column(height: :fixed(misses_shown), () => {
+        for miss in reverse state.round.misses.last_items(misses_shown) { show_miss(miss) }
+      })
     })
 
     widgets.keys([("Enter", "guess"), ("Tab", "clues"), ("↑↓", "scroll"), ("Esc", "give up")])
@@ -131,13 +137,13 @@ fn leave(state: Guessing, folder: Path) -> Screen? {
 
 // The blanks stay in view below the pictures. If they would crowd those out, they scroll with them.
 fn puzzle(round: Round, shows_clues: Bool) {
-  blanks = round.blanks.map(count => "_".repeat(count)).join("  ")
+  line = blanks.line(round.blanks, round.fillings)
   ui.with_size((columns, rows) => ui.column(height: :fill, gap: 1, () => {
-    if tui.wrap([Run { text: blanks }], columns).size <= rows / 3 {
+    if tui.wrap([Run { text: line }], columns).size <= rows / 3 {
       picture_rows(round.tiles, shows_clues)
-      widgets.headline(blanks)
+      widgets.headline(line)
     } else {
-      picture_rows(round.tiles, shows_clues, below: blanks)
+      picture_rows(round.tiles, shows_clues, below: line)
     }
   }))
 }

@@ -1,7 +1,7 @@
 import system { FakeDisk }
 import ./dictionary
 import ./message
-import ./player { Player, down, escape, left, right }
+import ./player { Player, down, escape, has_row, left, right }
 import ./samples
 
 with Fs, Disk, FileInfo, FileControl = FakeDisk.new()
@@ -57,6 +57,56 @@ test "a miss that the game hears as the message says to check its spelling, and 
 test "maid doesn't solve made, since it isn't stored" {
   var player = guessing("you made my day", "ewe mow-oh eight mow-oh eye duck-k weigh-w")
   expect player.press("you maid my day\r").contains("check spelling  you maid my day")
+}
+
+const notice = "That's all of its words. Now type the whole message."
+
+fn playing(text: Str, names: Str = "eye") -> Player {
+  var player = Player.new()
+  tiles = tile.parse_all(names) else panic("no such picture")
+  made = Strip { message: message.parse(text), tiles }
+  player.app.screen = :guessing(Guessing.new(Round.new(made), :home))
+  player
+}
+
+fn car_keys() -> Player {
+  var player = Player.new()
+  _ = player.press("p{down.repeat(6)}\r")
+  player
+}
+
+test "a miss fills in the words that it finds, but never the last of them" {
+  var player = car_keys()
+  first = player.press("where are my car keys\r")
+  expect first.contains("warm, 73%") and has_row(first, "Where  are  ___  car  keys")
+  expect not first.contains(notice)
+
+  second = player.press("the\r")
+  expect second.contains("cold, 11%") and has_row(second, "Where  are  ___  car  keys")
+  expect has_row(second, notice)
+  expect player.press("where are the car keys\r").contains("You got it in 3 guesses!")
+}
+
+test "a miss finds words by their letters or their sure sounds, whatever its score" {
+  (secret, guess, verdict, shown) = each(
+    ("I love you", "eye glove ewe", "very warm, 88%", "I  ____  you"),
+    ("sweet dreams", "sweat dreams", "check spelling", "_____  dreams"),
+    ("see you at noon", "see me at 12", "no", "see  ___  at  ____"),
+    ("No, no, you're mine", "NO youre", "cool, 48%", "No  no  you're  ____"),
+  )
+  var player = playing(secret)
+  screen = player.press("{guess}\r")
+  expect has_row(screen, "{verdict.pad_end(16)}{guess}") and has_row(screen, shown)
+}
+
+test "a miss with every word finds none, and says so until the next miss" {
+  var player = playing("I love you")
+  first = player.press("I don't love you\r")
+  expect first.contains("warm, 53%") and has_row(first, "_  ____  ___") and has_row(first, notice)
+  expect has_row(player.press("love"), notice)
+
+  second = player.press("\r")
+  expect has_row(second, "_  love  ___") and not second.contains(notice)
 }
 
 fn Player.chosen(edit self) -> Text { ui.highlighted_text(@frame()).trim() }
@@ -232,23 +282,37 @@ fn Player.round(self) -> Round? {
   if @app.screen is :guessing(state) { state.round } else { none }
 }
 
-// The screen, with its colors, but without how close each miss was.
-fn Player.apart_from_warmth(edit self) -> List<List<Run>> {
+// Puts `mask` wherever the screen has this text.
+fn cover(edit rows: List<List<Run>>, text: Str, mask: Str) {
+  for edit row in rows {
+    for edit run in row { run.text = run.text.replace(text, mask) }
+  }
+}
+
+// The screen, with its colors, but without what the round has earned: how close each miss was, the
+// words that were found and the notice. Only exactly those are covered, so anything more shows.
+fn Player.apart_from_earned(edit self) -> List<List<Run>> {
   var rows = @frame().runs()
-  for miss in @round()?.misses else [] {
+  round = @round() else return rows
+  for miss in round.misses {
     shown = match miss.closeness {
       :cant_say => continue
       :score(percent) => "{warmth(percent)}, {percent}%"
       :same_sounds => "check spelling"
     }
 
-    for edit row in rows {
-      for edit run in row {
-        run.text = run.text.replace(shown.pad_end(16), "#".repeat(16))
-      }
-    }
+    cover(edit rows, shown.pad_end(16), "#".repeat(16))
   }
 
+  empty = round.blanks.map(count => "_".repeat(count))
+  filled = List.filled_by(empty.size, at => if round.fillings[at] is :found(text) {
+    text
+  } else {
+    empty[at]
+  })
+
+  cover(edit rows, filled.join("  "), empty.join("  "))
+  if round.had_all_words { cover(edit rows, notice, " ".repeat(notice.size)) }
   rows
 }
 
@@ -274,7 +338,7 @@ fn Move.keys(self, secret: Str) -> Text {
   }
 }
 
-test "any two messages with the same blanks look alike, but for how close each guess is" (
+test "any two messages with the same blanks look alike, but for what each guess earns" (
   picks: Picks,
   tiles: Tiles,
   moves: Moves,
@@ -306,7 +370,7 @@ test "any two messages with the same blanks look alike, but for how close each g
       }
     }
 
-    expect players[0].apart_from_warmth() == players[1].apart_from_warmth()
+    expect players[0].apart_from_earned() == players[1].apart_from_earned()
   }
 }
 

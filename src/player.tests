@@ -29,3 +29,6 @@ pub fn Player.press(edit self, keys: Str) -> Text {
   @session.send_keys(keys)
   @frame().text()
 }
+
+// Whether one of the screen's rows has just this text.
+pub fn has_row(screen: Str, text: Str) -> Bool { screen.lines().any(row => row.trim() == text) }
