@@ -1,5 +1,5 @@
 import system { FakeDisk }
-import ./player { Player, down, escape, right }
+import ./player { Player, down }
 
 with Fs, Disk, FileInfo, FileControl = FakeDisk.new()
 
@@ -13,8 +13,8 @@ test "a saved strip is listed by its pictures alone, and can be guessed" {
 
 test "a round can be left for later, with its message unseen and its place in the list kept" {
   var player = Player.new()
-  _ = player.press("p{down}\r{escape}")
-  screen = player.press("{right}{right}\r")
+  _ = player.press("p{down}\r")
+  screen = player.leave()
   expect screen.contains("Choose a strip") and not screen.contains("Before")
   expect ui.highlighted_text(player.frame()).trim() == "Sample 2"
 }

@@ -6,6 +6,7 @@ import ./app { Screen }
 import ./blanks
 import ./cards
 import ./gallery { art_columns, art_rows, pictures }
+import ./labels { Label }
 import ./round { Miss, Round }
 import ./saving { Saving }
 import ./strip { Strip }
@@ -19,6 +20,7 @@ pub type Origin = home | album(Text) | workshop(Saving)
 
 table Choice    | label: Str {
   keep_guessing | "keep guessing"
+  hint          | "take a hint"
   give_up       | "give up"
   leave         | "leave it for later"
 }
@@ -28,7 +30,7 @@ pub type Guessing {
   origin: Origin,
   typed: Text = "",
   shows_clues: Bool = false,
-  // What's chosen in the question about giving up, while that's open.
+  // What's chosen in the question for a friend who's stuck, while that's open.
   choice: Choice? = none,
 }
 
@@ -38,15 +40,20 @@ pub fn Guessing.new(take round: Round, take origin: Origin) -> Guessing {
 
 const all_words_notice = "That's all of its words. Now type the whole message."
 const clue_columns = 14
+const dialog_columns = 64
+const label_style = Style { color: :cyan }
 const misses_shown = 3
 const scroll_rows = 3
 
 pub fn show(edit state: Guessing, folder: Path) -> Screen? {
-  // The solution is drawn only once the round is over, and so is the builder's screen.
-  claim if old state.round.stage is :guessing { solution never called and Strip.judge never called }
+  // The solution is drawn only once the round is over, and so is the builder's screen. Until then,
+  // only a hint looks at the line-up.
+  claim if old state.round.stage is :guessing { solution never called }
+  claim never uses Strip.judge except [solution, Round.take_hint]
   claim if result is some(:workshop(_)) { state.round.stage is not :guessing }
 
-  // Giving up has to be chosen first, and it never is when the question opens.
+  // Giving up or a hint has to be chosen first, and neither is when the question opens.
+  claim if old state.choice is not some(:hint) { Round.take_hint never called }
   claim if old state.choice is not some(:give_up) { Round.surrender never called }
   claim if old state.choice is none { state.choice is none | some(:keep_guessing) }
 
@@ -76,13 +83,18 @@ pub fn show(edit state: Guessing, folder: Path) -> Screen? {
       })
     })
 
-    widgets.keys([("Enter", "guess"), ("Tab", "clues"), ("↑↓", "scroll"), ("Esc", "give up")])
+    widgets.keys([
+      ("Enter", "guess"),
+      ("Tab", "clues"),
+      ("↑↓", "scroll"),
+      ("Esc", "hint or give up"),
+    ])
   })
 
   if ui.is_pressed(:up) { ui.scroll_by("pictures", -scroll_rows) }
   if ui.is_pressed(:down) { ui.scroll_by("pictures", scroll_rows) }
   if state.choice is some(chosen) {
-    if give_up_dialog(edit state, chosen) { return leave(state, folder) }
+    if stuck_dialog(edit state, chosen) { return leave(state, folder) }
   } else if ui.is_pressed(:escape) {
     state.choice = :keep_guessing
   }
@@ -93,21 +105,26 @@ pub fn show(edit state: Guessing, folder: Path) -> Screen? {
 // Returns true if the friend leaves with the round unfinished. That isn't offered when the way back
 // is to the workshop, which shows the message. No letter may act here, since a friend who overlooks
 // the question goes on typing guesses.
-fn give_up_dialog(edit state: Guessing, chosen: Choice) -> Bool {
+fn stuck_dialog(edit state: Guessing, chosen: Choice) -> Bool {
   claim before Round.surrender(_) {
     chosen is :give_up and last ui.is_pressed(key, _, _) returned true and key == :enter
   }
 
+  claim before Round.take_hint(_) {
+    chosen is :hint and last ui.is_pressed(key, _, _) returned true and key == :enter
+  }
+
   offered = Choice.all.filter(each => each is not :leave or state.origin is not :workshop(_))
   var is_leaving = false
-  ui.dialog("give up", "Give up, and see the message?", gap: 1, () => {
-    choices(offered, chosen)
+  ui.dialog("stuck", "Stuck?", width: :fixed(dialog_columns), gap: 1, () => {
+    choices(offered, chosen, state.round.has_hint())
     widgets.keys([("←→", "choose"), ("Enter", "confirm"), ("Esc", "close")])
     if ui.is_pressed(:left) and offered.get(Int(chosen) - 1) is some(next) { state.choice = next }
     if ui.is_pressed(:right) and offered.get(Int(chosen) + 1) is some(next) { state.choice = next }
     if ui.is_pressed(:escape) { state.choice = none }
     if ui.is_pressed(:enter) {
       state.choice = none
+      if chosen is :hint { state.round.take_hint() }
       if chosen is :give_up { state.round.surrender() }
       is_leaving = chosen is :leave
     }
@@ -117,11 +134,14 @@ fn give_up_dialog(edit state: Guessing, chosen: Choice) -> Bool {
 }
 
 // The chosen one has brackets as well as a color, for those who can't see the color.
-fn choices(offered: [Choice], chosen: Choice) {
-  runs = offered.map(each => if each == chosen {
-    Run { text: "[{each.label}]", style: Style { ..accent, reverse: true } }
-  } else {
-    Run { text: " {each.label} " }
+fn choices(offered: [Choice], chosen: Choice, has_hint: Bool) {
+  runs = offered.map(each => {
+    label = if each is :hint and not has_hint { "no hints left" } else { each.label }
+    if each == chosen {
+      Run { text: "[{label}]", style: Style { ..accent, reverse: true } }
+    } else {
+      Run { text: " {label} " }
+    }
   })
 
   ui.styled_text(runs, wraps: false)
@@ -137,30 +157,37 @@ fn leave(state: Guessing, folder: Path) -> Screen? {
 
 // The blanks stay in view below the pictures. If they would crowd those out, they scroll with them.
 fn puzzle(round: Round, shows_clues: Bool) {
-  line = blanks.line(round.blanks, round.fillings)
+  line = blanks.line(round.blanks, round.fillings, round.labels is not none)
   ui.with_size((columns, rows) => ui.column(height: :fill, gap: 1, () => {
     if tui.wrap([Run { text: line }], columns).size <= rows / 3 {
-      picture_rows(round.tiles, shows_clues)
+      picture_rows(round.tiles, shows_clues, round.labels)
       widgets.headline(line)
     } else {
-      picture_rows(round.tiles, shows_clues, below: line)
+      picture_rows(round.tiles, shows_clues, round.labels, below: line)
     }
   }))
 }
 
 // A picture's name could be a word of the message, so this shows a clue in its place.
-pub fn picture_rows(tiles: [Tile], shows_clues: Bool, below: Str? = none) {
+pub fn picture_rows(
+  tiles: [Tile],
+  shows_clues: Bool,
+  labels: List<Label>? = none,
+  below: Str? = none,
+) {
   ui.with_size((columns, _) => {
     // Two columns are for the scroll bar and the gap before the first picture.
-    rows = tiles.chunks(max((columns - 2) / (clue_columns + 1), 1)).list()
+    per_row = max((columns - 2) / (clue_columns + 1), 1)
+    rows = tiles.chunks(per_row).list()
     count = if below is none { rows.size } else { rows.size + 1 }
     ui.scroll_list("pictures", count, takes_focus: false, at => {
       if at == rows.size and below is some(text) { return widgets.headline(text) }
 
       ui.row(gap: 1, () => {
         ui.spacer()
-        for each in rows[at] {
-          ui.column(width: :fixed(clue_columns), () => card(each, shows_clues))
+        for place, each in rows[at] {
+          label = labels.map(all => all[at * per_row + place])
+          ui.column(width: :fixed(clue_columns), () => card(each, label, shows_clues))
         }
 
         ui.spacer()
@@ -169,7 +196,7 @@ pub fn picture_rows(tiles: [Tile], shows_clues: Bool, below: Str? = none) {
   })
 }
 
-fn card(shown: Tile, shows_clue: Bool) {
+fn card(shown: Tile, label: Label?, shows_clue: Bool) {
   picture = pictures[shown.picture]
   ui.canvas(height: :fixed(art_rows + 1), (edit frame) => {
     cards.draw(
@@ -182,6 +209,7 @@ fn card(shown: Tile, shows_clue: Bool) {
     )
   })
 
+  if label is some(words) { ui.text(words.caption(), style: label_style, align: :center) }
   if shows_clue { ui.text(picture.clue, style: muted, align: :center) }
 }
 
@@ -207,9 +235,15 @@ fn show_miss(miss: Miss) {
 
 fn solution(round: Round, strip: Strip) {
   guesses = (round.misses.size + 1).with_noun("guess", "guesses")
+  help = if round.hints_taken > 0 {
+    ", with {round.hints_taken.with_noun("hint", "hints")}"
+  } else {
+    ""
+  }
+
   ui.column(height: :fill, gap: 1, () => {
     if round.stage is :solved {
-      ui.label("You got it in {guesses}!", style: success)
+      ui.label("You got it in {guesses}{help}!", style: success)
     } else {
       ui.label("Here's what it says.", style: warning)
     }

@@ -1,4 +1,5 @@
 import system { FakeDisk }
+import unicode
 import ./dictionary
 import ./message
 import ./player { Player, down, escape, has_row, left, right }
@@ -109,6 +110,44 @@ test "a miss with every word finds none, and says so until the next miss" {
   expect has_row(second, "_  love  ___") and not second.contains(notice)
 }
 
+// The pictures' labels, from left to right and then down.
+fn labels_shown(edit player: Player) -> Text {
+  runs = player.frame().runs().flat_map(row => row.filter(run => run.style == label_style))
+  runs.map(run => "{run.text.trim()}").join(", ")
+}
+
+test "the first hint numbers the words, and says which of them each picture helps to say" {
+  var player = car_keys()
+  _ = player.press("wh")
+  screen = player.take_hint()
+  expect has_row(screen, "1:_____  2:___  3:___  4:___  5:____") and has_row(screen, "> wh")
+  expect labels_shown(edit player) == "word 1, word 1, word 2, word 3, word 4, word 5, word 5"
+  expect not screen.contains("Stuck?")
+  expect player.press("ere are the car keys\r").contains("You got it in 1 guess, with 1 hint!")
+}
+
+test "labels show with the clues too, and a strip that's handed over again has none" {
+  var player = guessing("I see you", "ice sea-s ewe bee")
+  _ = player.take_hint()
+  expect labels_shown(edit player) == "words 1-2, word 2, word 3, no word"
+  expect player.press("\t").contains("lamb's mother")
+  expect labels_shown(edit player) == "words 1-2, word 2, word 3, no word"
+  expect not player.press(escape).contains("later")
+
+  _ = player.press(escape)
+  expect player.give_up().contains("Here's what it says.")
+  _ = player.press(escape)
+  expect has_row(player.press("f"), "_  ___  ___") and labels_shown(edit player) == ""
+}
+
+test "with no hint to give, its choice says so, and only closes the question" {
+  var player = playing("I")
+  before = player.press("")
+  expect player.press(escape).contains("[keep guessing] no hints left  give up  leave it for later")
+  expect player.press("{right}\r") == before
+  expect player.press("I\r").contains("You got it in 1 guess!")
+}
+
 fn Player.chosen(edit self) -> Text { ui.highlighted_text(@frame()).trim() }
 
 // A round of a saved strip, which can be left for later.
@@ -126,17 +165,19 @@ test "typing at the question does nothing, and Enter goes back to the half-typed
   expect player.press("\r") == before and before.contains("> I l\n")
   expect player.round()?.misses == []
 
-  _ = player.press(escape)
-  expect player.press("{right}\r").contains("Here's what it says.")
+  expect player.give_up().contains("Here's what it says.")
 }
 
 test "the question shows its choices and keys, and the arrows choose without wrapping" {
   var player = love()
+  expect player.press("").contains("Esc hint or give up")
   screen = player.press(escape)
-  expect screen.contains("[keep guessing] give up  leave it for later")
+  expect screen.contains("╭ Stuck? ─")
+  expect screen.contains("[keep guessing] take a hint  give up  leave it for later")
   expect screen.contains("←→ choose  Enter confirm  Esc close")
   for (key, chosen) in [
     (left, "keep guessing"),
+    (right, "take a hint"),
     (right, "give up"),
     (right, "leave it for later"),
     (right, "leave it for later"),
@@ -151,7 +192,7 @@ test "Esc closes the question, which opens on keep guessing every time" {
   var player = love()
   before = player.press("I l")
   _ = player.press(escape)
-  _ = player.press(right.repeat(each(1, 2)))
+  _ = player.press(right.repeat(each(1, 2, 3)))
   expect player.press(escape) == before
   _ = player.press(escape)
   expect player.chosen() == "[keep guessing]"
@@ -183,12 +224,15 @@ fn Player.send(edit self, typing: Typing) {
   _ = @frame()
 }
 
-test "no text that's typed or pasted gives up, or leaves" (typings: Typings, origin: Origin) {
+test "no text that's typed or pasted takes a hint, gives up or leaves" (
+  typings: Typings,
+  origin: Origin,
+) {
   var player = Player.new()
   player.app.screen = :guessing(Guessing.new(Round.new(samples.strips[0]), origin))
   for typing in [Typing.ask] + typings {
     player.send(typing)
-    expect player.round()?.stage == :guessing
+    expect player.round()?.stage == :guessing and player.round()?.hints_taken == 0
   }
 }
 
@@ -196,7 +240,7 @@ test "no character answers the question, or changes the guess behind it" {
   var player = proposal()
   _ = player.press("wi")
   _ = player.press(escape)
-  _ = player.press(each("", right))
+  _ = player.press(right.repeat(each(0..4)))
   asked = player.frame().runs()
   for code in 0x20..0x7f {
     char = Char(u8(code))
@@ -258,7 +302,7 @@ test "two messages with the same pictures and blanks look alike until the end" (
     }
 
     _ = second.press(keys)
-    expect first.frame().runs() == second.frame().runs()
+    expect first.apart_from_earned() == second.apart_from_earned()
   }
 }
 
@@ -289,8 +333,21 @@ fn cover(edit rows: List<List<Run>>, text: Str, mask: Str) {
   }
 }
 
+// The question may hide part of a label.
+fn cover_labels(edit rows: List<List<Run>>, given: [Label]) {
+  captions = given.map(label => unicode.center(label.caption(), clue_columns))
+  for edit row in rows {
+    for edit run in row {
+      if run.style == label_style and captions.any(caption => caption.contains(run.text)) {
+        run.text = "#".repeat(run.text.size)
+      }
+    }
+  }
+}
+
 // The screen, with its colors, but without what the round has earned: how close each miss was, the
-// words that were found and the notice. Only exactly those are covered, so anything more shows.
+// words that were found, the notice and the hints. Only exactly those are covered, so anything more
+// shows.
 fn Player.apart_from_earned(edit self) -> List<List<Run>> {
   var rows = @frame().runs()
   round = @round() else return rows
@@ -304,20 +361,31 @@ fn Player.apart_from_earned(edit self) -> List<List<Run>> {
     cover(edit rows, shown.pad_end(16), "#".repeat(16))
   }
 
-  empty = round.blanks.map(count => "_".repeat(count))
-  filled = List.filled_by(empty.size, at => if round.fillings[at] is :found(text) {
-    text
-  } else {
-    empty[at]
-  })
+  var filled = List<Text>(), empty = List<Text>()
+  for at, count in round.blanks {
+    number = if round.labels is none { "" } else { "{at + 1}:" }
+    blank = "_".repeat(count)
+    empty.push("{number}{blank}")
+    filled.push(number + if round.fillings[at] is :found(text) { text } else { blank })
+  }
 
   cover(edit rows, filled.join("  "), empty.join("  "))
+  if round.labels is some(given) { cover_labels(edit rows, given) }
   if round.had_all_words { cover(edit rows, notice, " ".repeat(notice.size)) }
   rows
 }
 
 // A near guess is the first message with a stored word in place of one of its own.
-type Move = key(u8) | guess(u16) | near_guess(u8, u16) | type_message | erase_all | ask | answer
+type Move =
+  | key(u8)
+  | guess(u16)
+  | near_guess(u8, u16)
+  | type_message
+  | erase_all
+  | ask
+  | answer
+  | hint
+
 type Moves = List<Move> where it.size <= 12
 type Picks = List<(u16, u16)> where 1 <= it.size <= 4
 type Tiles = List<Tile> where it.size <= 8
@@ -334,7 +402,8 @@ fn Move.keys(self, secret: Str) -> Text {
     :type_message => secret
     :erase_all => "\x15"
     :ask => escape
-    :answer => "{right}\r"
+    :answer => "{right}{right}\r"
+    :hint => "{left.repeat(3)}{right}\r"
   }
 }
 
@@ -357,6 +426,7 @@ test "any two messages with the same blanks look alike, but for what each guess 
     keys = move.keys(one)
     for edit player in players {
       was_chosen = player.chosen()
+      if move is :hint and was_chosen.is_empty() { _ = player.press(escape) }
       _ = player.press(keys)
       if player.round()?.stage is some(:solved) { return }
       if player.round()?.stage is some(:surrendered) {
@@ -389,8 +459,8 @@ test "no editing key brings back what the builder typed, or an earlier friend" {
 test "a friend can't leave for the builder's screen without giving up" {
   var player = proposal()
   _ = player.press(escape)
-  screen = player.press("l{right}{right}")
-  expect screen.contains("keep guessing [give up]") and not screen.contains("later")
+  screen = player.press("l{right}{right}{right}")
+  expect screen.contains("keep guessing  take a hint [give up]") and not screen.contains("later")
   expect not screen.contains("marry")
   expect player.press("\r").contains("“Will you marry me?”")
   expect player.press(escape).contains("let a friend guess")
@@ -405,8 +475,7 @@ test "a message of 400 words leaves room for its pictures, before the round is o
 
   player.app.screen = :guessing(Guessing.new(Round.new(made), :home))
   expect player.press("").contains("[#_#_#_#]")
-  _ = player.press(escape)
-  _ = player.press("{right}\r")
+  _ = player.give_up()
   screen = player.press(down.repeat(15))
   expect screen.contains("marry Kate”") and screen.contains("[#_#_#_#]")
 }

@@ -24,8 +24,10 @@ Options is cli.Cli { file as "FILE", strips as "--strips FOLDER" }
 // Saving never replaces or removes a file.
 claim never uses files except [io.save_new, io.make_folders, io.exists, io.read, io.list_names]
 
-// Only a player's answer gives up, so no screen can peek by surrendering a copy of the round.
-claim never uses Round.surrender except [guess_screen.give_up_dialog]
+// Only a player's answer gives up or takes a hint, so no screen can peek through a copy of the
+// round.
+claim never uses Round.surrender except [guess_screen.stuck_dialog]
+claim never uses Round.take_hint except [guess_screen.stuck_dialog]
 
 // How long the program has to finish after a signal such as SIGTERM.
 const time_to_stop = 5s

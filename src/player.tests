@@ -30,5 +30,15 @@ pub fn Player.press(edit self, keys: Str) -> Text {
   @frame().text()
 }
 
+// Opens the guesser's question, and confirms the choice that's this many places to the right.
+fn Player.choose(edit self, place: Size) -> Text {
+  _ = @press(escape)
+  @press("{right.repeat(place)}\r")
+}
+
+pub fn Player.take_hint(edit self) -> Text { @choose(1) }
+pub fn Player.give_up(edit self) -> Text { @choose(2) }
+pub fn Player.leave(edit self) -> Text { @choose(3) }
+
 // Whether one of the screen's rows has just this text.
 pub fn has_row(screen: Str, text: Str) -> Bool { screen.lines().any(row => row.trim() == text) }

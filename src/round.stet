@@ -3,6 +3,7 @@
 part round_proofs
 
 import ./blanks { Filling }
+import ./labels { Label }
 import ./lineup
 import ./message { Message, Vocabulary, Word }
 import ./sounds { Sounds }
@@ -25,6 +26,9 @@ pub type Round {
   pub readonly misses: List<Miss> = [],
   // Whether the latest miss had every word that was left to find, and so found none.
   pub readonly had_all_words: Bool = false,
+  // One for each picture, once a hint has numbered the words.
+  pub readonly labels: List<Label>? = none,
+  pub readonly hints_taken: Size = 0,
   pub readonly stage: Stage = :guessing,
 }
   claim @blanks.size == @secret.words.size
@@ -37,6 +41,8 @@ pub type Round {
   }
   claim any filling in @fillings { filling is not :found(_) }
 
+  claim if @labels is some(each) { each.size == @tiles.size }
+
   // The message never changes, and a round that's over stays as it ended.
   claim every method {
     @secret == old @secret and (old @stage is :guessing or @stage == old @stage)
@@ -46,6 +52,7 @@ pub fn Round.new(strip: Strip) -> Round {
   claim result.stage is :guessing and result.secret == strip.message
   claim result.tiles == strip.tiles and result.misses.is_empty()
   claim not result.had_all_words and every filling in result.fillings { filling is :unfound }
+  claim result.labels is none and result.hints_taken == 0
 
   blanks: List<Size> = strip.message.words.map(word => message.letter_count(word.text))
   fillings = List.filled(blanks.size, Filling.unfound)
@@ -56,8 +63,10 @@ pub fn Round.answer(self) -> Strip? {
   claim (result is none) == (@stage is :guessing)
   claim if result is some(strip) { strip.message == @secret and strip.tiles == @tiles }
 
-  if @stage is :guessing { none } else { Strip { message: @secret, tiles: @tiles } }
+  if @stage is :guessing { none } else { @strip() }
 }
+
+fn Round.strip(self) -> Strip { Strip { message: @secret, tiles: @tiles } }
 
 pub fn Round.guess(edit self, text: Str) {
   claim if old @stage is :guessing {
@@ -99,6 +108,36 @@ pub fn Round.guess(edit self, text: Str) {
     @had_all_words = filled.all(filling => filling is :found(_))
     if not @had_all_words { @fillings = filled }
   }
+}
+
+type Hint = labels
+
+fn Round.next_hint(self) -> Hint? {
+  if @stage is not :guessing { return none }
+  if @labels is none and @blanks.size > 1 { :labels } else { none }
+}
+
+pub fn Round.has_hint(self) -> Bool { @next_hint() is not none }
+
+pub fn Round.take_hint(edit self) {
+  // A hint gives just one thing, and isn't a guess.
+  claim match (old self).next_hint() {
+    none => identical(self, old self)
+    some(:labels) => identical(self, Round {
+      ..old self,
+      labels: @labels,
+      hints_taken: old @hints_taken + 1,
+    })
+      and @labels is some(given)
+      and every at, label in given { labels.is_right(label, at, @strip().judge().matches) }
+  }
+
+  hint = @next_hint() else return
+  match hint {
+    :labels => @labels = labels.of(@strip().judge().matches, @tiles.size)
+  }
+
+  @hints_taken += 1
 }
 
 pub fn Round.surrender(edit self) {
