@@ -1,15 +1,50 @@
 // What a guesser has been given of a message's words. Nothing here sees the message.
 
-// What stands in a word's blanks.
-pub type Filling = unfound | found(Text)
+// What stands in a word's blanks. One that's unfound has any letters that hints have shown.
+pub type Filling = unfound(List<Text>) | found(Text)
 
-// The row of blanks, as in "Where  ___  you", or with numbers "1:Where  2:___  3:you".
+// The word that a hint would show another letter of.
+pub fn next_to_hint(lengths: [Size], fillings: [Filling]) -> Size? {
+  require fillings.size == lengths.size
+
+  claim (result is none)
+    == every at, filling in fillings { hinted_with_room(lengths[at], filling) is none }
+
+  // It shows the fewest letters, and is the leftmost of those.
+  claim if result is some(chosen) {
+    chosen < fillings.size
+      and hinted_with_room(lengths[chosen], fillings[chosen]) is some(fewest)
+      and every at, filling in fillings {
+        if hinted_with_room(lengths[at], filling) is some(count) {
+          fewest < count or fewest == count and chosen <= at
+        }
+      }
+  }
+
+  var best: (Size, Size)? = none
+  for at, filling in fillings {
+    count = hinted_with_room(lengths[at], filling) else continue
+    if best is none or best is some((_, fewest)) and count < fewest { best = (at, count) }
+  }
+
+  best?.0
+}
+
+// How many letters a word shows, if it's unfound and may show another.
+fn hinted_with_room(length: Size, filling: Filling) -> Size? {
+  claim (result is not none) == (filling is :unfound(letters) and 2 * (letters.size + 1) <= length)
+  claim if result is some(count) { filling is :unfound(letters) and count == letters.size }
+
+  if filling is :unfound(letters) and letters.size < length / 2 { letters.size } else { none }
+}
+
+// The row of blanks, as in "Where  ___  y__", or with numbers "1:Where  2:___  3:y__".
 pub fn line(lengths: [Size], fillings: [Filling], is_numbered: Bool) -> Text {
   require fillings.size == lengths.size
 
   words = List.filled_by(lengths.size, at => {
     word = match fillings[at] {
-      :unfound => "_".repeat(lengths[at])
+      :unfound(letters) => letters.join("") + "_".repeat(lengths[at] - letters.size)
       :found(text) => text
     }
 

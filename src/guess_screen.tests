@@ -108,6 +108,11 @@ test "a miss with every word finds none, and says so until the next miss" {
 
   second = player.press("\r")
   expect has_row(second, "_  love  ___") and not second.contains(notice)
+
+  _ = player.take_hint()
+  expect has_row(player.take_hint(), "1:_  2:love  3:y__")
+  expect player.press(escape).contains("no hints left")
+  expect player.press("\rI love you\r").contains("You got it in 3 guesses, with 2 hints!")
 }
 
 // The pictures' labels, from left to right and then down.
@@ -138,6 +143,30 @@ test "labels show with the clues too, and a strip that's handed over again has n
   expect player.give_up().contains("Here's what it says.")
   _ = player.press(escape)
   expect has_row(player.press("f"), "_  ___  ___") and labels_shown(edit player) == ""
+}
+
+test "later hints spread letters over the words, until half of each is shown" {
+  var player = car_keys()
+  for _ in 0..6 { _ = player.take_hint() }
+  expect has_row(player.take_hint(), "1:Wh___  2:a__  3:t__  4:c__  5:k___")
+
+  last = player.take_hint()
+  expect has_row(last, "1:Wh___  2:a__  3:t__  4:c__  5:ke__")
+  expect player.press(escape).contains("no hints left")
+  expect player.press("{right}\r") == last and player.round()?.hints_taken == 8
+  expect player.give_up().contains("Here's what it says.")
+}
+
+test "a message of one word gets letters at once, with no number or labels" {
+  var player = playing("honey")
+  screen = player.press("my honey\r")
+  expect has_row(screen, "_____") and has_row(screen, notice)
+  expect has_row(player.take_hint(), "h____") and labels_shown(edit player) == ""
+
+  second = player.take_hint()
+  expect has_row(second, "ho___") and has_row(second, notice)
+  expect player.take_hint() == second
+  expect player.press("honey\r").contains("You got it in 2 guesses, with 2 hints!")
 }
 
 test "with no hint to give, its choice says so, and only closes the question" {
@@ -345,6 +374,18 @@ fn cover_labels(edit rows: List<List<Run>>, given: [Label]) {
   }
 }
 
+// The choice is two columns wider when no hints are left, which takes from the room before the
+// border.
+fn cover_no_hints(edit rows: List<List<Run>>) {
+  for edit row in rows {
+    if not row.any(run => run.text.contains("no hints left")) { continue }
+    border = row.find_last_where(run => run.text == "│") else panic("no border")
+    row[border - 1].text.add("  ")
+  }
+
+  cover(edit rows, "no hints left", "take a hint")
+}
+
 // The screen, with its colors, but without what the round has earned: how close each miss was, the
 // words that were found, the notice and the hints. Only exactly those are covered, so anything more
 // shows.
@@ -366,11 +407,17 @@ fn Player.apart_from_earned(edit self) -> List<List<Run>> {
     number = if round.labels is none { "" } else { "{at + 1}:" }
     blank = "_".repeat(count)
     empty.push("{number}{blank}")
-    filled.push(number + if round.fillings[at] is :found(text) { text } else { blank })
+    filled.push(
+      number + match round.fillings[at] {
+        :found(text) => text
+        :unfound(letters) => letters.join("") + blank[letters.size..]
+      }
+    )
   }
 
   cover(edit rows, filled.join("  "), empty.join("  "))
   if round.labels is some(given) { cover_labels(edit rows, given) }
+  if not round.has_hint() { cover_no_hints(edit rows) }
   if round.had_all_words { cover(edit rows, notice, " ".repeat(notice.size)) }
   rows
 }

@@ -150,6 +150,24 @@ pub fn letter_count(text: Str) -> Size {
   unicode.nfc(letters(text)).char_list().count(is_word_start)
 }
 
+// The letters that `letter_count` counts, as the word has them, with their accents and vowel signs.
+// The parts of a Korean syllable stay together, and apostrophes are left out.
+pub fn split_letters(word: Str) -> List<Text> {
+  var found = List<Text>()
+  for char in word.chars {
+    if is_apostrophe(char) { continue }
+
+    if found.last() is some(last)
+        and (not is_word_start(char) or letter_count("{last}{char}") == 1) {
+      found[found.size - 1].push_char(char)
+    } else {
+      found.push("{char}")
+    }
+  }
+
+  found
+}
+
 // A symbol is silent, like punctuation, but its writer may have meant it as a word.
 pub fn first_symbol(written: Str) -> Char? { written.char_list().first_where(is_symbol) }
 

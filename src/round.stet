@@ -34,11 +34,9 @@ pub type Round {
   claim @blanks.size == @secret.words.size
   claim every at, count in @blanks { count == message.letter_count(@secret.words[at].text) }
 
-  // A word that's found is shown as the message has it, and one is always left to find.
+  // Some word is always left to find, and so is at least half hidden.
   claim @fillings.size == @secret.words.size
-  claim every at, filling in @fillings {
-    if filling is :found(text) { text == @secret.words[at].text }
-  }
+  claim every at, filling in @fillings { is_part_of(filling, @secret.words[at].text, @blanks[at]) }
   claim any filling in @fillings { filling is not :found(_) }
 
   claim if @labels is some(each) { each.size == @tiles.size }
@@ -51,11 +49,11 @@ pub type Round {
 pub fn Round.new(strip: Strip) -> Round {
   claim result.stage is :guessing and result.secret == strip.message
   claim result.tiles == strip.tiles and result.misses.is_empty()
-  claim not result.had_all_words and every filling in result.fillings { filling is :unfound }
+  claim not result.had_all_words and every filling in result.fillings { filling is :unfound([]) }
   claim result.labels is none and result.hints_taken == 0
 
   blanks: List<Size> = strip.message.words.map(word => message.letter_count(word.text))
-  fillings = List.filled(blanks.size, Filling.unfound)
+  fillings = List.filled(blanks.size, Filling.unfound([]))
   Round { secret: strip.message, tiles: strip.tiles, blanks, fillings }
 }
 
@@ -110,11 +108,13 @@ pub fn Round.guess(edit self, text: Str) {
   }
 }
 
-type Hint = labels
+// `letter` has the position of its word.
+type Hint = labels | letter(Size)
 
 fn Round.next_hint(self) -> Hint? {
   if @stage is not :guessing { return none }
-  if @labels is none and @blanks.size > 1 { :labels } else { none }
+  if @labels is none and @blanks.size > 1 { return :labels }
+  :letter(try blanks.next_to_hint(@blanks, @fillings))
 }
 
 pub fn Round.has_hint(self) -> Bool { @next_hint() is not none }
@@ -130,11 +130,29 @@ pub fn Round.take_hint(edit self) {
     })
       and @labels is some(given)
       and every at, label in given { labels.is_right(label, at, @strip().judge().matches) }
+    some(:letter(word)) => identical(self, Round {
+      ..old self,
+      fillings: @fillings,
+      hints_taken: old @hints_taken + 1,
+    })
+      and every at, filling in old @fillings {
+        if at == word {
+          filling is :unfound(before)
+            and @fillings[at] is :unfound(after)
+            and after.size == before.size + 1
+        } else {
+          @fillings[at] == filling
+        }
+      }
   }
 
   hint = @next_hint() else return
   match hint {
     :labels => @labels = labels.of(@strip().judge().matches, @tiles.size)
+    :letter(word) => {
+      :unfound(shown) = @fillings[word] else panic("a found word gets no hint")
+      @fillings[word] = :unfound(message.split_letters(@secret.words[word].text)[..shown.size + 1])
+    }
   }
 
   @hints_taken += 1

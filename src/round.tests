@@ -350,10 +350,10 @@ test found_by {
 test "words that are found stay found, and finding the last of them neither shows it nor solves" {
   var round = after_guess("I love you", "you")
   round.guess("eye")
-  expect round.fillings == [:found("I"), :unfound, :found("you")] and not round.had_all_words
+  expect round.fillings == [:found("I"), :unfound([]), :found("you")] and not round.had_all_words
 
   round.guess("love")
-  expect round.fillings == [:found("I"), :unfound, :found("you")] and round.had_all_words
+  expect round.fillings == [:found("I"), :unfound([]), :found("you")] and round.had_all_words
   expect round.stage is :guessing
 
   // An empty guess isn't a miss.
@@ -368,5 +368,139 @@ test "one stored word finds another just when it would solve it" {
   for word, _ in dictionary.words {
     is_found = after_guess("{secret} zz[zh oy]", word).fillings[0] is :found(_)
     expect is_found == (after_guess(secret, word).stage is :solved)
+  }
+}
+
+// The blanks after each hint, until there are no more.
+fn hints_for(secret: Str, guess: Str) -> Text {
+  var round = after_guess(secret, guess), lines = List<Text>()
+  while round.has_hint() {
+    round.take_hint()
+    lines.push(blanks.line(round.blanks, round.fillings, false))
+  }
+
+  lines.join(", ")
+}
+
+test hints_for {
+  "I", ""                  => ""
+  "I a", ""                => "_  _"
+  "O’Clock", ""            => "O_____, OC____, OCl___"
+  "Éclair", ""             => "É_____, Éc____, Écl___"
+  "किताबें[k i t ah b]", ""  => "कि__"
+  "사랑[s ah r ah ng]", "" => "사_"
+  "bye bye", ""            => "___  ___, b__  ___, b__  b__"
+  "good night", "good"     => "good  _____, good  n____, good  ni___"
+}
+
+test "a round that's over gives no hint" {
+  var round = after_guess("good night", each("", "good night"))
+  round.surrender()
+  round.take_hint()
+  expect not round.has_hint() and round.hints_taken == 0 and round.labels is none
+}
+
+// Words with the same number sound alike. The game only guesses that of sweat and maid.
+const plain_words = [
+  ("I", 0),
+  ("eye", 0),
+  ("Love", 1),
+  ("you", 2),
+  ("ewe", 2),
+  ("sweet", 3),
+  ("sweat", 3),
+  ("made", 4),
+  ("maid", 4),
+  ("tomorrow", 5),
+]
+
+type Pick = u8 where it < 10
+type Phrase = List<Pick> where 1 <= it.size <= 4
+type Turn = hint | guess(Phrase) | unsayable(Phrase)
+type Turns = List<Turn> where it.size <= 12
+
+fn phrase(picks: [Pick]) -> Text { picks.map(pick => plain_words[pick].0).join(" ") }
+
+// The rules for found words and hints, written from the ticket.
+data Model {
+  secret: List<Pick>,
+  found: Set<Pick> = Set(),
+  shown: List<Int>,
+  hints: Int = 0,
+  has_notice: Bool = false,
+}
+
+fn Model.miss(edit self, guess: [Pick]) {
+  var found = copy @found
+  for own in guess {
+    is_marked = plain_words[own].0 is "sweat" | "maid" and not @secret.has(own)
+    found.extend(
+      @secret.filter(
+        word => word == own or not is_marked and plain_words[word].1 == plain_words[own].1
+      )
+    )
+  }
+
+  @has_notice = @secret.all(word => found.has(word))
+  if not @has_notice { @found = found }
+}
+
+// Returns false if there's no hint to give.
+fn Model.hint(edit self) -> Bool {
+  if @hints > 0 or @secret.size == 1 {
+    open = List
+      .filled_by(@secret.size, at => at)
+      .filter(
+        at => not @found.has(@secret[at])
+          and 2 * (@shown[at] + 1) <= plain_words[@secret[at]].0.size
+      )
+    chosen = open.min_by(at => (@shown[at], at)) else return false
+    @shown[chosen] += 1
+  }
+
+  @hints += 1
+  true
+}
+
+fn Model.line(self) -> Text {
+  List
+    .filled_by(@secret.size, at => {
+      word = plain_words[@secret[at]].0
+      number = if @hints > 0 and @secret.size > 1 { "{at + 1}:" } else { "" }
+      count = if @found.has(@secret[at]) { word.size } else { @shown[at] }
+      "{number}{word[..count].pad_end(word.size, '_')}"
+    })
+    .join("  ")
+}
+
+test "found words and hints follow a plain model, and change no guess's outcome" (
+  secret: Phrase,
+  turns: Turns,
+) {
+  var round = after_guess(phrase(secret), "")
+  var model = Model { secret, shown: List.filled(secret.size, 0) }
+  for turn in turns {
+    match turn {
+      :hint => {
+        expect round.has_hint() == model.hint()
+        round.take_hint()
+      }
+      :guess(picks) | :unsayable(picks) => {
+        text = if turn is :unsayable(_) { "{phrase(picks)} 12" } else { phrase(picks) }
+        round.guess(text)
+        unaided = after_guess(phrase(secret), text)
+        expect round.stage == unaided.stage
+        if round.stage is :solved { return }
+
+        expect round.misses.last() == unaided.misses.last()
+        model.miss(picks)
+      }
+    }
+
+    line = blanks.line(round.blanks, round.fillings, round.labels is not none)
+    expect line == model.line()
+    expect round.hints_taken == model.hints and round.had_all_words == model.has_notice
+    unnumbered = blanks.line(round.blanks, round.fillings, false)
+    expect unnumbered.words().any(word => 2 * word.count("_") >= word.size)
   }
 }

@@ -31,6 +31,15 @@ spec fn is_sure(guess: Message, secret: Message) -> Bool {
   }
 }
 
+// A found word is shown as the message has it. Any other shows its first letters, and at most half.
+spec fn is_part_of(filling: Filling, word: Text, length: Int) -> Bool {
+  match filling {
+    :found(text) => text == word
+    :unfound(letters) => 2 * letters.size <= length
+      and (letters.is_empty() or letters.is_prefix_of(message.split_letters(word)))
+  }
+}
+
 // One of the guess's words has this word's letters, or is surely heard with just its sounds.
 spec fn finds(guess: Str, word: Word, secret: Message) -> Bool {
   any each in message.split_words(guess) {
