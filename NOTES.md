@@ -48,7 +48,7 @@ There are none.
 - Esc asks a guesser "Stuck?", with the choices "keep guessing", "take a hint", "give up" and "leave it for later", and opens on the first every time. ← and → choose, without wrapping, Enter confirms and Esc closes it. Text does nothing there, and a half-typed guess is kept. With no hint to give, the second choice reads "no hints left", and only closes the question.
 - A strip that's handed over from the builder's screen has to be solved or surrendered, since the way back shows the message. Any other can be left for later.
 - A round that was opened from the list and left resumes from that entry until the game quits, with its misses, found words, notice, hints and half-typed guess. Its clues start hidden, as always. The list shows none of this, and it's never written to disk.
-- An entry starts afresh once it's solved or surrendered, or if the list finds other pictures or another message in its file. Any change to the message as it was typed counts, even in its brackets. A round that's handed over by `f`, or opened from the command line, always starts afresh and isn't kept.
+- An entry starts afresh once it's solved or surrendered, or if it's opened with other pictures or another message in its file, which is read each time that the list comes up. Any change to the message as it was typed counts, even in its brackets. A round that's handed over by `f`, or opened from the command line, always starts afresh and isn't kept.
 - Until its builder goes back to the first screen, a strip counts as saved whenever its typed message and its pictures are those that were last saved. Then `s` writes nothing, and neither `m` nor Esc on the message's screen asks before leaving.
 - Leaving a strip that isn't saved asks first. Ctrl-C quits at once, and doesn't save.
 - A saved file takes the first free name from strip-1.txt on. It keeps the message from a casual look, but isn't encrypted.

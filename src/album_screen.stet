@@ -5,6 +5,7 @@ import ./app { Screen }
 import ./guess_screen { Guessing }
 import ./round { Round }
 import ./samples
+import ./unfinished { Unfinished }
 import ./widgets { warning }
 
 // A strip is held as a Round, so this screen can't show its message.
@@ -40,7 +41,7 @@ fn open(path: Path) -> Contents {
   :playable(Round.new(album.open(path) catch e { return :unreadable(e.reason) }))
 }
 
-pub fn show(edit state: Choosing) -> Screen? {
+pub fn show(edit state: Choosing, edit unfinished: Unfinished) -> Screen? {
   ui.column(height: :fill, gap: 1, () => {
     widgets.title("Choose a strip to guess")
     ui.row(gap: 1, () => {
@@ -64,7 +65,8 @@ pub fn show(edit state: Choosing) -> Screen? {
 
   entry = state.entries[state.selected]
   if entry.contents is :playable(round) and ui.is_pressed(:enter) {
-    return :guessing(Guessing.new(round, :album(entry.name)))
+    attempt = unfinished.resume(entry.name, round)
+    return :guessing(Guessing.new(attempt.round, :album(entry.name), attempt.typed))
   }
 
   if ui.is_pressed(:escape) { :home } else { none }

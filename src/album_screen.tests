@@ -1,5 +1,9 @@
 import system { FakeDisk }
-import ./player { Player, down }
+import ./message
+import ./player { Player, down, escape, has_row, up }
+import ./postcard
+import ./strip { Strip }
+import ./tile
 
 with Fs, Disk, FileInfo, FileControl = FakeDisk.new()
 
@@ -31,4 +35,91 @@ test "the samples can be played when the folder can't be read" {
   var player = Player.new()
   expect player.press("p").contains("Can't list the saved strips")
   expect player.press("\rI love you too\r").contains("You got it")
+}
+
+test "a round that's left resumes as it was, until it's solved, and the list shows none of it" {
+  var player = Player.new()
+  list = player.press("p{down.repeat(6)}")
+  fresh = player.press("\r")
+  _ = player.press("my car\r")
+  _ = player.take_hint()
+  _ = player.take_hint()
+  left = player.press("wh")
+  expect has_row(left, "1:W____  2:___  3:___  4:car  5:____") and has_row(left, "> wh")
+  expect left.contains("my car") and left.contains("word 5")
+  expect player.leave() == list
+
+  other = player.press("{up.repeat(6)}\r")
+  expect has_row(other, "_  ____  ___  ___") and has_row(other, "> type your guess")
+  expect not other.contains("my car") and not other.contains("word 1")
+  _ = player.leave()
+
+  expect player.press("{down.repeat(6)}\r") == left
+  expect player.press("ere are the car keys\r").contains("You got it in 2 guesses, with 2 hints!")
+  _ = player.press(escape)
+  expect player.press("\r") == fresh and Fs.files.is_empty()
+}
+
+fn write_strip(name: Str, text: Str, names: Str) {
+  tiles = tile.parse_all(names) else panic("no such picture")
+  Fs.files["strips/{name}"] =
+    postcard.write(Strip { message: message.parse(text), tiles }).into_bytes()
+}
+
+// Has guessed "love" in strip-1.txt, left it for later, and gone to the first screen.
+fn after_leaving() -> Player {
+  write_strip("strip-1.txt", "I love you", "eye glove-g ewe")
+  var player = Player.new()
+  _ = player.press("p\rlove\r")
+  _ = player.leave()
+  _ = player.press(escape)
+  player
+}
+
+test "an entry starts afresh if its file now has another message or other pictures" {
+  (text, names, shown) = each(
+    ("I glove you", "eye glove-g ewe", "_  _____  ___"),
+    ("I dove you", "eye glove-g ewe", "_  ____  ___"),
+    ("I love[l oh v] you", "eye glove-g ewe", "_  ____  ___"),
+    ("I love you", "eye glove ewe", "_  ____  ___"),
+  )
+  var player = after_leaving()
+  write_strip("strip-1.txt", text, names)
+  screen = player.press("p\r")
+  expect has_row(screen, shown) and not screen.contains("love")
+}
+
+test "a round stays with its entry as the list changes, and a copy of its file has its own" {
+  var player = after_leaving()
+  write_strip("a.txt", "I love you", "eye glove-g ewe")
+  expect has_row(player.press("p\r"), "_  ____  ___")
+  _ = player.press("you\r")
+  _ = player.leave()
+  expect has_row(player.press("{down}\r"), "_  love  ___")
+  _ = player.leave()
+  expect has_row(player.press("{up}\r"), "_  ____  you")
+}
+
+test "a round that's surrendered starts afresh" {
+  var player = after_leaving()
+  _ = player.press("p\r")
+  _ = player.give_up()
+  _ = player.press(escape)
+  screen = player.press("\r")
+  expect has_row(screen, "_  ____  ___") and not screen.contains("love")
+}
+
+test "a strip that's handed over starts afresh, and leaves the list's round alone" {
+  var player = after_leaving()
+  expect has_row(player.press("nI love you\reye glove-g ewe \rf"), "_  ____  ___")
+  _ = player.give_up()
+  _ = player.press(escape)
+  expect has_row(player.press("myp\r"), "_  love  ___")
+}
+
+test "the notice comes back with its round" {
+  var player = after_leaving()
+  left = player.press("p\ryou and I\r")
+  _ = player.leave()
+  expect player.press("\r") == left and left.contains("That's all of its words.")
 }

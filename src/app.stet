@@ -3,6 +3,7 @@
 import ./album_screen { Choosing }
 import ./compose_screen { Compose }
 import ./guess_screen { Guessing }
+import ./unfinished { Unfinished }
 import ./workshop_screen { Workshop }
 
 pub type Screen =
@@ -13,4 +14,4 @@ pub type Screen =
   | album(Choosing)
   | guessing(Guessing)
 
-pub data App { screen: Screen = :home }
+pub data App { screen: Screen = :home, unfinished: Unfinished = Unfinished.new() }

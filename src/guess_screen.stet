@@ -12,6 +12,7 @@ import ./saving { Saving }
 import ./strip { Strip }
 import ./strip_view
 import ./tile { Tile }
+import ./unfinished { Attempt, Unfinished }
 import ./widgets { accent, muted, success, warning }
 import ./workshop_screen { Workshop }
 
@@ -28,14 +29,14 @@ table Choice    | label: Str {
 pub type Guessing {
   round: Round,
   origin: Origin,
-  typed: Text = "",
+  typed: Text,
   shows_clues: Bool = false,
   // What's chosen in the question for a friend who's stuck, while that's open.
   choice: Choice? = none,
 }
 
-pub fn Guessing.new(take round: Round, take origin: Origin) -> Guessing {
-  Guessing { round, origin }
+pub fn Guessing.new(take round: Round, take origin: Origin, take typed: Text = "") -> Guessing {
+  Guessing { round, origin, typed }
 }
 
 const all_words_notice = "That's all of its words. Now type the whole message."
@@ -45,7 +46,7 @@ const label_style = Style { color: :cyan }
 const misses_shown = 3
 const scroll_rows = 3
 
-pub fn show(edit state: Guessing, folder: Path) -> Screen? {
+pub fn show(edit state: Guessing, edit unfinished: Unfinished, folder: Path) -> Screen? {
   // The solution is drawn only once the round is over, and so is the builder's screen. Until then,
   // only a hint looks at the line-up.
   claim if old state.round.stage is :guessing { solution never called }
@@ -59,7 +60,7 @@ pub fn show(edit state: Guessing, folder: Path) -> Screen? {
 
   if state.round.answer() is some(strip) {
     solution(state.round, strip)
-    return if ui.is_pressed(:escape) { leave(state, folder) } else { none }
+    return if ui.is_pressed(:escape) { leave(state, edit unfinished, folder) } else { none }
   }
 
   ui.intercept_keys(event => {
@@ -94,7 +95,7 @@ pub fn show(edit state: Guessing, folder: Path) -> Screen? {
   if ui.is_pressed(:up) { ui.scroll_by("pictures", -scroll_rows) }
   if ui.is_pressed(:down) { ui.scroll_by("pictures", scroll_rows) }
   if state.choice is some(chosen) {
-    if stuck_dialog(edit state, chosen) { return leave(state, folder) }
+    if stuck_dialog(edit state, chosen) { return leave(state, edit unfinished, folder) }
   } else if ui.is_pressed(:escape) {
     state.choice = :keep_guessing
   }
@@ -147,10 +148,13 @@ fn choices(offered: [Choice], chosen: Choice, has_hint: Bool) {
   ui.styled_text(runs, wraps: false)
 }
 
-fn leave(state: Guessing, folder: Path) -> Screen? {
+fn leave(state: Guessing, edit unfinished: Unfinished, folder: Path) -> Screen? {
   match state.origin {
     :home => :home
-    :album(name) => :album(Choosing.load(folder, name))
+    :album(name) => {
+      unfinished.keep(name, Attempt { round: state.round, typed: state.typed })
+      :album(Choosing.load(folder, name))
+    }
     :workshop(saving) => :workshop(Workshop.finished(try state.round.answer(), saving))
   }
 }

@@ -64,6 +64,10 @@ pub fn Round.answer(self) -> Strip? {
   if @stage is :guessing { none } else { @strip() }
 }
 
+pub fn Round.has_same_strip(self, other: Round) -> Bool {
+  @secret == other.secret and @tiles == other.tiles
+}
+
 fn Round.strip(self) -> Strip { Strip { message: @secret, tiles: @tiles } }
 
 pub fn Round.guess(edit self, text: Str) {
