@@ -7,27 +7,35 @@ pub type Filling = unfound(List<Text>) | found(Text)
 pub fn next_to_hint(lengths: [Size], fillings: [Filling]) -> Size? {
   require fillings.size == lengths.size
 
-  claim (result is none)
-    == every at, filling in fillings { hinted_with_room(lengths[at], filling) is none }
-
-  // It shows the fewest letters, and is the leftmost of those.
-  claim if result is some(chosen) {
-    chosen < fillings.size
-      and hinted_with_room(lengths[chosen], fillings[chosen]) is some(fewest)
-      and every at, filling in fillings {
-        if hinted_with_room(lengths[at], filling) is some(count) {
-          fewest < count or fewest == count and chosen <= at
-        }
-      }
-  }
+  claim is_next(result, lengths, fillings, fillings.size)
 
   var best: (Size, Size)? = none
   for at, filling in fillings {
+    invariant is_next(best?.0, lengths, fillings, at)
+    invariant if best is some((word, count)) {
+      hinted_with_room(lengths[word], fillings[word]) == count
+    }
+
     count = hinted_with_room(lengths[at], filling) else continue
     if best is none or best is some((_, fewest)) and count < fewest { best = (at, count) }
   }
 
   best?.0
+}
+
+// Of the first `end` words that may show another letter, this is the one that shows the fewest, and
+// the leftmost of those.
+pub spec fn is_next(word: Size?, lengths: [Size], fillings: [Filling], end: Int) -> Bool {
+  if end > lengths.size or end > fillings.size { return false }
+  chosen = word
+    else return every at in 0..end { hinted_with_room(lengths[at], fillings[at]) is none }
+  chosen < end
+    and hinted_with_room(lengths[chosen], fillings[chosen]) is some(fewest)
+    and every at in 0..end {
+      if hinted_with_room(lengths[at], fillings[at]) is some(count) {
+        fewest < count or fewest == count and chosen <= at
+      }
+    }
 }
 
 // How many letters a word shows, if it's unfound and may show another.

@@ -5,7 +5,7 @@ part round_proofs
 import ./blanks { Filling }
 import ./labels { Label }
 import ./lineup
-import ./message { Message, Vocabulary, Word }
+import ./message { Message, Vocabulary, Word, WrittenWord }
 import ./sounds { Sounds }
 import ./strip { Strip }
 import ./tile { Tile }
@@ -34,12 +34,23 @@ pub type Round {
   claim @blanks.size == @secret.words.size
   claim every at, count in @blanks { count == message.letter_count(@secret.words[at].text) }
 
-  // Some word is always left to find, and so is at least half hidden.
   claim @fillings.size == @secret.words.size
   claim every at, filling in @fillings { is_part_of(filling, @secret.words[at].text, @blanks[at]) }
-  claim any filling in @fillings { filling is not :found(_) }
 
-  claim if @labels is some(each) { each.size == @tiles.size }
+  // Some word is always at least half hidden.
+  claim any at, filling in @fillings {
+    filling is :unfound(shown) and 2 * shown.size <= @blanks[at]
+  }
+
+  // No letter is filled in unless a miss found its word, or a hint was taken for it.
+  claim every at, filling in @fillings {
+    if filling is :found(_) {
+      any miss in @misses { finds(miss.guess, @secret.words[at], @secret) }
+    }
+  }
+  claim @fillings.sum(hinted_letters) <= @hints_taken
+
+  claim if @labels is some(each) { each.size == @tiles.size and @hints_taken > 0 }
 
   // The message never changes, and a round that's over stays as it ended.
   claim every method {
@@ -88,10 +99,10 @@ pub fn Round.guess(edit self, text: Str) {
   claim if @stage is :guessing and not text.is_blank() {
     @misses == old @misses + [Miss { guess: text.trim(), closeness: closeness(text, @secret) }]
       and @had_all_words == every at, word in @secret.words {
-        (old @fillings)[at] is :found(_) or finds(text, word, @secret)
+        (old @fillings)[at] is :found(_) or finds(text.trim(), word, @secret)
       }
       and every at, word in @secret.words {
-        if finds(text, word, @secret) and not @had_all_words {
+        if finds(text.trim(), word, @secret) and not @had_all_words {
           @fillings[at] is :found(_)
         } else {
           @fillings[at] == (old @fillings)[at]
@@ -106,7 +117,7 @@ pub fn Round.guess(edit self, text: Str) {
     @stage = :solved
   } else if not text.is_blank() {
     @misses.push(Miss { guess: text.trim(), closeness: closeness(text, @secret) })
-    filled = with_words_found(@fillings, text, @secret)
+    filled = with_words_found(@fillings, text.trim(), @secret)
     @had_all_words = filled.all(filling => filling is :found(_))
     if not @had_all_words { @fillings = filled }
   }
@@ -116,6 +127,13 @@ pub fn Round.guess(edit self, text: Str) {
 type Hint = labels | letter(Size)
 
 fn Round.next_hint(self) -> Hint? {
+  claim (result is some(:labels))
+    == (@stage is :guessing and @labels is none and @secret.words.size > 1)
+  claim if result is some(:letter(word)) { blanks.is_next(word, @blanks, @fillings, @blanks.size) }
+  claim if result is none and @stage is :guessing {
+    blanks.is_next(none, @blanks, @fillings, @blanks.size)
+  }
+
   if @stage is not :guessing { return none }
   if @labels is none and @blanks.size > 1 { return :labels }
   :letter(try blanks.next_to_hint(@blanks, @fillings))
@@ -199,32 +217,71 @@ fn says(secret: Message, word: Word) -> Bool {
   )
 }
 
-// Each of the guess's words is heard alone, in both of the ways that could solve the round.
 fn with_words_found(fillings: [Filling], guess: Str, secret: Message) -> List<Filling> {
   require fillings.size == secret.words.size
 
   claim result.size == fillings.size
-  claim every at, word in secret.words {
-    result[at] == if finds(guess, word, secret) { Filling.found(word.text) } else { fillings[at] }
+  claim every at, filling in result {
+    if finds(guess, secret.words[at], secret) {
+      filling is :found(text) and text == secret.words[at].text
+    } else {
+      filling == fillings[at]
+    }
   }
 
-  typed = message.split_words(guess)
-  known = secret.vocabulary()
-  spellings = Set.of(typed.map(each => message.spelling(each.text)))
-  usual = Set.of(typed.filter_map(each => sure_sounds(each.written, Map(), secret)))
-  as_known = Set.of(typed.filter_map(each => sure_sounds(each.written, known, secret)))
-  List.filled_by(fillings.size, at => {
-    word = secret.words[at]
-    is_found = spellings.has(message.spelling(word.text))
-      or usual.has(word.sounds)
-      or as_known.has(word.sounds)
-    if is_found { Filling.found(word.text) } else { fillings[at] }
+  is_found = words_found(guess, secret)
+  List.filled_by(fillings.size, at => if is_found[at] {
+    Filling.found(secret.words[at].text)
+  } else {
+    fillings[at]
   })
 }
 
-fn sure_sounds(written: Str, known: Vocabulary, secret: Message) -> Sounds? {
-  said = try heard(written, known)
-  if said.words.all(word => counts_as_unmarked(word, secret)) { said.sounds } else { none }
+// Each of the guess's words is heard alone, in both of the ways that could solve the round.
+fn words_found(guess: Str, secret: Message) -> List<Bool> {
+  claim result.size == secret.words.size
+  claim every at, is_found in result { is_found == finds(guess, secret.words[at], secret) }
+
+  typed = message.split_words(guess)
+  spellings = Set.of(typed.map(each => message.spelling(each.text)))
+  usual = sure_sounds(typed, Map(), secret)
+  as_known = sure_sounds(typed, secret.vocabulary(), secret)
+  prove every word in secret.words {
+    if spellings.has(message.spelling(word.text)) { finds(guess, word, secret) }
+  }
+
+  prove every word in secret.words {
+    if usual.has(word.sounds) { finds(guess, word, secret) }
+  }
+
+  prove every word in secret.words {
+    if as_known.has(word.sounds) { finds(guess, word, secret) }
+  }
+
+  secret.words.map(
+    word => spellings.has(message.spelling(word.text))
+      or usual.has(word.sounds)
+      or as_known.has(word.sounds)
+  )
+}
+
+fn sure_sounds(typed: [WrittenWord], known: Vocabulary, secret: Message) -> Set<Sounds> {
+  claim every spoken: Sounds {
+    result.has(spoken) == any each in typed { is_surely(each.written, spoken, known, secret) }
+  }
+
+  var found = Set<Sounds>()
+  for done, each in typed {
+    invariant every spoken: Sounds {
+      found.has(spoken)
+        == any earlier in typed[..done] { is_surely(earlier.written, spoken, known, secret) }
+    }
+
+    said = heard(each.written, known) else continue
+    if said.words.all(word => counts_as_unmarked(word, secret)) { found.add(said.sounds) }
+  }
+
+  found
 }
 
 fn closeness(guess: Str, secret: Message) -> Closeness {

@@ -42,15 +42,21 @@ spec fn is_part_of(filling: Filling, word: Text, length: Int) -> Bool {
 
 // One of the guess's words has this word's letters, or is surely heard with just its sounds.
 spec fn finds(guess: Str, word: Word, secret: Message) -> Bool {
+  opaque
+
   any each in message.split_words(guess) {
     message.spelling(each.text) == message.spelling(word.text)
-      or message.parse(each.written) returns plainly
-        and plainly.sounds == word.sounds
-        and is_sure(plainly, secret)
-      or message.parse(each.written, secret.vocabulary()) returns said
-        and said.sounds == word.sounds
-        and is_sure(said, secret)
+      or is_surely(each.written, word.sounds, Map(), secret)
+      or is_surely(each.written, word.sounds, secret.vocabulary(), secret)
   }
+}
+
+spec fn is_surely(written: Str, spoken: Sounds, known: Vocabulary, secret: Message) -> Bool {
+  message.parse(written, known) returns said and said.sounds == spoken and is_sure(said, secret)
+}
+
+spec fn hinted_letters(filling: Filling) -> Int {
+  if filling is :unfound(letters) { letters.size } else { 0 }
 }
 
 // Nobody is told that a guess is wrong, and yet 100% close. They're told to check their spelling
