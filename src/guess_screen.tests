@@ -169,6 +169,15 @@ test "a message of one word gets letters at once, with no number or labels" {
   expect player.press("honey\r").contains("You got it in 2 guesses, with 2 hints!")
 }
 
+test "a label that's wider than its picture's column isn't cut short" {
+  var session = ui.Session.new((80, 24))
+  frame = session.render((edit provider) => with ui.View = edit provider {
+    picture_rows([Tile { picture: 0 }], false, [Label.words(1000, 1001)])
+  })
+
+  expect frame.text().contains("1001-1002")
+}
+
 test "with no hint to give, its choice says so, and only closes the question" {
   var player = playing("I")
   before = player.press("")

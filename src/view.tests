@@ -41,6 +41,8 @@ const phrases = [
   down,
   "eye ",
   "b",
+  "love\r",
+  "{right}\r",
 ]
 
 test "no keys and no size of screen make the game panic" (steps: List<Step>) {
@@ -126,6 +128,25 @@ test "however long a message is, a guesser can see every picture and blank" (siz
   expect made.tiles.all(each => shows_whole(screens, each))
   expect words_seen(screens, is_blanks)
     == made.message.words.map(word => "_".repeat(word.text.size))
+}
+
+test "however long a message is, a guesser can see its hints and found words" (sizes: Sizes) {
+  set_time_limit(120s)
+  made = sizes.strip(each(1, 50, 150, 400))
+  var player = sizes.player(), round = Round.new(made)
+  round.guess("Kate")
+  round.take_hint()
+  player.app.screen = :guessing(Guessing.new(round, :home))
+  _ = player.press(each("", "\t"))
+  screens = player.scroll(down)
+  for label in round.labels else panic("no labels") {
+    expect screens.any(rows => rows.any(row => row.contains(label.caption())))
+  }
+
+  words = made.message.words
+  blanks = List.filled_by(words.size - 1, at => "{at + 1}:{"_".repeat(words[at].text.size)}")
+  expect words_seen(screens, row => row.contains(":_") or row.contains(":KATE"))
+    == blanks + ["{words.size}:KATE"]
 }
 
 test "however long a message is, its solution has all of it, and every picture" (sizes: Sizes) {

@@ -1,5 +1,5 @@
 // Plays the built program, PROGRAM, on a terminal of its own: one run makes and saves a strip, and
-// another guesses it. It does that for a short message and for one of 400 words.
+// another guesses it with some help. It does that for a short message and for one of 400 words.
 import exec
 import net
 import settings
@@ -54,7 +54,10 @@ fn main() {
 
     play("{program} {exec.any_argument(file)}", [
       ("", "What does this say?"),
-      ("{message}\r", "You got it in 1 guess!"),
+      ("me marry you will\r", "That's all of its words."),
+      ("\x1b", "Stuck?"),
+      ("\x1b[C\r", "word 1"),
+      ("{message}\r", "You got it in 2 guesses, with 1 hint!"),
       ("\x1b", "Make a new strip"),
     ])
   }
