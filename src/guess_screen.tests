@@ -371,12 +371,13 @@ fn cover(edit rows: List<List<Run>>, text: Str, mask: Str) {
   }
 }
 
-// The question may hide part of a label.
+// The question dims the labels behind it, and may hide part of one.
 fn cover_labels(edit rows: List<List<Run>>, given: [Label]) {
   captions = given.map(label => unicode.center(label.caption(), clue_columns))
   for edit row in rows {
     for edit run in row {
-      if run.style == label_style and captions.any(caption => caption.contains(run.text)) {
+      is_label = Style { ..run.style, dim: false } == label_style
+      if is_label and captions.any(caption => caption.contains(run.text)) {
         run.text = "#".repeat(run.text.size)
       }
     }
@@ -478,7 +479,8 @@ test "any two messages with the same blanks look alike, but for what each guess 
     player
   })
 
-  for move in [Move.erase_all, :near_guess(0, 1)] + moves {
+  hints = List.filled(each(0, 1, 4), Move.hint)
+  for move in [Move.erase_all, :near_guess(0, 1)] + hints + moves {
     keys = move.keys(one)
     for edit player in players {
       was_chosen = player.chosen()
@@ -498,6 +500,18 @@ test "any two messages with the same blanks look alike, but for what each guess 
 
     expect players[0].apart_from_earned() == players[1].apart_from_earned()
   }
+}
+
+test "two messages' labels are all that differs behind the question" {
+  var players =
+    ["Will you marry me?", "Fill two berry pi"].map(text => playing(text, "well ewe bear-b knee"))
+  for edit player in players {
+    _ = player.take_hint()
+    _ = player.press(escape)
+  }
+
+  expect players[0].press("") != players[1].press("")
+  expect players[0].apart_from_earned() == players[1].apart_from_earned()
 }
 
 test "no editing key brings back what the builder typed, or an earlier friend" {
