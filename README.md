@@ -19,7 +19,7 @@ Build it with `stet build`, and run it in a terminal of at least 80 by 24.
     tmp/main --strips ours         # save them in another folder
     tmp/main strips/strip-1.txt    # guess a strip that was saved or sent to you
 
-For a first strip, press `n`, Tab and Enter, and type `well ewe mare knee` and Enter. Enter again finishes it. Then `s` saves it as a text file that you can send, and `f` hides the message for a friend to guess. To do some guessing yourself, press `p` on the first screen. A guesser who's stuck presses Esc, and then → and Enter to give up.
+For a first strip, press `n`, Tab and Enter, and type `well ewe mare knee` and Enter. Enter again finishes it. Then `s` saves it as a text file that you can send, and `f` hides the message for a friend to guess. To do some guessing yourself, press `p` on the first screen.
 
 | While you build | Does |
 |-|-|
@@ -33,6 +33,22 @@ For a first strip, press `n`, Tab and Enter, and type `well ewe mare knee` and E
 Exact matches are green `=`, near misses yellow `~`, gaps red `x` and extra sounds magenta `+`. NOTES.md has the scoring and the other rules.
 
 A guess solves a strip if it has the message's letters, or exactly its sounds, as "eye love ewe" has for "I love you". **Sounds count only if the game needn't guess them,** so each word has to be one that wouldn't be marked `?`, or one that's heard as the message says it. So maid, which isn't stored, doesn't solve made. A miss that would score 100% shows `check spelling` in place of a score.
+
+## When a friend is stuck
+**A miss finds words.** Any word of the message that it has, by its letters or by sounds that count, replaces its blanks, wherever it stood in the guess. So "where are my car keys" shows `Where  are  ___  car  keys`. Finding words never solves a strip. A miss that would find all the rest finds none, and the screen says to type the whole message.
+
+Esc asks "Stuck?". ← and → choose, and Enter confirms.
+
+| Choice | Does |
+|-|-|
+| keep guessing | closes the question |
+| take a hint | first numbers the words, and labels each picture with those that it helps to say, as in `word 2`, `words 2-3` or `no word`. Each later hint shows one more letter, as in `1:Wh___  2:a__`, until half of every unfound word shows. Then it reads "no hints left". A message of one word starts with letters |
+| give up | shows the message |
+| leave it for later | goes back. It isn't offered for a strip that was handed over by `f` |
+
+A hint isn't a guess, but it's counted: `You got it in 3 guesses, with 2 hints!`
+
+A round that you opened from the list and left for later resumes from there, with its misses, found words, hints and half-typed guess, until you quit the game. It starts afresh once it's solved or surrendered, or if its file now holds another strip.
 
 ## How a message is said
 The game has a list of about 1,600 words in American English. Spelling can't settle how the rest are said, so a word is unmarked only if it's stored itself, has its sounds in brackets, or is a stored word followed by just s, 's, 'll, 've, 'd or 'm. Every other word is marked `?`, and **a marked word may be said wrongly.** A word with two pronunciations, such as read or lives, gets just one of them, and no mark. Nor is a word marked that only looks like a stored one with an s, such as SOS. Symbols such as & aren't said, so the game warns you to spell them out.
@@ -53,10 +69,19 @@ These stop at the verdict. Drawing it, and that the builder's screen goes by it,
 
 **Guessing**
 - A guess solves a round just when it has the message's letters, or the game hears exactly the message's sounds in it, with no marked word but those that the message has and says the same way. So the message itself always does.
-- A round gives out its message only once it's solved or surrendered. Until then it gives the pictures, each word's number of letters, and for each wrong guess, that guess and the score that its sounds would get, if it can be said. That's never 100%. In its place the round says to check the spelling, and it says that only of a guess with the message's sounds and a marked word.
-- The guessing screen draws the solution, or goes back to the builder's screen, only once the round is over. The only way to surrender is Enter in its dialog while "give up" is chosen, and the dialog never opens on that.
+- Found words and hints make no difference to that, or to what a miss scores.
+- A round gives out its whole message only once it's solved or surrendered. Until then it gives the pictures, each word's number of letters, the found words and hints below, and for each wrong guess, that guess and the score that its sounds would get, if it can be said. That's never 100%. In its place the round says to check the spelling, and it says that only of a guess with the message's sounds and a marked word.
+- The guessing screen draws the solution, or goes back to the builder's screen, only once the round is over. The only way to surrender or take a hint is Enter in its dialog while that's chosen, and the dialog never opens on either.
 
 These stop short of what's on the terminal, which is only tested. So is picking out a text's letters and digits, without their case and accents, and that a guess's words are heard as the message says them.
+
+**Helping a friend**
+- Until a round is over, some word is at least half hidden. A word is filled in only if a miss found it. Any other shows only its first letters, and at most half of them, and there are never more of those in all than hints were taken.
+- A miss finds a word just when one of its own words has that word's letters, or its sounds and counts as unmarked, unless that would leave none to find. Just then the round calls for the notice. A found word stays found, and is spelled as in the message.
+- In a message of several words, the first hint gives each picture the first and last word of which it covers a sound in the verdict, or none if it covers none. Any other hint adds one letter to the word that shows the fewest, of those that may show another, and to the leftmost on a tie. The hints run out just when no word may.
+- A round that's kept under an entry's name is given back as it was, if the entry has the same message and pictures, and otherwise a fresh one is. One that's over is never kept, and no entry changes another's.
+
+Splitting a guess into words and a word into letters is only tested. So is drawing all this, and that the screens keep a round when it's left and ask for it when it's opened.
 
 **Saying a message**
 - A word with sounds in brackets gets exactly those, and a stored word without brackets gets exactly its stored sounds. Neither is marked. Any other is marked as a guess, unless it's a stored word with s, 's, 'll, 've, 'd or 'm and starts with that word's sounds.
@@ -72,8 +97,8 @@ These take it as given where a word begins and ends, and how its case and accent
 - The pronunciations, and which sounds are listed as similar. Both were written by hand.
 - That the costs are the numbers in NOTES.md, and how other ties between line-ups are settled.
 - The sounds of endings and of marked words, and that a long vowel in the spelling is said long.
-- That the guessing screen doesn't give the message away. It's compared for generated pairs of messages with words of the same lengths, as keys are pressed and guesses entered, and may differ only in how close each guess is.
-- That only the arrows change what's chosen in that dialog, so that no typed or pasted text gives up.
+- That the guessing screen doesn't give the message away. It's compared for generated pairs of messages with words of the same lengths, as keys are pressed, guesses entered and hints taken. It may differ only in how close each guess is, the notice, exactly the words, letters and labels that the round gave out, and whether a hint is left.
+- That only the arrows change what's chosen in that dialog, so that no typed or pasted text takes a hint or gives up.
 - That a saved file looks the same above its seal, whatever the message.
 - That a saved strip comes back as it was, even with failing disks, several saves at once or a mail's text around it, and that every picture keeps its name and sounds.
 - Which characters are warned of as symbols, and when a strip counts as saved.
@@ -89,7 +114,9 @@ These take it as given where a word begins and ends, and how its case and accent
 | gallery, gallery/, tile | the pictures, and subtraction |
 | message, dictionary, words.txt, phonics | how a message is said |
 | strip, draft, ideas | judging and building a strip |
-| round | guessing, and keeping the message secret |
+| round | guessing, finding words, giving hints, and keeping the message secret |
+| blanks, labels | what's filled in of each word, and which words each picture says |
+| unfinished | the rounds that were left for later |
 | postcard, album, saving, samples | saved strips, whether the one being built is saved, and built-in ones |
 | *_proofs | the terms that the claims use, and the lemmas |
 | golden/pictures.txt | what saved strips rely on, which needs a line for each new picture |

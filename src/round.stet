@@ -76,6 +76,8 @@ pub fn Round.answer(self) -> Strip? {
 }
 
 pub fn Round.has_same_strip(self, other: Round) -> Bool {
+  claim result == (@strip() == other.strip())
+
   @secret == other.secret and @tiles == other.tiles
 }
 
