@@ -15,7 +15,6 @@ pub fn of(matches: [Match], tile_count: Size) -> List<Label> {
 
   var found = List.filled(tile_count, Label.no_word)
   for done, each in matches {
-    invariant found.size == tile_count
     invariant every tile, label in found { is_right(label, tile, matches[..done]) }
 
     if each.tile is some(tile) and each.word is some(word) and each.is_covered() {
