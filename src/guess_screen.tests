@@ -371,6 +371,15 @@ fn cover(edit rows: List<List<Run>>, text: Str, mask: Str) {
   }
 }
 
+// This leaves alone a picture that has the same text in it, as |__A__| has A__.
+fn cover_blanks(edit rows: List<List<Run>>, filled: Str, empty: Str) {
+  for edit row in rows {
+    for edit run in row {
+      if run.text.trim() == filled { run.text = run.text.replace(filled, empty) }
+    }
+  }
+}
+
 // The question dims the labels behind it, and may hide part of one.
 fn cover_labels(edit rows: List<List<Run>>, given: [Label]) {
   captions = given.map(label => unicode.center(label.caption(), clue_columns))
@@ -425,7 +434,7 @@ fn Player.apart_from_earned(edit self) -> List<List<Run>> {
     )
   }
 
-  cover(edit rows, filled.join("  "), empty.join("  "))
+  cover_blanks(edit rows, filled.join("  "), empty.join("  "))
   if round.labels is some(given) { cover_labels(edit rows, given) }
   if not round.has_hint() { cover_no_hints(edit rows) }
   if round.had_all_words { cover(edit rows, notice, " ".repeat(notice.size)) }
@@ -512,6 +521,12 @@ test "two messages' labels are all that differs behind the question" {
 
   expect players[0].press("") != players[1].press("")
   expect players[0].apart_from_earned() == players[1].apart_from_earned()
+}
+
+test "a picture that looks like a hinted word is compared as it's drawn" {
+  var player = playing("Ann", "lock")
+  expect has_row(player.take_hint(), "A__")
+  expect player.apart_from_earned().any(row => row.any(run => run.text.contains("|__A__|")))
 }
 
 test "no editing key brings back what the builder typed, or an earlier friend" {
