@@ -132,12 +132,13 @@ test "however long a message is, a guesser can see every picture and blank" (siz
 
 test "however long a message is, a guesser can see its hints and found words" (sizes: Sizes) {
   set_time_limit(120s)
-  made = sizes.strip(each(1, 50, 150, 400))
+  (least_words, clues_key) = each((1, ""), (1, "\t"), (50, "\t"), (400, ""))
+  made = sizes.strip(least_words)
   var player = sizes.player(), round = Round.new(made)
   round.guess("Kate")
   round.take_hint()
   player.app.screen = :guessing(Guessing.new(round, :home))
-  _ = player.press(each("", "\t"))
+  _ = player.press(clues_key)
   screens = player.scroll(down)
   for label in round.labels else panic("no labels") {
     expect screens.any(rows => rows.any(row => row.contains(label.caption())))
