@@ -318,6 +318,7 @@ const tried_keys = [
   "s",
   left,
   right,
+  "{right}{right}",
 ]
 
 // This one starts from the builder's screen, and enters no guess, so Enter is only for the
