@@ -1,7 +1,7 @@
 # Notes
 
 ## Open questions
-There are none.
+- **Should `e` edit a strip that hasn't been solved or surrendered?** The ticket has it on every entry that opens, but friends choose from the same list, and the builder's screen shows the message. That would break rule 4, so `e` waits until a round of that strip is over. To edit your own strip, open it and give up first. The game can't tell who is at the keys, so `e` then works for anyone until it quits. Restart it before a friend takes over.
 
 ## Rules that must always hold
 1. My pictures are judged by how they sound, never by how they're spelled, and they're lined up in the way that's best for me.
@@ -14,6 +14,8 @@ There are none.
 8. A stored word, or one that I gave sounds in brackets, is said exactly so.
 9. Until a round is over, some word is at least half hidden, and no letter is filled in unless my friend found its word or took a hint for it.
 10. Found words and hints never change which guesses solve a strip, or what a miss scores.
+11. A strip comes up for editing exactly as it was saved.
+12. Editing never changes or removes the file that a strip came from.
 
 ## Other rules
 - A strip is finished when it scores 70% and covers a sound of every word.
@@ -49,6 +51,8 @@ There are none.
 - A strip that's handed over from the builder's screen has to be solved or surrendered, since the way back shows the message. Any other can be left for later.
 - A round that was opened from the list and left resumes from that entry until the game quits, with its misses, found words, notice, hints and half-typed guess. Its clues start hidden, as always. The list shows none of this, and it's never written to disk.
 - An entry starts afresh once it's solved or surrendered, or if it's opened with other pictures or another message in its file, which is read each time that the list comes up. Any change to the message as it was typed counts, even in its brackets. A round that's handed over by `f`, or opened from the command line, always starts afresh and isn't kept.
+- `e` in the list edits the chosen strip if a round with its typed message and pictures has been solved or surrendered since the game started, whether that was opened from the list, by `f` or from the command line. It doesn't while that entry has a round that was left for later. Where it doesn't, `e` does nothing and isn't among the keys shown, and the list says to solve the strip or give up first, unless the entry can't be opened.
+- A strip that's opened by `e` from a file counts as last saved in that file, until it's saved in another. A sample isn't saved until `s` is pressed.
 - Until its builder goes back to the first screen, a strip counts as saved whenever its typed message and its pictures are those that were last saved. Then `s` writes nothing, and neither `m` nor Esc on the message's screen asks before leaving.
 - Leaving a strip that isn't saved asks first. Ctrl-C quits at once, and doesn't save.
 - A saved file takes the first free name from strip-1.txt on. It keeps the message from a casual look, but isn't encrypted.
