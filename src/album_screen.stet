@@ -1,12 +1,16 @@
-// Lists the strips that can be guessed: the saved ones, and then the samples.
+// Lists the strips that can be guessed or edited: the saved ones, and then the samples.
 import extra/term_ui as ui
 import ./album
 import ./app { Screen }
 import ./guess_screen { Guessing }
+import ./revealed { Revealed }
 import ./round { Round }
 import ./samples
+import ./saving { Saving }
+import ./strip { Strip }
 import ./unfinished { Unfinished }
-import ./widgets { warning }
+import ./widgets { muted, warning }
+import ./workshop_screen { Workshop }
 
 // A strip is held as a Round, so this screen can't show its message.
 type Contents = playable(Round) | unreadable(Text)
@@ -41,7 +45,14 @@ fn open(path: Path) -> Contents {
   :playable(Round.new(album.open(path) catch e { return :unreadable(e.reason) }))
 }
 
-pub fn show(edit state: Choosing, edit unfinished: Unfinished) -> Screen? {
+// The builder's screen shows the message, so a strip can be edited only once it has been revealed,
+// and not while someone is still guessing it here.
+fn Entry.to_edit(self, unfinished: Unfinished, revealed: Revealed) -> Strip? {
+  :playable(round) = @contents else return none
+  if unfinished.has(@name, round) { none } else { revealed.answer(round) }
+}
+
+pub fn show(edit state: Choosing, edit unfinished: Unfinished, revealed: Revealed) -> Screen? {
   ui.column(height: :fill, gap: 1, () => {
     widgets.title("Choose a strip to guess")
     ui.row(gap: 1, () => {
@@ -60,7 +71,7 @@ pub fn show(edit state: Choosing, edit unfinished: Unfinished) -> Screen? {
     })
 
     if state.problem is some(problem) { ui.text(problem, style: warning) }
-    widgets.keys([("↑↓", "choose"), ("Enter", "guess it"), ("Esc", "back")])
+    keys(state.entries[state.selected], unfinished, revealed)
   })
 
   entry = state.entries[state.selected]
@@ -69,5 +80,21 @@ pub fn show(edit state: Choosing, edit unfinished: Unfinished) -> Screen? {
     return :guessing(Guessing.new(attempt.round, :album(entry.name), attempt.typed))
   }
 
+  if entry.to_edit(unfinished, revealed) is some(made) and ui.is_pressed(:char('e')) {
+    return :workshop(Workshop.new(made, Saving.new()))
+  }
+
   if ui.is_pressed(:escape) { :home } else { none }
+}
+
+fn keys(chosen: Entry, unfinished: Unfinished, revealed: Revealed) {
+  can_edit = chosen.to_edit(unfinished, revealed) is not none
+  var shown: List<(Str, Str)> = [("↑↓", "choose"), ("Enter", "guess it")]
+  if can_edit { shown.push(("e", "edit")) }
+  ui.row(() => {
+    widgets.keys(shown + [("Esc", "back")])
+    if chosen.contents is :playable(_) and not can_edit {
+      ui.label("To edit it, first solve it or give up.", style: muted, align: :right, width: :fill)
+    }
+  })
 }

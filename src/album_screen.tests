@@ -1,4 +1,6 @@
 import system { FakeDisk }
+import ./album
+import ./guess_screen { Guessing }
 import ./message
 import ./player { Player, down, escape, has_row, up }
 import ./postcard
@@ -122,4 +124,143 @@ test "the notice comes back with its round" {
   left = player.press("p\ryou and I\r")
   _ = player.leave()
   expect player.press("\r") == left and left.contains("That's all of its words.")
+}
+
+// Opens the chosen entry, solves it, and goes back to the list.
+fn Player.solve(edit self, guess: Str) -> Text {
+  expect @press("\r{guess}\r").contains("You got it")
+  @press(escape)
+}
+
+// Opens the chosen entry, gives up, and goes back to the list.
+fn Player.reveal_chosen(edit self) -> Text {
+  _ = @press("\r")
+  _ = @give_up()
+  @press(escape)
+}
+
+// The list says why the chosen strip can't be edited, and e changes nothing.
+fn Player.expect_locked(edit self) {
+  list = @press("")
+  expect list.contains("To edit it, first solve it or give up.") and not list.contains("e edit")
+  expect @press("e") == list
+}
+
+fn Player.expect_editable(edit self) {
+  list = @press("")
+  expect has_row(list, "↑↓ choose  Enter guess it  e edit  Esc back")
+  expect has_row(@press("e"), "Picture:")
+}
+
+test "a sample can be edited, and isn't saved until s is pressed" {
+  var player = Player.new()
+  _ = player.press("p{down.repeat(6)}")
+  _ = player.solve("Where are the car keys?")
+  screen = player.press("e")
+  expect screen.contains("Where are the car keys") and screen.contains(" 93%")
+  expect has_row(player.press(escape), "> Where are the car keys?")
+  expect player.press("\r") == screen
+  expect player.press("\r").contains("It isn't saved yet.") and Fs.files.is_empty()
+  expect player.press("m").contains("Throw away this strip?")
+  expect player.press("ns").contains("Saved as strips/strip-1.txt")
+  expect album.open("strips/strip-1.txt") == samples.strips[6]
+  expect samples.strips[6].tiles.size == 7
+
+  list = player.press("mp")
+  expect list.contains("strip-1.txt")
+  for number in 1..=8 { expect list.contains("Sample {number}") }
+}
+
+test "a sample stays as it is when it's edited" {
+  var player = Player.new()
+  _ = player.press("p")
+  list = player.solve("I love you too")
+  fresh = player.press("e")
+  expect player.press("bee \rs").contains("Saved as strips/strip-1.txt")
+  Fs.files.clear()
+  expect player.press("mp") == list and player.press("e") == fresh
+}
+
+test "an entry that can't be opened can't be edited" {
+  Fs.files["strips/junk.txt"] = copy "hello".bytes
+  var player = Player.new()
+  list = player.press("p")
+  expect ui.highlighted_text(player.frame()).trim() == "junk.txt" and not list.contains("edit")
+  expect player.press("e") == list and Fs.files["strips/junk.txt"] == "hello"
+}
+
+test "a strip that hasn't been solved or surrendered can't be edited, even if it was just saved" {
+  var player = Player.new()
+  _ = player.press("nI see you\reye sea ewe \rsmp")
+  player.expect_locked()
+  _ = player.press(down)
+  player.expect_locked()
+}
+
+test "a strip that's left for later can't be edited until that round is over" {
+  write_strip("strip-1.txt", "I love you", "eye glove-g ewe")
+  var player = Player.new()
+  _ = player.press("p")
+  if each(false, true) { _ = player.solve("I love you") }
+  _ = player.press("\rlove\r")
+  _ = player.leave()
+  player.expect_locked()
+  _ = player.reveal_chosen()
+  player.expect_editable()
+}
+
+test "solving a strip lets it be edited until the game quits, and no other" {
+  var player = Player.new()
+  _ = player.press("p")
+  _ = player.solve("I love you too")
+  _ = player.press(down)
+  player.expect_locked()
+  _ = player.reveal_chosen()
+  _ = player.press(escape)
+  _ = player.press("p")
+  player.expect_editable()
+
+  player = Player.new()
+  _ = player.press("p")
+  player.expect_locked()
+}
+
+test "a solved entry can't be edited if its file now has another message or other pictures" {
+  (text, names) = each(
+    ("I dove you", "eye glove-g ewe"),
+    ("I love[l oh v] you", "eye glove-g ewe"),
+    ("I love you", "eye glove ewe"),
+  )
+  write_strip("strip-1.txt", "I love you", "eye glove-g ewe")
+  var player = Player.new()
+  _ = player.press("p\r")
+  write_strip("strip-1.txt", text, names)
+  _ = player.press("I love you\r")
+  _ = player.press(escape)
+  player.expect_locked()
+}
+
+test "a strip that was handed over and given up on can be edited from the list" {
+  var player = Player.new()
+  _ = player.press("nI see you\reye sea ewe \rsf")
+  _ = player.give_up()
+  _ = player.press(escape)
+  _ = player.press("mp")
+  player.expect_editable()
+}
+
+test "a strip from the command line can be edited once it's solved, and not if it's left" {
+  write_strip("strip-1.txt", "I love you", "eye glove-g ewe")
+  var player = Player.new()
+  sent = Guessing.new(Round.new(album.open("strips/strip-1.txt")), :home)
+  player.app.screen = :guessing(sent)
+  _ = player.leave()
+  _ = player.press("p")
+  player.expect_locked()
+
+  player.app.screen = :guessing(sent)
+  _ = player.press("I love you\r")
+  _ = player.press(escape)
+  _ = player.press("p")
+  player.expect_editable()
 }

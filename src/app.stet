@@ -3,6 +3,7 @@
 import ./album_screen { Choosing }
 import ./compose_screen { Compose }
 import ./guess_screen { Guessing }
+import ./revealed { Revealed }
 import ./unfinished { Unfinished }
 import ./workshop_screen { Workshop }
 
@@ -14,4 +15,8 @@ pub type Screen =
   | album(Choosing)
   | guessing(Guessing)
 
-pub data App { screen: Screen = :home, unfinished: Unfinished = Unfinished.new() }
+pub data App {
+  screen: Screen = :home,
+  unfinished: Unfinished = Unfinished.new(),
+  revealed: Revealed = Revealed.new(),
+}

@@ -7,6 +7,7 @@ import ./blanks
 import ./cards
 import ./gallery { art_columns, art_rows, pictures }
 import ./labels { Label }
+import ./revealed { Revealed }
 import ./round { Miss, Round }
 import ./saving { Saving }
 import ./strip { Strip }
@@ -46,7 +47,12 @@ const label_style = Style { color: :cyan }
 const misses_shown = 3
 const scroll_rows = 3
 
-pub fn show(edit state: Guessing, edit unfinished: Unfinished, folder: Path) -> Screen? {
+pub fn show(
+  edit state: Guessing,
+  edit unfinished: Unfinished,
+  edit revealed: Revealed,
+  folder: Path,
+) -> Screen? {
   // The solution is drawn only once the round is over, and so is the builder's screen. Until then,
   // only a hint looks at the line-up.
   claim if old state.round.stage is :guessing { solution never called }
@@ -60,7 +66,10 @@ pub fn show(edit state: Guessing, edit unfinished: Unfinished, folder: Path) -> 
 
   if state.round.answer() is some(strip) {
     solution(state.round, strip)
-    return if ui.is_pressed(:escape) { leave(state, edit unfinished, folder) } else { none }
+    if not ui.is_pressed(:escape) { return none }
+
+    revealed.add(state.round)
+    return leave(state, edit unfinished, folder)
   }
 
   ui.intercept_keys(event => {

@@ -20,6 +20,11 @@ pub fn Unfinished.keep(edit self, name: Str, take attempt: Attempt) {
   if attempt.round.stage is :guessing { @attempts[name] = attempt }
 }
 
+// Whether a round of the strip that this entry now holds was left for later.
+pub fn Unfinished.has(self, name: Str, fresh: Round) -> Bool {
+  @attempts.get(name) is some(left) and left.round.has_same_strip(fresh)
+}
+
 // Takes out the attempt that was left at this entry, or starts with `fresh` if there's none for the
 // strip that the entry now holds.
 pub fn Unfinished.resume(edit self, name: Str, fresh: Round) -> Attempt {

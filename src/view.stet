@@ -18,8 +18,9 @@ pub fn show(edit app: App, folder: Path) {
       :gallery(selected) => browse(edit selected)
       :compose(compose) => compose_screen.show(edit compose)
       :workshop(workshop) => workshop_screen.show(edit workshop, folder)
-      :album(choosing) => album_screen.show(edit choosing, edit app.unfinished)
-      :guessing(guessing) => guess_screen.show(edit guessing, edit app.unfinished, folder)
+      :album(choosing) => album_screen.show(edit choosing, edit app.unfinished, app.revealed)
+      :guessing(guessing) =>
+        guess_screen.show(edit guessing, edit app.unfinished, edit app.revealed, folder)
     }
 
     if next is some(screen) { app.screen = screen }
