@@ -15,7 +15,8 @@ import ./workshop_screen { Workshop }
 // A strip is held as a Round, so this screen can't show its message.
 type Contents = playable(Round) | unreadable(Text)
 
-data Entry { name: Text, contents: Contents }
+// A sample has no path.
+data Entry { name: Text, path: Text? = none, contents: Contents }
 
 pub type Choosing { entries: List<Entry>, selected: Size, problem: Text? }
 
@@ -30,7 +31,8 @@ pub fn Choosing.load(folder: Path, selected_name: Str = "") -> Choosing {
   }
 
   for name in names {
-    entries.push(Entry { name, contents: open("{folder}/{name}") })
+    path: Path = "{folder}/{name}"
+    entries.push(Entry { name, path: path.display(), contents: open(path) })
   }
 
   for at, sample in samples.strips {
@@ -81,7 +83,8 @@ pub fn show(edit state: Choosing, edit unfinished: Unfinished, revealed: Reveale
   }
 
   if entry.to_edit(unfinished, revealed) is some(made) and ui.is_pressed(:char('e')) {
-    return :workshop(Workshop.new(made, Saving.new()))
+    saving = if entry.path is some(path) { Saving.saved_as(path, made) } else { Saving.new() }
+    return :workshop(Workshop.new(made, saving))
   }
 
   if ui.is_pressed(:escape) { :home } else { none }

@@ -2,7 +2,7 @@ import system { FakeDisk }
 import ./album
 import ./guess_screen { Guessing }
 import ./message
-import ./player { Player, down, escape, has_row, up }
+import ./player { Player, backspace, down, escape, has_row, left, right, up }
 import ./postcard
 import ./strip { Strip }
 import ./tile
@@ -46,9 +46,9 @@ test "a round that's left resumes as it was, until it's solved, and the list sho
   _ = player.press("my car\r")
   _ = player.take_hint()
   _ = player.take_hint()
-  left = player.press("wh")
-  expect has_row(left, "1:W____  2:___  3:___  4:car  5:____") and has_row(left, "> wh")
-  expect left.contains("my car") and left.contains("word 5")
+  as_left = player.press("wh")
+  expect has_row(as_left, "1:W____  2:___  3:___  4:car  5:____") and has_row(as_left, "> wh")
+  expect as_left.contains("my car") and as_left.contains("word 5")
   expect player.leave() == list
 
   other = player.press("{up.repeat(6)}\r")
@@ -56,7 +56,7 @@ test "a round that's left resumes as it was, until it's solved, and the list sho
   expect not other.contains("my car") and not other.contains("word 1")
   _ = player.leave()
 
-  expect player.press("{down.repeat(6)}\r") == left
+  expect player.press("{down.repeat(6)}\r") == as_left
   expect player.press("ere are the car keys\r").contains("You got it in 2 guesses, with 2 hints!")
   _ = player.press(escape)
   expect player.press("\r") == fresh and Fs.files.is_empty()
@@ -121,9 +121,9 @@ test "a strip that's handed over starts afresh, and leaves the list's round alon
 
 test "the notice comes back with its round" {
   var player = after_leaving()
-  left = player.press("p\ryou and I\r")
+  as_left = player.press("p\ryou and I\r")
   _ = player.leave()
-  expect player.press("\r") == left and left.contains("That's all of its words.")
+  expect player.press("\r") == as_left and as_left.contains("That's all of its words.")
 }
 
 // Opens the chosen entry, solves it, and goes back to the list.
@@ -263,4 +263,71 @@ test "a strip from the command line can be edited once it's solved, and not if i
   _ = player.press(escape)
   _ = player.press("p")
   player.expect_editable()
+}
+
+test "a strip that's changed is saved under a new name, and its file stays as it was" {
+  write_strip("strip-1.txt", "I love you", "eye glove ewe")
+  before = copy Fs.files["strips/strip-1.txt"]
+  var player = Player.new()
+  _ = player.press("p")
+  expect player.solve("I love you").contains("e edit")
+  screen = player.press("e")
+  expect ["eye", "glove", "ewe", " 88%"].all(shown => screen.contains(shown))
+  expect player.press("{left}{backspace}glove-g ").contains("100%")
+  expect player.press("\r").contains("It isn't saved yet.")
+  expect player.press("s").contains("Saved as strips/strip-2.txt")
+  expect album.open("strips/strip-2.txt").tiles == tile.parse_all("eye glove-g ewe")
+  expect Fs.files["strips/strip-1.txt"] == before
+}
+
+test "a strip that isn't changed counts as saved in its file" {
+  name = each("strip-1.txt", "from Zoë.txt")
+  write_strip(name, "I love you", "eye glove ewe")
+  before = copy Fs.files
+  var player = Player.new()
+  _ = player.press("p")
+  _ = player.reveal_chosen()
+  expect player.press("e\r").contains("Saved as strips/{name},")
+  expect player.press("sm").contains("Make a new strip") and Fs.files == before
+}
+
+test "a message comes up for editing as it was typed" {
+  write_strip("strip-1.txt", "Sean[sh aw n] is 8[ay t]", "shoe-oo yawn-y inn-n zoo-oo eight")
+  var player = Player.new()
+  _ = player.press("p")
+  _ = player.solve("Sean is eight")
+  expect player.press("e").contains("100%")
+  expect has_row(player.press(escape), "> Sean[sh aw n] is 8[ay t]")
+  expect player.press(escape).contains("Make a new strip")
+}
+
+test "a picture comes up for editing without the very sound that it lost" {
+  var player = Player.new()
+  _ = player.press("nten\rtent-t{right} \rsmp")
+  expect album.open("strips/strip-1.txt").tiles[0].caption() == "tent-2nd t"
+  _ = player.solve("ten")
+  screen = player.press("e")
+  expect has_row(screen, "t  e  n") and screen.contains("100%")
+  expect not player.press("bee ").contains("100%")
+  expect player.press("{backspace}\r").contains("Saved as strips/strip-1.txt")
+}
+
+test "a strip whose message is changed isn't saved, and leaving it asks" {
+  write_strip("strip-1.txt", "I love you", "eye glove ewe")
+  var player = Player.new()
+  _ = player.press("p")
+  _ = player.solve("I love you")
+  _ = player.press("e{escape}")
+  expect player.press("!{escape}").contains("Throw away this strip?")
+  expect player.press("n\r\rs").contains("Saved as strips/strip-2.txt")
+  expect album.open("strips/strip-1.txt").message.written == "I love you"
+  expect album.open("strips/strip-2.txt").message.written == "I love you!"
+}
+
+test "of two files with the same strip, it counts as saved in the one that was chosen" {
+  for name in ["a.txt", "b.txt"] { write_strip(name, "I love you", "eye glove ewe") }
+  var player = Player.new()
+  _ = player.press("p")
+  _ = player.solve("I love you")
+  expect player.press("{down}e\r").contains("Saved as strips/b.txt")
 }

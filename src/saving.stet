@@ -14,6 +14,11 @@ pub type Saving {
 
 pub fn Saving.new() -> Saving { Saving {} }
 
+// As if the strip had just been saved at this path.
+pub fn Saving.saved_as(take path: Text, made: Strip) -> Saving {
+  Saving { last: Save { path, written: made.message.written, tiles: made.tiles } }
+}
+
 // Where this typed message and these pictures are saved, if they're the ones that were saved last.
 pub fn Saving.path_of(self, written: Str, tiles: [Tile]) -> Text? {
   last = try @last
@@ -28,8 +33,7 @@ pub fn Saving.save(edit self, folder: Path, made: Strip) {
     return
   }
 
-  @last = Save { path: path.display(), written: made.message.written, tiles: made.tiles }
-  @failure = none
+  self = Saving.saved_as(path.display(), made)
 }
 
 pub fn Saving.dismiss_failure(edit self) { @failure = none }
