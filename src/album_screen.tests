@@ -5,7 +5,7 @@ import ./message
 import ./player { Player, backspace, down, escape, has_row, left, right, up }
 import ./postcard
 import ./strip { Strip }
-import ./tile
+import ./tile { Tile }
 
 with Fs, Disk, FileInfo, FileControl = FakeDisk.new()
 
@@ -330,4 +330,74 @@ test "of two files with the same strip, it counts as saved in the one that was c
   _ = player.press("p")
   _ = player.solve("I love you")
   expect player.press("{down}e\r").contains("Saved as strips/b.txt")
+}
+
+test "any saved strip comes up for editing exactly, with the cursor at its end" (
+  tiles: List<Tile>,
+  ending: Text,
+) {
+  // A file that was sent may have characters that can't be typed.
+  odd = message.parse(" Où[oo]\t\"es\"\r\ntu\x1b? ")
+  secret = if each(true, false) {
+    odd
+  } else {
+    message.parse("Sean[sh aw n] {ending}") catch _ { odd }
+  }
+
+  made = Strip { message: secret, tiles }
+  _ = album.save("strips", made)
+  var player = Player.new()
+  _ = player.press("p")
+  _ = player.reveal_chosen()
+  _ = player.press("e")
+  expect player.app.screen is :workshop(state)
+    and state.draft.strip == made
+    and state.draft.cursor == tiles.size
+    and not state.draft.is_choosing()
+
+  // A look at its message doesn't change it.
+  _ = player.press(escape)
+  _ = player.press("\r")
+  expect player.app.screen is :workshop(back) and back.draft.strip == made
+  _ = player.press(escape)
+  expect player.press(escape).contains("Make a new strip")
+}
+
+const editing_keys = ["\r", "\rs", "s", "m", "y", "mpe", "bee ", "!", backspace, left, escape]
+
+type Presses = List<u8> where it.size <= 20
+
+test "whatever is pressed while editing, no file is changed or removed" (presses: Presses) {
+  set_time_limit(120s)
+  write_strip("strip-1.txt", "I love you", "eye glove-g ewe")
+  var player = Player.new()
+  _ = player.press("p")
+  _ = player.solve("I love you")
+  _ = player.press(each("e", "ebee \rs"))
+  for choice in presses {
+    before = copy Fs.files
+    _ = player.press(editing_keys[choice % editing_keys.size])
+    for path, contents in before { expect Fs.files.get(path) == contents }
+  }
+}
+
+// Giving up takes the right arrow, and none of these is the answer.
+const guessing_keys = ["e", "e\r", "\r", "p", "\t", "y", up, down, escape, "\x1b[200~e\x1b[201~"]
+
+test "a friend who neither solves nor gives up never gets the message from the list" (
+  presses: Presses,
+) {
+  set_time_limit(120s)
+  write_strip("strip-1.txt", "Marry me", "mare knee")
+  var player = Player.new()
+  _ = player.press("p")
+  if each(false, true) {
+    _ = player.press("\rwhat\r")
+    _ = player.leave()
+  }
+
+  for choice in presses {
+    screen = player.press(guessing_keys[choice % guessing_keys.size])
+    expect not screen.contains("Marry") and player.app.screen is not :workshop(_)
+  }
 }

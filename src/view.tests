@@ -43,12 +43,22 @@ const phrases = [
   "b",
   "love\r",
   "{right}\r",
+  "e",
 ]
 
 test "no keys and no size of screen make the game panic" (steps: List<Step>) {
   set_time_limit(120s)
   var player = Player.new()
-  _ = player.press(each("", "n\t\rwell ewe ", "nI\reye \r", "p\r", "p\rI love you too\r"))
+  _ = player.press(
+    each(
+      "",
+      "n\t\rwell ewe ",
+      "nI\reye \r",
+      "p\r",
+      "p\rI love you too\r",
+      "p\rI love you too\r{escape}",
+    )
+  )
   for step in steps.first_items(30) {
     match step {
       :key(choice) => player.session.send_keys(phrases[choice % phrases.size])

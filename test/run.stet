@@ -1,5 +1,6 @@
-// Plays the built program, PROGRAM, on a terminal of its own: one run makes and saves a strip, and
-// another guesses it with some help. It does that for a short message and for one of 400 words.
+// Plays the built program, PROGRAM, on a terminal of its own: one run makes and saves a strip,
+// another guesses it with some help, and a third edits it. It does that for a short message and for
+// one of 400 words.
 import exec
 import net
 import settings
@@ -43,7 +44,7 @@ fn main() {
   program = settings.program("PROGRAM") else panic("PROGRAM isn't set")
   for at, times in [1, 100] {
     message = pasted("will you marry me ".repeat(times))
-    file = "strips/strip-{at + 1}.txt"
+    file = "strips/strip-{2 * at + 1}.txt"
     play(program, [
       ("", "Make a new strip"),
       ("n{message}\r", "Picture:"),
@@ -59,6 +60,18 @@ fn main() {
       ("\x1b[C\r", "word 1"),
       ("{message}\r", "You got it in 2 guesses, with 1 hint!"),
       ("\x1b", "Make a new strip"),
+    ])
+
+    play(program, [
+      ("", "Make a new strip"),
+      ("p{"\x1b[B".repeat(2 * at)}", "To edit it, first solve it or give up."),
+      ("\r{message}\r", "You got it in 1 guess!"),
+      ("\x1b", "e edit"),
+      ("e", "That says it!"),
+      ("\r", "Saved as {file}"),
+      ("\x1b", "Picture:"),
+      ("bee \rs", "Saved as strips/strip-{2 * at + 2}.txt"),
+      ("m", "Make a new strip"),
     ])
   }
 }
