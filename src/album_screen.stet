@@ -50,11 +50,24 @@ fn open(path: Path) -> Contents {
 // The builder's screen shows the message, so a strip can be edited only once it has been revealed,
 // and not while someone is still guessing it here.
 fn Entry.to_edit(self, unfinished: Unfinished, revealed: Revealed) -> Strip? {
+  claim (result is not none)
+    == (@contents is :playable(round) and revealed.has(round) and not unfinished.has(@name, round))
+  claim if result is some(made) { @contents is :playable(round) and round.holds(made) }
+
   :playable(round) = @contents else return none
   if unfinished.has(@name, round) { none } else { revealed.answer(round) }
 }
 
 pub fn show(edit state: Choosing, edit unfinished: Unfinished, revealed: Revealed) -> Screen? {
+  // The list never leads to the builder's screens with a message that's still a secret.
+  claim result is not some(:compose(_))
+  claim if result is some(:workshop(opened)) {
+    state.entries[state.selected].contents is :playable(round)
+      and revealed.has(round)
+      and not unfinished.has(state.entries[state.selected].name, round)
+      and round.holds(opened.strip())
+  }
+
   ui.column(height: :fill, gap: 1, () => {
     widgets.title("Choose a strip to guess")
     ui.row(gap: 1, () => {

@@ -81,6 +81,8 @@ pub fn Round.has_same_strip(self, other: Round) -> Bool {
   @secret == other.secret and @tiles == other.tiles
 }
 
+pub spec fn Round.holds(self, made: Strip) -> Bool { @strip() == made }
+
 fn Round.strip(self) -> Strip { Strip { message: @secret, tiles: @tiles } }
 
 pub fn Round.guess(edit self, text: Str) {

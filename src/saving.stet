@@ -16,6 +16,11 @@ pub fn Saving.new() -> Saving { Saving {} }
 
 // As if the strip had just been saved at this path.
 pub fn Saving.saved_as(take path: Text, made: Strip) -> Saving {
+  claim every written: Text, tiles: List<Tile> {
+    result.path_of(written, tiles)
+      == if written == made.message.written and tiles == made.tiles { some(old path) } else { none }
+  }
+
   Saving { last: Save { path, written: made.message.written, tiles: made.tiles } }
 }
 

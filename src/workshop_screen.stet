@@ -27,6 +27,8 @@ pub fn Workshop.finished(take strip: Strip, take saving: Saving) -> Workshop {
   Workshop { draft: Draft.new(strip), saving, mode: :finished }
 }
 
+pub spec fn Workshop.strip(self) -> Strip { @draft.strip }
+
 const shelf_rows = art_rows + 2
 
 pub fn show(edit state: Workshop, folder: Path) -> Screen? {
