@@ -13,6 +13,7 @@ pub fn Unfinished.new() -> Unfinished { Unfinished {} }
 
 pub fn Unfinished.keep(edit self, name: Str, take attempt: Attempt) {
   claim if (old attempt).round.stage is :guessing { identical(@attempts.get(name), old attempt) }
+  claim if (old attempt).round.stage is :guessing { @has(name, (old attempt).round) }
   claim every other: Text {
     if other != name { identical(@attempts.get(other), (old @attempts).get(other)) }
   }
