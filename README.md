@@ -50,6 +50,13 @@ A hint isn't a guess, but it's counted: `You got it in 3 guesses, with 2 hints!`
 
 A round that you opened from the list and left for later resumes from there, with its misses, found words, hints and half-typed guess, until you quit the game. It starts afresh once it's solved or surrendered, or if its file now holds another strip.
 
+## Editing a strip
+Press `p`, choose a strip and press `e`. The builder's screen comes up with the message as it was typed, the pictures and their subtractions, and the cursor after the last picture.
+
+**Solve the strip or give up first.** Friends choose from the same list, and the builder's screen shows the message, so `e edit` appears only once a round of that strip is over. For a strip of your own, press Enter, Esc, → twice, Enter and Esc. It can then be edited until the game quits, except while that entry has a round that was left for later. The game can't tell who is at the keys, so restart it before a friend takes over.
+
+A strip from a file counts as saved there, so `s` writes nothing and leaving doesn't ask. Once its message or pictures differ, `s` saves it under the first free name, and the old file stays as it is. A sample can be edited too, and isn't saved until you press `s`.
+
 ## How a message is said
 The game has a list of about 1,600 words in American English. Spelling can't settle how the rest are said, so a word is unmarked only if it's stored itself, has its sounds in brackets, or is a stored word followed by just s, 's, 'll, 've, 'd or 'm. Every other word is marked `?`, and **a marked word may be said wrongly.** A word with two pronunciations, such as read or lives, gets just one of them, and no mark. Nor is a word marked that only looks like a stored one with an s, such as SOS. Symbols such as & aren't said, so the game warns you to spell them out.
 
@@ -83,6 +90,12 @@ These stop short of what's on the terminal, which is only tested. So is picking 
 
 Splitting a guess into words and a word into letters is only tested. So is drawing all this, and that the screens keep a round when it's left and ask for it when it's opened.
 
+**Editing**
+- The list goes to the builder's screen only with exactly the chosen entry's message and pictures, only if that strip is on record as revealed, and not while a round of it is kept under that entry's name. A round puts its own strip on record if it's over, and never any other.
+- A strip that's marked as saved in a file counts as saved there just when its typed message and its pictures are the same.
+
+That the screens record each round that ends, that `e` works whenever it may, and that it marks the strip with the right file are only tested. So is reading the file.
+
 **Saying a message**
 - A word with sounds in brackets gets exactly those, and a stored word without brackets gets exactly its stored sounds. Neither is marked. Any other is marked as a guess, unless it's a stored word with s, 's, 'll, 've, 'd or 'm and starts with that word's sounds.
 - The message that's revealed is what was typed, less its brackets, what's in them and any space at its ends.
@@ -91,7 +104,7 @@ Splitting a guess into words and a word into letters is only tested. So is drawi
 These take it as given where a word begins and ends, and how its case and accents are dropped. Those are only tested, and so is showing the `?`.
 
 **Saving**
-- The only calls that change files are those that make a folder or create a file under a free name, so saving never overwrites one.
+- The only calls that change files are those that make a folder or create a file under a free name, so neither saving nor editing ever overwrites or removes one.
 
 ## What else is only tested
 - The pronunciations, and which sounds are listed as similar. Both were written by hand.
@@ -101,7 +114,7 @@ These take it as given where a word begins and ends, and how its case and accent
 - That only the arrows change what's chosen in that dialog, so that no typed or pasted text takes a hint or gives up.
 - That a saved file looks the same above its seal, whatever the message.
 - That a saved strip comes back as it was, even with failing disks, several saves at once or a mail's text around it, and that every picture keeps its name and sounds.
-- Which characters are warned of as symbols, and when a strip counts as saved.
+- Which characters are warned of as symbols, and that the screens go by whether a strip counts as saved.
 - The screens and keys, and that all of a message of 400 words can be scrolled into view. Nothing limits the length, but at 2,000 words a key takes about half a second.
 
 ## What's checked as it runs
@@ -117,6 +130,7 @@ These take it as given where a word begins and ends, and how its case and accent
 | round | guessing, finding words, giving hints, and keeping the message secret |
 | blanks, labels | what's filled in of each word, and which words each picture says |
 | unfinished | the rounds that were left for later |
+| revealed | the strips that were solved or surrendered, and so can be edited |
 | postcard, album, saving, samples | saved strips, whether the one being built is saved, and built-in ones |
 | *_proofs | the terms that the claims use, and the lemmas |
 | golden/pictures.txt | what saved strips rely on, which needs a line for each new picture |
