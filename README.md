@@ -63,45 +63,49 @@ The game has a list of about 1,600 words in American English. Spelling can't set
 To correct any word, give its sounds in brackets: `Sean[sh aw n]`.
 
 ## What's proved
-Deciding whether a guess is right never crashes, whatever is typed. The other proofs are about the calls that return, and that the rest of the game doesn't crash is only tested.
+Deciding whether a guess is right never crashes, whatever is typed. That the rest of the game doesn't crash is only tested, and so is what it draws on the terminal.
 
 **Judging a strip**
+
+A line-up sets the pictures' sounds against the message's, as at the top of this page. The verdict is the line-up that the game picks, with its score.
 - A strip is judged by its pictures' stored sounds, less any that are subtracted, and the sounds of its message's words. The verdict has each of those once, in order, and in its own picture or word, so none is covered twice or lost.
 - No other line-up costs less than the verdict's, and the score follows from that cost as NOTES.md says. It's 100% just when the sounds are the same.
 - If any of the cheapest line-ups covers a sound of every word, so does the verdict.
 - Only the right sound is free or marked exact, and a sound that's listed as similar always costs less than an unrelated one. That holds for a whole line-up too: where a sound is lined up with an unrelated one, saying a similar one there lowers the total. The score is rounded, so it may not rise, but it never falls.
 - A strip counts as finished just when it scores 70% and covers a sound of every word. One with exactly the right sounds always does, and one with a word that no picture sounds at all like never does.
 
-These stop at the verdict. Drawing it, and that the builder's screen goes by it, are only tested.
+That the builder's screen goes by the verdict is only tested.
 
 **Guessing**
-- A guess solves a round just when it has the message's letters, or the game hears exactly the message's sounds in it, with no marked word but those that the message has and says the same way. So the message itself always does.
+- A guess solves a round just when it has the message's letters, or exactly its sounds. Sounds don't count if a word of the guess would be marked `?`, unless the message has that word and says it the same way. The message itself always solves it.
 - Found words and hints make no difference to that, or to what a miss scores.
-- A round gives out its whole message only once it's solved or surrendered. Until then it gives the pictures, each word's number of letters, the found words and hints below, and for each wrong guess, that guess and the score that its sounds would get, if it can be said. That's never 100%. In its place the round says to check the spelling, and it says that only of a guess with the message's sounds and a marked word.
-- The guessing screen draws the solution, or goes back to the builder's screen, only once the round is over. The only way to surrender or take a hint is Enter in its dialog while that's chosen, and the dialog never opens on either.
+- A round gives out its whole message only once it's solved or surrendered. Until then it gives the pictures, each word's number of letters, the found words and hints below, and each wrong guess with its score, if it can be said.
+- A wrong guess never shows 100%. It gets `check spelling` only if it has the message's sounds but they don't count.
+- The guessing screen draws the solution, or goes back to the builder's screen, only once the round is over. The only way to surrender or take a hint is to choose it under "Stuck?" and press Enter. Neither is chosen when that question opens.
 
-These stop short of what's on the terminal, which is only tested. So is picking out a text's letters and digits, without their case and accents, and that a guess's words are heard as the message says them.
+Picking out a text's letters and digits, without their case and accents, is only tested. So is hearing a guess's words as the message says them.
 
 **Helping a friend**
 - Until a round is over, some word is at least half hidden. A word is filled in only if a miss found it. Any other shows only its first letters, and at most half of them, and there are never more of those in all than hints were taken.
-- A miss finds a word just when one of its own words has that word's letters, or its sounds and counts as unmarked, unless that would leave none to find. Just then the round calls for the notice. A found word stays found, and is spelled as in the message.
-- In a message of several words, the first hint gives each picture the first and last word of which it covers a sound in the verdict, or none if it covers none. Any other hint adds one letter to the word that shows the fewest, of those that may show another, and to the leftmost on a tie. The hints run out just when no word may.
-- A round that's kept under an entry's name is given back as it was, if the entry has the same message and pictures, and otherwise a fresh one is. One that's over is never kept, and no entry changes another's.
+- A miss finds a word just when one of its own words matches it, by letters or by sounds that count. But a miss that would find all the rest finds none, and only such a miss is told to type the whole message. A found word stays found, and is spelled as in the message.
+- In a message of several words, the first hint labels each picture with the first and last word that it helps to say in the verdict, or with no word. Any other hint adds one letter to the word that shows the fewest, of those that may show another, and to the leftmost on a tie. The hints run out just when no word may show another.
+- A round that's kept for later comes back as it was, if its entry in the list still has the same message and pictures. Otherwise it starts afresh. A round that's over is never kept, and playing one entry never changes another's round.
 
-Splitting a guess into words and a word into letters is only tested. So is drawing all this, and that the screens keep a round when it's left and ask for it when it's opened.
+Splitting a guess into words and a word into letters is only tested. It's also only tested that the screens keep a round when it's left and ask for it when it's opened.
 
 **Editing**
-- The list goes to the builder's screen only with exactly the chosen entry's message and pictures, only if that strip is on record as revealed, and not while a round of it is kept under that entry's name. A round puts its own strip on record if it's over, and never any other.
-- A strip that's marked as saved in a file counts as saved there just when its typed message and its pictures are the same.
+- A strip comes up for editing with exactly the message and pictures that the list read for it.
+- It does so only if the game has recorded it as solved or surrendered, and not while its entry has a round kept for later. A round records only its own strip, and only once it's over. That doesn't keep the message from the next player, since the game doesn't record who played.
+- Once a strip is marked as saved, it counts as saved just when its typed message and pictures are what they were then. **The file isn't checked again.** If it's removed or replaced meanwhile, the game still says "Saved as", and `s` writes nothing.
 
-That the screens record each round that ends, that `e` works whenever it may, and that it marks the strip with the right file are only tested. So is reading the file.
+Reading the file is only tested, as is that `s` and `e` mark the strip as saved in the right file. So are recording each round that ends, and offering `e` whenever it's allowed.
 
 **Saying a message**
 - A word with sounds in brackets gets exactly those, and a stored word without brackets gets exactly its stored sounds. Neither is marked. Any other is marked as a guess, unless it's a stored word with s, 's, 'll, 've, 'd or 'm and starts with that word's sounds.
 - The message that's revealed is what was typed, less its brackets, what's in them and any space at its ends.
 - A message is accepted if it has a word, its brackets are in place and name real sounds, and its other words are in the letters a to z. One with a misplaced bracket is refused.
 
-These take it as given where a word begins and ends, and how its case and accents are dropped. Those are only tested, and so is showing the `?`.
+Finding where a word begins and ends, and dropping its case and accents, are only tested.
 
 **Saving**
 - The only calls that change files are those that make a folder or create a file under a free name, so neither saving nor editing ever overwrites or removes one.
@@ -111,7 +115,7 @@ These take it as given where a word begins and ends, and how its case and accent
 - That the costs are the numbers in NOTES.md, and how other ties between line-ups are settled.
 - The sounds of endings and of marked words, and that a long vowel in the spelling is said long.
 - That the guessing screen doesn't give the message away. It's compared for generated pairs of messages with words of the same lengths, as keys are pressed, guesses entered and hints taken. It may differ only in how close each guess is, the notice, exactly the words, letters and labels that the round gave out, and whether a hint is left.
-- That only the arrows change what's chosen in that dialog, so that no typed or pasted text takes a hint or gives up.
+- That only the arrows change what's chosen under "Stuck?", so that no typed or pasted text takes a hint or gives up.
 - That a saved file looks the same above its seal, whatever the message.
 - That a saved strip comes back as it was, even with failing disks, several saves at once or a mail's text around it, and that every picture keeps its name and sounds.
 - Which characters are warned of as symbols, and that the screens go by whether a strip counts as saved.
