@@ -27,3 +27,25 @@ I saw each of these. They follow NOTES.md, or it doesn't say, but they could hur
 6. **Should Esc ask before dropping a message that has no pictures yet?** It drops it at once, with any sounds that were typed in brackets.
 7. **Should a word with two pronunciations be marked?** "I read it" is said with `r ee d` and no `?`, so "I red it" is a miss. "houses" is said `h ow s i z`, also unmarked. (You've already settled SOS and rosé.)
 8. **Should a link in strips/ to a strip outside it open?** It's refused with "access is denied", from the list and from the command line. Such a link elsewhere opens from the command line.
+
+## 2027-01-07, at 36f01a2
+I played the built program again, looking where the review above didn't, and saw one more bug, a small one, and no panic. The bug above is still there. I tried:
+- Brackets beside apostrophes, hyphens and colons, words with long vowels, and eleven messages built from `?` ideas alone.
+- Undo and yank on a friend's screen, which don't bring the message back, keys behind a question, and a whole game typed in one burst.
+- Inserting from the gallery, scrolling with clues and labels at 80 by 24, a pasted guess of 30,000 words, Ctrl-C, SIGTERM and SIGHUP.
+- A folder of strips that's nested, linked, oddly named or really a file, one that holds a pipe or a broken link, and one with 5,000 strips and a file of 46 MB.
+
+### Bug
+**An `'s` after a word's brackets becomes a word of its own, so a friend gets the wrong blanks and can't find the word.** Type the message `Sean[sh aw n]'s car` and the pictures `shoe-oo yawn-y zoo-oo car`. Finish it, press `f`, and guess "Sean's cat".
+
+- Right answer: the game reveals this message as "Sean's car", which has two words. So the blanks are `_____  ___`, and the guess fills in `Sean's`, since NOTES.md says that a miss finds a word by its letters. That's what happens with `Sean's[sh aw n z] car`. Refusing the message for a misplaced bracket would be right too.
+- What it did: it accepted the message as the three words Sean, s and car, with a `?` on the s. The blanks were `____  _  ___`, the guess found nothing, and the first hint labeled the car `word 3`. Without `zoo-oo`, the strip scores 84% but can't be finished: `Nothing says "s" yet.`
+- Likewise, "Sean's hear" solves `Sean's[sh aw n z] here`, but is a miss at 65% for `Sean[sh aw n]'s here`. The message's exact letters still solve it.
+
+### For the owner to decide
+I saw each of these too. The numbers go on from those above.
+
+9. **Should typed text be able to answer "Throw away this strip?"** Build "I love you" with `eye glove ewe`, press Esc twice where you meant once, and type " today" to add it to the message. Its y answers yes, and the unsaved strip is gone. "Stuck?" ignores text for just this reason.
+10. **Should brackets after a hyphenated word give the sounds of all of it?** They go to its last part, so `good-bye[g uu d b ie]` is said "good goodbye", with no `?`. The sounds are on the screen, but nothing warns of it.
+11. **Should a caption such as `tent-2nd t` work when it's typed?** `bear-b` does, but this one becomes `tent-ndt` and is refused. You have to type `tent-t` and press →.
+12. **Should the list tell received files apart?** `strip-1 (from Grandma) 1.txt` and `strip-1 (from Grandma) 2.txt` both show as `strip-1 (from Gr…`, and a strip named `A.TXT` isn't listed at all.
