@@ -291,6 +291,15 @@ test "a strip that isn't changed counts as saved in its file" {
   expect player.press("sm").contains("Make a new strip") and Fs.files == before
 }
 
+test "a strip whose file went while the list was up isn't saved" {
+  write_strip("strip-1.txt", "I love you", "eye glove ewe")
+  var player = Player.new()
+  _ = player.press("p")
+  _ = player.solve("I love you")
+  Fs.files.clear()
+  expect player.press("e\r").contains("It isn't saved yet.")
+}
+
 test "a message comes up for editing as it was typed" {
   write_strip("strip-1.txt", "Sean[sh aw n] is 8[ay t]", "shoe-oo yawn-y inn-n zoo-oo eight")
   var player = Player.new()

@@ -1,6 +1,9 @@
 import system { FakeDisk }
 import ./player { Player, backspace, escape, left, right }
 import ./album
+import ./message
+import ./postcard
+import ./tile
 
 with Fs, Disk, FileInfo, FileControl = FakeDisk.new()
 
@@ -136,6 +139,43 @@ test "the message's screen asks before it's left only if the strip isn't saved" 
 
   // A new strip has never been saved, even if it's the same.
   expect player.press("nI see you\reye sea ewe \r").contains("It isn't saved yet.")
+}
+
+const first_file = "strips/strip-1.txt"
+
+fn saved_love() -> Player {
+  var player = Player.new()
+  _ = player.press("nI love you\reye glove ewe \rs")
+  player
+}
+
+fn strip_of(text: Str, names: Str) -> Strip {
+  Strip { message: message.parse(text), tiles: tile.parse_all(names) else panic("no such picture") }
+}
+
+test "a strip whose file is gone isn't saved, so leaving asks and s writes it again" {
+  var player = saved_love()
+  Fs.files.clear()
+  expect player.press("m").contains("Throw away this strip?")
+  expect player.press(escape).contains("It isn't saved yet.")
+  expect player.press("s").contains("Saved as strips/strip-1.txt")
+  expect album.open("strips/strip-1.txt") == strip_of("I love you", "eye glove ewe")
+
+  expect player.back(2, "").contains("> I love you")
+  Fs.files.clear()
+  expect player.press(escape).contains("Throw away this strip?")
+}
+
+test "a strip whose file has another is saved anew, but text below it makes no difference" {
+  var player = saved_love()
+  ten = postcard.write(strip_of("ten", "ten"))
+  Fs.files[first_file] = copy ten.bytes
+  expect player.press("s").contains("Saved as strips/strip-2.txt") and Fs.files[first_file] == ten
+
+  Fs.files["strips/strip-2.txt"].extend("Love, Ann\n")
+  before = copy Fs.files
+  expect player.press("s").contains("Saved as strips/strip-2.txt") and Fs.files == before
+  expect player.press("m").contains("Make a new strip")
 }
 
 test "a save that fails says so, keeps the strip, and can be tried again" {
