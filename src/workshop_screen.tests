@@ -178,6 +178,85 @@ test "a strip whose file has another is saved anew, but text below it makes no d
   expect player.press("m").contains("Make a new strip")
 }
 
+// What can happen to a strip's file outside the game.
+table Mishap    | keeps_strip: Bool {
+  nothing       | true
+  mailed        | true
+  other_below   | true
+  other_above   | false
+  removed       | false
+  denied        | false
+  emptied       | false
+  cut           | false
+  retyped       | false
+  other_picture | false
+}
+
+fn Mishap.befall(self) {
+  love = postcard.write(strip_of("I love you", "eye glove ewe"))
+  ten = postcard.write(strip_of("ten", "ten"))
+  contents: Text = match self {
+    :nothing | :removed | :denied => love
+    :mailed => "Hi!\n{love}Ann\n".replace("\n", "\r\n")
+    :other_below => love + ten
+    :other_above => ten + love
+    :emptied => ""
+    :cut => love[..love.size - 9]
+    :retyped => postcard.write(strip_of("I love[l uh v] you", "eye glove ewe"))
+    :other_picture => postcard.write(strip_of("I love you", "eye glove-g ewe"))
+  }
+
+  Fs.files[first_file] = contents.into_bytes()
+  if self is :removed { Fs.files.clear() }
+  Fs.denied = if self is :denied { [first_file] } else { [] }
+}
+
+// At the finished screen of the love strip, which was just saved or else opened from the list.
+fn saved_or_opened() -> Player {
+  var player = saved_love()
+  if each(false, true) {
+    _ = player.press("mp\rI love you\r")
+    _ = player.back(1, "e\r")
+  }
+
+  expect player.press("").contains("Saved as {first_file},")
+  player
+}
+
+test "however the finished screen comes up, it says saved just if the file has the strip" {
+  mishap = each(Mishap.all)
+  (away, back) = each((escape, "\r"), ("fI love you\r", escape))
+  var player = saved_or_opened()
+  for now in [mishap, :nothing] {
+    _ = player.press(away)
+    now.befall()
+    said = if now.keeps_strip { "Saved as {first_file}," } else { "It isn't saved yet." }
+    expect player.press(back).contains(said)
+  }
+}
+
+test "however a strip is left, that asks just if its file doesn't have it" {
+  mishap = each(Mishap.all)
+  (escapes, leave) = each((0, "m"), (2, escape))
+  var player = saved_or_opened()
+  _ = player.back(escapes, "")
+  mishap.befall()
+  said = if mishap.keeps_strip { "Make a new strip" } else { "Throw away this strip?" }
+  expect player.press(leave).contains(said)
+}
+
+test "whatever befell its file, s names one that has the strip, and writes only if it must" {
+  mishap = each(Mishap.all)
+  var player = saved_or_opened()
+  mishap.befall()
+  before = copy Fs.files
+  path = if mishap.keeps_strip or mishap is :removed { first_file } else { "strips/strip-2.txt" }
+  expect player.press("s").contains("Saved as {path},")
+  expect postcard.read(Fs.files[path]) == strip_of("I love you", "eye glove ewe")
+  expect (Fs.files == before) == mishap.keeps_strip
+  for name, contents in before { expect Fs.files.get(name) == contents }
+}
+
 test "a save that fails says so, keeps the strip, and can be tried again" {
   var player = proposing()
   Fs.free_bytes = 0
