@@ -16,6 +16,7 @@
 10. Found words and hints never change which guesses solve a strip, or what a miss scores.
 11. A strip comes up for editing exactly as it was saved.
 12. Editing never changes or removes the file that a strip came from.
+13. My strip counts as saved only if the game finds it in its file.
 
 ## Other rules
 - A strip is finished when it scores 70% and covers a sound of every word.
@@ -53,7 +54,8 @@
 - An entry starts afresh once it's solved or surrendered, or if it's opened with other pictures or another message in its file, which is read each time that the list comes up. Any change to the message as it was typed counts, even in its brackets. A round that's handed over by `f`, or opened from the command line, always starts afresh and isn't kept.
 - `e` in the list edits the chosen strip if a round with its typed message and pictures has been solved or surrendered since the game started, whether that was opened from the list, by `f` or from the command line. It doesn't while that entry has a round that was left for later. Where it doesn't, `e` does nothing and isn't among the keys shown, and the list says to solve the strip or give up first, unless the entry can't be opened.
 - A strip that's opened by `e` from a file counts as last saved in that file, until it's saved in another. A sample isn't saved until `s` is pressed.
-- Until its builder goes back to the first screen, a strip counts as saved whenever its typed message and its pictures are those that were last saved. Then `s` writes nothing, and neither `m` nor Esc on the message's screen asks before leaving.
+- Until its builder goes back to the first screen, a strip counts as saved whenever its typed message and its pictures are those that were last saved, and that file still opens with just those. Then `s` writes nothing, and neither `m` nor Esc on the message's screen asks before leaving.
+- That file is read whenever the finished screen comes up, at `s` (and again once it has written), at `m`, and at Esc on the message's screen. A file that comes back counts again, but a copy under another name doesn't.
 - Leaving a strip that isn't saved asks first. Ctrl-C quits at once, and doesn't save.
 - A saved file takes the first free name from strip-1.txt on. It keeps the message from a casual look, but isn't encrypted.
 - Lines before and after a file's sealed part, such as a mail's greeting and signature, are skipped. A file whose sealed part is cut or changed is refused.

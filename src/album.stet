@@ -17,8 +17,12 @@ pub fn save(folder: Path, made: Strip) -> Path {
   var number = 0
   loop {
     number += 1
-    path: Path = "{folder}/{prefix}{number}{suffix}"
-    if io.exists(path) { continue }
+    name = "{prefix}{number}{suffix}"
+    path: Path = "{folder}/{name}"
+
+    // One file that can't be looked at mustn't stop every save.
+    is_taken = io.exists(path) catch _ { names(folder).has(name) }
+    if is_taken { continue }
 
     // Another run may have just taken this name.
     io.save_new(path, text, wait: max_wait) catch io.Error { reason: :exists, .. } { continue }

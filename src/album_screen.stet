@@ -16,7 +16,7 @@ import ./workshop_screen { Workshop }
 type Contents = playable(Round) | unreadable(Text)
 
 // A sample has no path.
-data Entry { name: Text, path: Text? = none, contents: Contents }
+data Entry { name: Text, path: Path? = none, contents: Contents }
 
 pub type Choosing { entries: List<Entry>, selected: Size, problem: Text? }
 
@@ -32,7 +32,7 @@ pub fn Choosing.load(folder: Path, selected_name: Str = "") -> Choosing {
 
   for name in names {
     path: Path = "{folder}/{name}"
-    entries.push(Entry { name, path: path.display(), contents: open(path) })
+    entries.push(Entry { name, path, contents: open(path) })
   }
 
   for at, sample in samples.strips {

@@ -177,8 +177,9 @@ test "a sample stays as it is when it's edited" {
   list = player.solve("I love you too")
   fresh = player.press("e")
   expect player.press("bee \rs").contains("Saved as strips/strip-1.txt")
+  _ = player.press("m")
   Fs.files.clear()
-  expect player.press("mp") == list and player.press("e") == fresh
+  expect player.press("p") == list and player.press("e") == fresh
 }
 
 test "an entry that can't be opened can't be edited" {

@@ -61,6 +61,7 @@ pub fn show(edit state: Compose) -> Screen? {
   })
 
   if ui.is_pressed(:escape) {
+    state.saving.check()
     is_saved = state.saving.path_of(state.written, state.tiles) is not none
     if state.tiles.is_empty() or is_saved { next = :home } else { state.is_leaving = true }
   }

@@ -24,7 +24,14 @@ pub fn Workshop.new(take strip: Strip, take saving: Saving) -> Workshop {
 }
 
 pub fn Workshop.finished(take strip: Strip, take saving: Saving) -> Workshop {
-  Workshop { draft: Draft.new(strip), saving, mode: :finished }
+  var state = Workshop.new(strip, saving)
+  state.finish()
+  state
+}
+
+fn Workshop.finish(edit self) {
+  @saving.check()
+  @mode = :finished
 }
 
 pub spec fn Workshop.strip(self) -> Strip { @draft.strip }
@@ -70,7 +77,7 @@ fn build(edit state: Workshop) -> Screen? {
       ("Bksp", "remove"),
       ("Esc", "message"),
     ])
-    if verdict.is_finished() and ui.is_pressed(:enter) { state.mode = :finished }
+    if verdict.is_finished() and ui.is_pressed(:enter) { state.finish() }
     if ui.is_pressed(:escape) {
       return :compose(Compose {
         written: shown.message.written,
@@ -160,7 +167,8 @@ fn admire(edit state: Workshop, folder: Path) -> Screen? {
   }
 
   if ui.is_pressed(:char('m')) {
-    if saved_as is not none { return :home }
+    state.saving.check()
+    if state.saving.path_of(made.message.written, made.tiles) is not none { return :home }
     state.is_leaving = true
   }
 
