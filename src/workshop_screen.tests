@@ -1,5 +1,5 @@
 import system { FakeDisk }
-import ./player { Player, backspace, escape, left, right }
+import ./player { Player, backspace, escape, has_row, left, right }
 import ./album
 import ./message
 import ./postcard
@@ -270,6 +270,17 @@ test "a finished strip that isn't saved is thrown away only after y" {
   var player = proposing()
   expect player.press("well ewe mare knee \rm\rmsf").contains("Throw away this strip?")
   expect player.press("y").contains("Make a new strip") and album.names("strips").is_empty()
+}
+
+test "typing after one Esc too many doesn't throw a strip away" {
+  var player = Player.new()
+  built = player.press("nI love you\reye glove ewe ")
+  expect has_row(player.back(2, " today\x1b[200~y\x1b[201~\r"), "> I love you")
+  expect player.press("\r") == built
+
+  finished = player.press("\r")
+  expect player.press("m{right}{escape}") == finished and player.press("m\r") == finished
+  expect player.press("m{right}{right}\r").contains("Make a new strip")
 }
 
 test "Enter doesn't finish a strip that scores well but leaves out a word" {
