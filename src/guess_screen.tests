@@ -2,7 +2,7 @@ import system { FakeDisk }
 import unicode
 import ./dictionary
 import ./message
-import ./player { Player, down, escape, has_row, left, right }
+import ./player { Player, Typing, Typings, down, escape, has_row, left, right }
 import ./samples
 
 with Fs, Disk, FileInfo, FileControl = FakeDisk.new()
@@ -241,25 +241,6 @@ test "a friend who overlooks the question and types a guess isn't shown the mess
   var player = proposal()
   _ = player.press(escape)
   expect not player.press("is it you").contains("marry")
-}
-
-type Typing = typed(Text) | pasted(Text) | enter | ask
-type Typings = List<Typing> where it.size <= 8
-
-// What's typed may have Tab and Enter in it, and what's pasted may even have the codes of arrows.
-fn Player.send(edit self, typing: Typing) {
-  match typing {
-    :typed(text) => for char in text.chars {
-      if char is '\t' | '\r' | '\n' or not char.is_unsafe_to_print() {
-        @session.send_keys("{char}")
-      }
-    }
-    :pasted(text) => @session.send_event(:paste("{text}{right}\r"))
-    :enter => @session.send_keys("\r")
-    :ask => @session.send_keys(escape)
-  }
-
-  _ = @frame()
 }
 
 test "no text that's typed or pasted takes a hint, gives up or leaves" (

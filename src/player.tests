@@ -30,6 +30,25 @@ pub fn Player.press(edit self, keys: Str) -> Text {
   @frame().text()
 }
 
+pub type Typing = typed(Text) | pasted(Text) | enter | ask
+pub type Typings = List<Typing> where it.size <= 8
+
+// What's typed may have Tab and Enter in it, and what's pasted may even have the codes of arrows.
+pub fn Player.send(edit self, typing: Typing) {
+  match typing {
+    :typed(text) => for char in text.chars {
+      if char is '\t' | '\r' | '\n' or not char.is_unsafe_to_print() {
+        @session.send_keys("{char}")
+      }
+    }
+    :pasted(text) => @session.send_event(:paste("{text}{right}\r"))
+    :enter => @session.send_keys("\r")
+    :ask => @session.send_keys(escape)
+  }
+
+  _ = @frame()
+}
+
 // Opens the guesser's question, and confirms the choice that's this many places to the right.
 fn Player.choose(edit self, place: Size) -> Text {
   _ = @press(escape)

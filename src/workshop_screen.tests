@@ -1,5 +1,5 @@
 import system { FakeDisk }
-import ./player { Player, backspace, escape, has_row, left, right }
+import ./player { Player, Typing, Typings, backspace, escape, has_row, left, right }
 import ./album
 import ./message
 import ./postcard
@@ -281,6 +281,41 @@ test "typing after one Esc too many doesn't throw a strip away" {
   finished = player.press("\r")
   expect player.press("m{right}{escape}") == finished and player.press("m\r") == finished
   expect player.press("m{right}{right}\r").contains("Make a new strip")
+}
+
+// Is being asked whether to throw a strip away, on the finished screen or on the message's.
+fn asked() -> Player {
+  (escapes, keys) = each((0, "\rm"), (2, ""))
+  var player = Player.new()
+  _ = player.press("nI love you\reye glove ewe ")
+  expect player.back(escapes, keys).contains("Throw away this strip?")
+  player
+}
+
+test "no text that's typed or pasted throws a strip away" (typings: Typings) {
+  // With the disk full, an s in the text can't make the strip safe to leave.
+  Fs.free_bytes = 0
+  var player = asked()
+  for typing in typings + [Typing.enter] {
+    player.send(typing)
+    expect player.app.screen is not :home
+  }
+}
+
+test "no character answers the question, or changes what's behind it" {
+  var player = asked()
+  behind = player.press(escape)
+  _ = player.press(if player.app.screen is :workshop(_) { "m" } else { escape })
+  _ = player.press(each("", right))
+  question = player.frame().runs()
+  for code in 0x20..0x7f {
+    char = Char(u8(code))
+    player.send(:typed("{char}\t"))
+    player.send(:pasted("{char}"))
+    expect player.frame().runs() == question
+  }
+
+  expect player.press(escape) == behind and Fs.files.is_empty()
 }
 
 test "Enter doesn't finish a strip that scores well but leaves out a word" {
