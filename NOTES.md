@@ -17,6 +17,7 @@
 11. A strip comes up for editing exactly as it was saved.
 12. Editing never changes or removes the file that a strip came from.
 13. My strip counts as saved only if the game finds it in its file.
+14. No text that I type or paste throws my strip away.
 
 ## Other rules
 - A strip is finished when it scores 70% and covers a sound of every word.
@@ -56,7 +57,7 @@
 - A strip that's opened by `e` from a file counts as last saved in that file, until it's saved in another. A sample isn't saved until `s` is pressed.
 - Until its builder goes back to the first screen, a strip counts as saved whenever its typed message and its pictures are those that were last saved, and that file still opens with just those. Then `s` writes nothing, and neither `m` nor Esc on the message's screen asks before leaving.
 - That file is read whenever the finished screen comes up, at `s` (and again once it has written), at `m`, and at Esc on the message's screen. A file that comes back counts again, but a copy under another name doesn't.
-- Leaving a strip that isn't saved asks first. Ctrl-C quits at once, and doesn't save.
+- Leaving a strip that isn't saved asks "Throw away this strip?", with the choices "keep it" and "throw it away". It works as "Stuck?" does. A message with no pictures is dropped without asking. Ctrl-C quits at once, and doesn't save.
 - A saved file takes the first free name from strip-1.txt on. It keeps the message from a casual look, but isn't encrypted.
 - Lines before and after a file's sealed part, such as a mail's greeting and signature, are skipped. A file whose sealed part is cut or changed is refused.
 - A saved file has its message as it was typed, so it's judged by how the game says that message today.

@@ -116,7 +116,7 @@ test "a strip that's handed over starts afresh, and leaves the list's round alon
   expect has_row(player.press("nI love you\reye glove-g ewe \rf"), "_  ____  ___")
   _ = player.give_up()
   _ = player.press(escape)
-  expect has_row(player.press("myp\r"), "_  love  ___")
+  expect has_row(player.press("m{right}\rp\r"), "_  love  ___")
 }
 
 test "the notice comes back with its round" {
@@ -162,7 +162,7 @@ test "a sample can be edited, and isn't saved until s is pressed" {
   expect player.press("\r") == screen
   expect player.press("\r").contains("It isn't saved yet.") and Fs.files.is_empty()
   expect player.press("m").contains("Throw away this strip?")
-  expect player.press("ns").contains("Saved as strips/strip-1.txt")
+  expect player.press("\rs").contains("Saved as strips/strip-1.txt")
   expect album.open("strips/strip-1.txt") == samples.strips[6]
   expect samples.strips[6].tiles.size == 7
 
@@ -329,7 +329,7 @@ test "a strip whose message is changed isn't saved, and leaving it asks" {
   _ = player.solve("I love you")
   _ = player.press("e{escape}")
   expect player.press("!{escape}").contains("Throw away this strip?")
-  expect player.press("n\r\rs").contains("Saved as strips/strip-2.txt")
+  expect player.press("\r\r\rs").contains("Saved as strips/strip-2.txt")
   expect album.open("strips/strip-1.txt").message.written == "I love you"
   expect album.open("strips/strip-2.txt").message.written == "I love you!"
 }
@@ -373,7 +373,20 @@ test "any saved strip comes up for editing exactly, with the cursor at its end" 
   expect player.press(escape).contains("Make a new strip")
 }
 
-const editing_keys = ["\r", "\rs", "s", "m", "y", "mpe", "bee ", "!", backspace, left, escape]
+const editing_keys = [
+  "\r",
+  "\rs",
+  "s",
+  "m",
+  "y",
+  "{right}\r",
+  "mpe",
+  "bee ",
+  "!",
+  backspace,
+  left,
+  escape,
+]
 
 type Presses = List<u8> where it.size <= 20
 

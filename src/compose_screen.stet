@@ -7,7 +7,7 @@ import ./saving { Saving }
 import ./sounds
 import ./strip { Strip }
 import ./tile { Tile }
-import ./widgets { muted, warning }
+import ./widgets { Fate, muted, warning }
 import ./workshop_screen { Workshop }
 
 pub const suggestions: List<Text> = [
@@ -28,13 +28,21 @@ pub data Compose {
   written: Text = "",
   tiles: List<Tile> = [],
   saving: Saving = Saving.new(),
-  is_leaving: Bool = false,
+  // What's chosen in the question about leaving, while that's open.
+  fate: Fate? = none,
 }
 
 pub fn show(edit state: Compose) -> Screen? {
+  // Pictures are left only if they've just been found in their file, or their builder throws them
+  // away.
+  claim if result is some(:home) and not state.tiles.is_empty() {
+    Saving.check called and state.saving.path_of(state.written, state.tiles) is not none
+      or old state.fate is some(:throw_away) and widgets.throw_away_dialog returned true
+  }
+
   var next: Screen? = none
   ui.intercept_keys(event => {
-    if state.is_leaving or event is not :key(:tab, :plain) { return false }
+    if state.fate is not none or event is not :key(:tab, :plain) { return false }
     if next_suggestion(state.written) is some(suggested) { state.written = suggested }
     true
   })
@@ -63,10 +71,10 @@ pub fn show(edit state: Compose) -> Screen? {
   if ui.is_pressed(:escape) {
     state.saving.check()
     is_saved = state.saving.path_of(state.written, state.tiles) is not none
-    if state.tiles.is_empty() or is_saved { next = :home } else { state.is_leaving = true }
+    if state.tiles.is_empty() or is_saved { next = :home } else { state.fate = :keep }
   }
 
-  if widgets.confirm(edit state.is_leaving, "Throw away this strip?") { next = :home }
+  if widgets.throw_away_dialog(edit state.fate) { next = :home }
   next
 }
 

@@ -1,4 +1,4 @@
-import ./player { Player, backspace, escape }
+import ./player { Player, backspace, escape, right }
 
 test "the message's sounds show as it's typed, with a guess marked" {
   var player = Player.new()
@@ -46,14 +46,14 @@ test "Tab doesn't replace what's only nearly empty, or nearly a suggestion" {
   expect player.press("\t") == typed and not typed.contains("Tab")
 }
 
-test "the pictures are kept while the message is changed, and thrown away only after y" {
+test "the pictures are kept while the message is changed, and thrown away only by choice" {
   var player = Player.new()
   expect player.press("nI see\reye sea {escape}").contains("> I see")
   expect player.press(escape).contains("Throw away this strip?")
-  expect player.press("n you\rewe ").contains("100%")
+  expect player.press("\r you\rewe ").contains("100%")
   _ = player.press(escape)
   _ = player.press(escape)
-  expect player.press("y").contains("Make a new strip")
+  expect player.press("{right}\r").contains("Make a new strip")
 }
 
 test "a marked word shows at the end of a message that doesn't fit" {

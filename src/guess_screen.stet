@@ -125,12 +125,12 @@ fn stuck_dialog(edit state: Guessing, chosen: Choice) -> Bool {
   }
 
   offered = Choice.all.filter(each => each is not :leave or state.origin is not :workshop(_))
+  has_hint = state.round.has_hint()
+  captions =
+    offered.map(each => if each is :hint and not has_hint { "no hints left" } else { each.label })
   var is_leaving = false
   ui.dialog("stuck", "Stuck?", width: :fixed(dialog_columns), gap: 1, () => {
-    choices(offered, chosen, state.round.has_hint())
-    widgets.keys([("←→", "choose"), ("Enter", "confirm"), ("Esc", "close")])
-    if ui.is_pressed(:left) and offered.get(Int(chosen) - 1) is some(next) { state.choice = next }
-    if ui.is_pressed(:right) and offered.get(Int(chosen) + 1) is some(next) { state.choice = next }
+    state.choice = offered[widgets.choices(captions, Int(chosen))]
     if ui.is_pressed(:escape) { state.choice = none }
     if ui.is_pressed(:enter) {
       state.choice = none
@@ -141,20 +141,6 @@ fn stuck_dialog(edit state: Guessing, chosen: Choice) -> Bool {
   })
 
   is_leaving
-}
-
-// The chosen one has brackets as well as a color, for those who can't see the color.
-fn choices(offered: [Choice], chosen: Choice, has_hint: Bool) {
-  runs = offered.map(each => {
-    label = if each is :hint and not has_hint { "no hints left" } else { each.label }
-    if each == chosen {
-      Run { text: "[{label}]", style: Style { ..accent, reverse: true } }
-    } else {
-      Run { text: " {label} " }
-    }
-  })
-
-  ui.styled_text(runs, wraps: false)
 }
 
 fn leave(state: Guessing, edit unfinished: Unfinished, folder: Path) -> Screen? {

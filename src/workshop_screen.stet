@@ -13,11 +13,12 @@ import ./saving { Saving }
 import ./sounds
 import ./strip { Strip, Verdict, passing_score }
 import ./strip_view
-import ./widgets { accent, muted, success, warning }
+import ./widgets { Fate, accent, muted, success, warning }
 
 type Mode = building | browsing(Size) | finished
 
-pub type Workshop { draft: Draft, saving: Saving, mode: Mode = :building, is_leaving: Bool = false }
+// `fate` is what's chosen in the question about leaving, while that's open.
+pub type Workshop { draft: Draft, saving: Saving, mode: Mode = :building, fate: Fate? = none }
 
 pub fn Workshop.new(take strip: Strip, take saving: Saving) -> Workshop {
   Workshop { draft: Draft.new(strip), saving }
@@ -39,6 +40,13 @@ pub spec fn Workshop.strip(self) -> Strip { @draft.strip }
 const shelf_rows = art_rows + 2
 
 pub fn show(edit state: Workshop, folder: Path) -> Screen? {
+  // A strip is left only if it has just been found in its file, or its builder throws it away.
+  claim if result is some(:home) {
+    Saving.check called
+        and state.saving.path_of(state.strip().message.written, state.strip().tiles) is not none
+      or old state.fate is some(:throw_away) and widgets.throw_away_dialog returned true
+  }
+
   match state.mode {
     :building => build(edit state)
     :browsing(selected) => {
@@ -169,10 +177,10 @@ fn admire(edit state: Workshop, folder: Path) -> Screen? {
   if ui.is_pressed(:char('m')) {
     state.saving.check()
     if state.saving.path_of(made.message.written, made.tiles) is not none { return :home }
-    state.is_leaving = true
+    state.fate = :keep
   }
 
-  if widgets.confirm(edit state.is_leaving, "Throw away this strip?") { :home } else { none }
+  if widgets.throw_away_dialog(edit state.fate) { :home } else { none }
 }
 
 fn prompt(draft: Draft) {

@@ -135,7 +135,7 @@ test "only the last save counts, and one that fails isn't a save" {
 test "the message's screen asks before it's left only if the strip isn't saved" {
   var player = saved()
   expect player.back(2, "!{escape}").contains("Throw away this strip?")
-  expect player.press("n{backspace}{escape}").contains("Make a new strip")
+  expect player.press("\r{backspace}{escape}").contains("Make a new strip")
 
   // A new strip has never been saved, even if it's the same.
   expect player.press("nI see you\reye sea ewe \r").contains("It isn't saved yet.")
@@ -157,7 +157,7 @@ test "a strip whose file is gone isn't saved, so leaving asks and s writes it ag
   var player = saved_love()
   Fs.files.clear()
   expect player.press("m").contains("Throw away this strip?")
-  expect player.press(escape).contains("It isn't saved yet.")
+  expect player.press("\r").contains("It isn't saved yet.")
   expect player.press("s").contains("Saved as strips/strip-1.txt")
   expect album.open("strips/strip-1.txt") == strip_of("I love you", "eye glove ewe")
 
@@ -263,13 +263,13 @@ test "a save that fails says so, keeps the strip, and can be tried again" {
   expect player.press("well ewe mare knee \rs").contains("Not saved: ")
   expect player.press("m").contains("Throw away this strip?")
   Fs.free_bytes = 1 << 20
-  expect player.press("ns").contains("Saved as strips/strip-1.txt")
+  expect player.press("\rs").contains("Saved as strips/strip-1.txt")
 }
 
-test "a finished strip that isn't saved is thrown away only after y" {
+test "a finished strip that isn't saved is thrown away only by choice" {
   var player = proposing()
   expect player.press("well ewe mare knee \rm\rmsf").contains("Throw away this strip?")
-  expect player.press("y").contains("Make a new strip") and album.names("strips").is_empty()
+  expect player.press("{right}\r").contains("Make a new strip") and album.names("strips").is_empty()
 }
 
 test "typing after one Esc too many doesn't throw a strip away" {
@@ -292,6 +292,30 @@ fn asked() -> Player {
   player
 }
 
+fn Player.ask_again(edit self) -> Text {
+  @press(if @app.screen is :workshop(_) { "m" } else { escape })
+}
+
+test "the question shows its choices and keys, and the arrows choose without wrapping" {
+  var player = asked()
+  first = player.press("")
+  expect first.contains("[keep it] throw it away")
+  expect first.contains("│ ←→ choose  Enter confirm  Esc close    │")
+  expect player.press(left) == first
+  second = player.press(right)
+  expect second.contains("keep it [throw it away]") and player.press(right) == second
+  expect player.press(left) == first
+  expect player.press("{right}\r").contains("Make a new strip")
+}
+
+test "Esc closes the question, which opens on keep it every time" {
+  var player = asked()
+  first = player.press("")
+  behind = player.press("{right}{escape}")
+  expect not behind.contains("Throw away") and player.ask_again() == first
+  expect player.press("\r") == behind
+}
+
 test "no text that's typed or pasted throws a strip away" (typings: Typings) {
   // With the disk full, an s in the text can't make the strip safe to leave.
   Fs.free_bytes = 0
@@ -305,7 +329,7 @@ test "no text that's typed or pasted throws a strip away" (typings: Typings) {
 test "no character answers the question, or changes what's behind it" {
   var player = asked()
   behind = player.press(escape)
-  _ = player.press(if player.app.screen is :workshop(_) { "m" } else { escape })
+  _ = player.ask_again()
   _ = player.press(each("", right))
   question = player.frame().runs()
   for code in 0x20..0x7f {
