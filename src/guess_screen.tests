@@ -277,6 +277,20 @@ test "the pictures' names aren't shown, even with clues, when they spell the mes
     and not screen.contains("rose")
 }
 
+test "a clue that has the whole message isn't shown" {
+  var player = guessing("Honey!", "hen bee-b")
+  screen = player.press("\t")
+  expect has_row(screen, "it clucks") and not screen.lower_ascii().contains("honey")
+}
+
+test "a clue is shown if it has only part of the message, or has it inside a word" {
+  var player = guessing("honey bee", "hen bee-b bee")
+  expect player.press("\t").count("makes honey") == 2
+
+  player = guessing("I", "eye")
+  expect player.press("\t").contains("it blinks")
+}
+
 test "the arrows scroll to pictures that don't fit" {
   var player = guessing("{"I ".repeat(20)}see", "{"eye ".repeat(20)}sea")
   expect not player.press("").contains("><>")
