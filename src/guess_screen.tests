@@ -291,6 +291,67 @@ test "a clue is shown if it has only part of the message, or has it inside a wor
   expect player.press("\t").contains("it blinks")
 }
 
+// The screen with its clues showing, for a message of one word with these letters.
+fn with_clues(letters: Str, names: Str) -> Text {
+  var player = playing("{letters}[zh oy]", names)
+  player.press("\t")
+}
+
+const non_letters = ascii_set_where(byte => not byte.is_letter())
+
+fn only_letters(text: Str) -> Text { text.split_in(non_letters).join("") }
+
+test "any picture loses its clue if some of its words in a row are the message" {
+  set_time_limit(120s)
+  for picture in pictures {
+    words = picture.clue.split_in(non_letters)
+    for end in 1..=words.size {
+      for start in 0..end {
+        run = words[start..end].join("")
+        other = only_letters(with_clues("q".repeat(run.size), picture.name))
+        expect other.count(only_letters(picture.clue)) == 1
+        expect only_letters(with_clues(run, picture.name))
+          == other.replace(only_letters(picture.clue), "")
+      }
+    }
+  }
+}
+
+test "a clue and the message are compared as a guess is, and by whole words" {
+  (text, is_shown) = each(
+    ("“MÓTHER!”", false),
+    ("moth, er", false),
+    ("Lamb’s mother", false),
+    ("lamb", false),
+    ("smother", false),
+    ("other", true),
+    ("moth", true),
+    ("mothers", true),
+    ("lamb mother", true),
+    ("mother lamb", true),
+    ("mother 2[t oo]", true),
+    ("lam", true),
+  )
+  var player = playing(text, "ewe")
+  expect player.press("\t").contains("lamb's mother") == is_shown
+}
+
+test "the place of a clue that isn't shown is left empty, and nothing else moves" {
+  names = "hen swan-s hen hen hen hen"
+  hidden = with_clues("duckling", names).lines().map(row => "{row.trim_end()}")
+  var other = with_clues("dumpling", names)
+  for line in ["grown-up ugly", "duckling"] {
+    expect other.count(line) == 1
+    other = other.replace(line, " ".repeat(line.size))
+  }
+
+  expect hidden == other.lines().map(row => "{row.trim_end()}")
+}
+
+test "the screen's own wording stays, even if it has the message" {
+  expect with_clues("guess", "hen") == with_clues("chess", "hen")
+}
+
 test "the arrows scroll to pictures that don't fit" {
   var player = guessing("{"I ".repeat(20)}see", "{"eye ".repeat(20)}sea")
   expect not player.press("").contains("><>")
