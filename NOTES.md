@@ -18,6 +18,7 @@
 12. Editing never changes or removes the file that a strip came from.
 13. My strip counts as saved only if the game finds it in its file.
 14. No text that I type or paste throws my strip away.
+15. No clue shows my friend the whole message. This stops where README.md says, under "When a friend is stuck".
 
 ## Other rules
 - A strip is finished when it scores 70% and covers a sound of every word.
@@ -38,7 +39,7 @@
 - The vowel signs of scripts such as Hindi and Thai, and the voicing marks of kana, aren't accents. A guess needs them, and they get no blank. The vowel points of Hebrew and Arabic count as accents, and so does the iota below ᾳ.
 - A guess's word that's spelled like one of the message is heard as the message says it, so "Sean is eight" solves `Sean[sh aw n] is 8[ay t]`. That doesn't apply to a word that the message says in two ways. A guess that's right as it's usually said is accepted too.
 - A guess is compared in capitals, so STRASSE solves Straße. A word's length is its letters and digits, and a Korean syllable counts as one.
-- A guesser sees the pictures, the subtracted sounds, each word's length, how close each wrong guess sounds, the words they've found, their hints and the notice that a miss had all the words. Nothing else on that screen depends on the message.
+- A guesser sees the pictures, the subtracted sounds, each word's length, how close each wrong guess sounds, the words they've found, their hints, the notice that a miss had all the words, and which clues are left out. Nothing else on that screen depends on the message.
 - A miss finds a word of the message if any of its own words has that word's letters, or has exactly its sounds and counts as unmarked. Letters, marks and hearing go as they do for solving.
 - Each word of a miss is judged alone, with any brackets right after it, so a miss that can't be said still finds words. What's in those brackets isn't a word, and any other bracket counts as punctuation.
 - A found word replaces its blanks wherever it occurs, with the message's case, accents and apostrophes. An apostrophe at either end could be a quotation mark, so it isn't part of the word. Words that are spelled alike but said differently, such as we'll and well, are found together by their letters, and apart by their sounds.
@@ -48,7 +49,7 @@
 - A hinted letter is whatever has one blank, with its case and any accents or vowel signs. An apostrophe has no blank, so hints never show one.
 - A hint isn't a guess. A round that's solved with hints says how many.
 - The blanks stay below the pictures, unless they'd take over a third of the room. Then they scroll into view after the last picture.
-- A guesser can ask for clues, but never for the pictures' names, which could spell the message.
+- A guesser can ask for clues, but never for the pictures' names, which could spell the message. A clue that's left out keeps its rows, so nothing else on the screen moves.
 - Esc asks a guesser "Stuck?", with the choices "keep guessing", "take a hint", "give up" and "leave it for later", and opens on the first every time. ← and → choose, without wrapping, Enter confirms and Esc closes it. Text does nothing there, and a half-typed guess is kept. With no hint to give, the second choice reads "no hints left", and only closes the question.
 - A strip that's handed over from the builder's screen has to be solved or surrendered, since the way back shows the message. Any other can be left for later.
 - A round that was opened from the list and left resumes from that entry until the game quits, with its misses, found words, notice, hints and half-typed guess. Its clues start hidden, as always. The list shows none of this, and it's never written to disk.

@@ -37,6 +37,10 @@ A guess solves a strip if it has the message's letters, or exactly its sounds, a
 ## When a friend is stuck
 **A miss finds words.** Any word of the message that it has, by its letters or by sounds that count, replaces its blanks, wherever it stood in the guess. So "where are my car keys" shows `Where  are  ___  car  keys`. Finding words never solves a strip. A miss that would find all the rest finds none, and the screen says to type the whole message.
 
+**Tab shows a clue for each picture, unless the clue has the whole message.** Its place is left empty if one of its words, or several in a row, has exactly the message's letters, compared as for a guess. Anything but a letter ends a clue's word. So the bee loses "makes honey" for "Honey!", and the ewe loses "lamb's mother" for "lamb" or "smother".
+
+Nothing else is held back. A clue still shows if it has only part of the message ("makes honey" for "honey bee"), has it inside a longer word ("it blinks" for "I"), only sounds like it, or spells it only together with another clue. The screen's own wording, such as "type your guess", stays whatever the message is. A friend who knows the gallery can learn something from an empty place.
+
 Esc asks "Stuck?". ← and → choose, and Enter confirms.
 
 | Choice | Does |

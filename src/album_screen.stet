@@ -79,7 +79,7 @@ pub fn show(edit state: Choosing, edit unfinished: Unfinished, revealed: Reveale
         at => ui.label(state.entries[at].name),
       )
       match state.entries[state.selected].contents {
-        :playable(round) => guess_screen.picture_rows(round.tiles, false)
+        :playable(round) => guess_screen.picture_rows(round.tiles, none)
         :unreadable(reason) =>
           ui.text("Can't open this one: {reason}", style: warning, width: :fill)
       }

@@ -5,6 +5,7 @@ import ./album_screen { Choosing }
 import ./app { Screen }
 import ./blanks
 import ./cards
+import ./clues { Clue }
 import ./gallery { art_columns, art_rows, pictures }
 import ./labels { Label }
 import ./revealed { Revealed }
@@ -31,7 +32,8 @@ pub type Guessing {
   round: Round,
   origin: Origin,
   typed: Text,
-  shows_clues: Bool = false,
+  // One for each picture, while Tab has them showing.
+  clues: List<Clue>? = none,
   // What's chosen in the question for a friend who's stuck, while that's open.
   choice: Choice? = none,
 }
@@ -74,13 +76,13 @@ pub fn show(
 
   ui.intercept_keys(event => {
     if state.choice is not none or event is not :key(:tab, :plain) { return false }
-    state.shows_clues = not state.shows_clues
+    state.clues = if state.clues is none { state.round.clues() } else { none }
     true
   })
 
   ui.column(height: :fill, gap: 1, () => {
     widgets.title("What does this say?", "Name the pictures out loud")
-    puzzle(state.round, state.shows_clues)
+    puzzle(state.round, state.clues)
     ui.column(() => {
       if widgets.input("guess", edit state.typed, "type your guess") {
         state.round.guess(replace(edit state.typed, ""))
@@ -155,14 +157,14 @@ fn leave(state: Guessing, edit unfinished: Unfinished, folder: Path) -> Screen? 
 }
 
 // The blanks stay in view below the pictures. If they would crowd those out, they scroll with them.
-fn puzzle(round: Round, shows_clues: Bool) {
+fn puzzle(round: Round, clues: List<Clue>?) {
   line = blanks.line(round.blanks, round.fillings, round.labels is not none)
   ui.with_size((columns, rows) => ui.column(height: :fill, gap: 1, () => {
     if tui.wrap([Run { text: line }], columns).size <= rows / 3 {
-      picture_rows(round.tiles, shows_clues, round.labels)
+      picture_rows(round.tiles, clues, round.labels)
       widgets.headline(line)
     } else {
-      picture_rows(round.tiles, shows_clues, round.labels, below: line)
+      picture_rows(round.tiles, clues, round.labels, below: line)
     }
   }))
 }
@@ -170,7 +172,7 @@ fn puzzle(round: Round, shows_clues: Bool) {
 // A picture's name could be a word of the message, so this shows a clue in its place.
 pub fn picture_rows(
   tiles: [Tile],
-  shows_clues: Bool,
+  clues: List<Clue>?,
   labels: List<Label>? = none,
   below: Str? = none,
 ) {
@@ -186,7 +188,8 @@ pub fn picture_rows(
         ui.spacer()
         for place, each in rows[at] {
           label = labels.map(all => all[at * per_row + place])
-          ui.column(width: :fixed(clue_columns), () => card(each, label, shows_clues))
+          clue = clues.map(all => all[at * per_row + place])
+          ui.column(width: :fixed(clue_columns), () => card(each, label, clue))
         }
 
         ui.spacer()
@@ -195,7 +198,7 @@ pub fn picture_rows(
   })
 }
 
-fn card(shown: Tile, label: Label?, shows_clue: Bool) {
+fn card(shown: Tile, label: Label?, clue: Clue?) {
   picture = pictures[shown.picture]
   ui.canvas(height: :fixed(art_rows + 1), (edit frame) => {
     cards.draw(
@@ -209,7 +212,14 @@ fn card(shown: Tile, label: Label?, shows_clue: Bool) {
   })
 
   if label is some(words) { ui.text(words.caption(), style: label_style, align: :center) }
-  if shows_clue { ui.text(picture.clue, style: muted, align: :center) }
+  match clue {
+    none => {}
+    some(:shown) => ui.text(picture.clue, style: muted, align: :center)
+    // Its rows stay, so that nothing else moves.
+    some(:withheld) => for _ in tui.wrap([Run { text: picture.clue }], clue_columns) {
+      ui.label("")
+    }
+  }
 }
 
 table warmth(closeness: Int) -> Str {

@@ -172,7 +172,7 @@ test "a message of one word gets letters at once, with no number or labels" {
 test "a label that's wider than its picture's column isn't cut short" {
   var session = ui.Session.new((80, 24))
   frame = session.render((edit provider) => with ui.View = edit provider {
-    picture_rows([Tile { picture: 0 }], false, [Label.words(1000, 1001)])
+    picture_rows([Tile { picture: 0 }], none, [Label.words(1000, 1001)])
   })
 
   expect frame.text().contains("1001-1002")
@@ -466,7 +466,15 @@ fn cover_no_hints(edit rows: List<List<Run>>) {
 // words that were found, the notice and the hints. Only exactly those are covered, so anything more
 // shows.
 fn Player.apart_from_earned(edit self) -> List<List<Run>> {
+  // A clue that's withheld may differ too, so it's put back for this frame.
+  as_played = copy @app
+  if edit @app.screen is :guessing(state) and state.clues is some(given) {
+    expect given == state.round.clues()
+    state.clues = List.filled(given.size, Clue.shown)
+  }
+
   var rows = @frame().runs()
+  @app = as_played
   round = @round() else return rows
   for miss in round.misses {
     shown = match miss.closeness {
@@ -577,6 +585,12 @@ test "two messages' labels are all that differs behind the question" {
   }
 
   expect players[0].press("") != players[1].press("")
+  expect players[0].apart_from_earned() == players[1].apart_from_earned()
+}
+
+test "two messages' clues are all that differs when one is withheld" {
+  var players = ["honey", "money"].map(text => playing(text, "hen bee-b"))
+  expect players[0].press("\t") != players[1].press("\t")
   expect players[0].apart_from_earned() == players[1].apart_from_earned()
 }
 

@@ -3,6 +3,8 @@
 part round_proofs
 
 import ./blanks { Filling }
+import ./clues { Clue }
+import ./gallery { pictures }
 import ./labels { Label }
 import ./lineup
 import ./message { Message, Vocabulary, Word, WrittenWord }
@@ -125,6 +127,12 @@ pub fn Round.guess(edit self, text: Str) {
     @had_all_words = filled.all(filling => filling is :found(_))
     if not @had_all_words { @fillings = filled }
   }
+}
+
+// One for each picture.
+pub fn Round.clues(self) -> List<Clue> {
+  spelling = message.spelling(@secret.text)
+  @tiles.map(each => clues.of(pictures[each.picture].clue, spelling))
 }
 
 // `letter` has the position of its word.
