@@ -68,6 +68,14 @@ fn write_strip(name: Str, text: Str, names: Str) {
     postcard.write(Strip { message: message.parse(text), tiles }).into_bytes()
 }
 
+test "a strip below a mention of its seal opens from the list" {
+  write_strip("mail.txt", "I love you", "eye glove ewe")
+  edit file = Fs.files["strips/mail.txt"]
+  file = concat(["Don't peek below the -- sealed -- line!\n", file])
+  var player = Player.new()
+  expect player.press("p\rI love you\r").contains("You got it in 1 guess!")
+}
+
 // Has guessed "love" in strip-1.txt, left it for later, and gone to the first screen.
 fn after_leaving() -> Player {
   write_strip("strip-1.txt", "I love you", "eye glove-g ewe")

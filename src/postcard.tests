@@ -92,6 +92,34 @@ test "a sealed line that's lost, cut or changed is refused, whatever follows" {
   }
 }
 
+fn love() -> Strip {
+  Strip {
+    message: message.parse("I love you"),
+    tiles: tile.parse_all("eye glove ewe") else panic("no such picture"),
+  }
+}
+
+fn ten() -> Strip {
+  Strip {
+    message: message.parse("ten"),
+    tiles: tile.parse_all("ten") else panic("no such picture"),
+  }
+}
+
+fn quoted(text: Str) -> Text { text.lines().map(line => "> {line}\n").join("") }
+fn without_last_line(text: Str) -> Text { "{text.trim_end().cut_last('\n').0}\n" }
+
+test "a postcard opens below a mention of its seal, or one that's quoted or cut" {
+  expect read("Don't peek below the -- sealed -- line!\n{write(love())}") == love()
+  expect read(quoted(write(love())) + write(ten())) == ten()
+  expect read(without_last_line(write(love())) + write(ten())) == ten()
+}
+
+test "of two whole postcards the first opens, and one that's quoted isn't whole" {
+  expect read(write(love()) + write(ten())) == love()
+  expect read(quoted(write(love()))) fails :damaged
+}
+
 test "a changed or missing byte never gives a different strip" {
   text = write(proposal()).into_bytes()
   for at in 0..text.size {
