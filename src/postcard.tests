@@ -120,6 +120,49 @@ test "of two whole postcards the first opens, and one that's quoted isn't whole"
   expect read(quoted(write(love()))) fails :damaged
 }
 
+// Things that a mail may have, none of which is a whole postcard.
+type Clutter = bytes(List<u8>) | line_end | seal | half_seal | quotation | cut(u16) | changed(u8)
+type Clutters = List<Clutter> where it.size <= 8
+
+fn Clutter.contents(self) -> List<u8> {
+  whole = write(proposal())
+
+  // A cut or a change comes before the last group of four, whose padding isn't needed.
+  end = whole.size - 5
+  text: Text = match self {
+    :bytes(any_bytes) => return any_bytes
+    :line_end => "\n"
+    :seal => seal
+    :half_seal => "-- sealed "
+    :quotation => quoted(whole)
+    :cut(less) => "{whole[..end - less % end]}\n"
+    :changed(back) => "{whole[..end - back % 64]}Anne{whole[end - back % 64..]}"
+  }
+
+  text.into_bytes()
+}
+
+test "the first whole postcard opens, whatever comes before it" (clutter: Clutters, extra: u8) {
+  before = clutter.flat_map(each => each.contents())
+  made = lengthened(extra % 57)
+  whole = write(made)
+  for kept in [whole[..], whole[whole.cut_text(seal).0.size..]] {
+    expect read(concat([before, kept])) == made
+    expect read(concat([before, kept, before, write(ten())])) == made
+  }
+
+  if before.contains(seal) {
+    expect read(before) fails :damaged
+  } else {
+    expect read(before) fails :not_a_strip
+  }
+}
+
+test "a whole postcard that needs another version isn't passed over" {
+  newer = sealed(`{"message":"hi","tiles":[{"name":"unicorn"}]}`)
+  expect read("{seal}\n{newer}{write(ten())}") fails :too_new
+}
+
 test "a changed or missing byte never gives a different strip" {
   text = write(proposal()).into_bytes()
   for at in 0..text.size {

@@ -1,7 +1,8 @@
 // Plays the built program, PROGRAM, on a terminal of its own: one run makes and saves a strip,
 // another guesses it with some help, and a third edits it. It does that for a short message and for
-// one of 400 words.
+// one of 400 words. Last, it opens a strip that's below 100,000 seals.
 import exec
+import io
 import net
 import settings
 import tasks
@@ -73,5 +74,17 @@ fn main() {
       ("bee \rs", "Saved as strips/strip-{2 * at + 2}.txt"),
       ("m", "Make a new strip"),
     ])
+  }
+
+  // A seal looks like base64, so a reader that went on to the end from each would take minutes.
+  for between in ["\n", " "] {
+    io.save("mail.txt", "-- sealed --{between}".repeat(100_000) + io.read_text("strips/strip-1.txt"))
+    started = Clock.monotonic()
+    play("{program} mail.txt", [
+      ("", "What does this say?"),
+      ("will you marry me\r", "You got it in 1 guess!"),
+      ("\x1b", "Make a new strip"),
+    ])
+    if Clock.monotonic() - started > 10s { panic("100,000 seals took over 10 seconds") }
   }
 }
