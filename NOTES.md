@@ -60,6 +60,5 @@
 - That file is read whenever the finished screen comes up, at `s` (and again once it has written), at `m`, and at Esc on the message's screen. A file that comes back counts again, but a copy under another name doesn't.
 - Leaving a strip that isn't saved asks "Throw away this strip?", with the choices "keep it" and "throw it away". It works as "Stuck?" does. A message with no pictures is dropped without asking. Ctrl-C quits at once, and doesn't save.
 - A saved file takes the first free name from strip-1.txt on. It keeps the message from a casual look, but isn't encrypted.
-- Lines before and after a file's sealed part, such as a mail's greeting and signature, are skipped. A file whose sealed part is cut or changed is refused.
 - A saved file has its message as it was typed, so it's judged by how the game says that message today.
 - Saved files name their pictures, so a picture must keep its name and the order of its sounds.

@@ -54,6 +54,11 @@ A hint isn't a guess, but it's counted: `You got it in 3 guesses, with 2 hints!`
 
 A round that you opened from the list and left for later resumes from there, with its misses, found words, hints and half-typed guess, until you quit the game. It starts afresh once it's solved or surrendered, or if its file now holds another strip.
 
+## A strip inside a mail
+A file opens the first whole strip in it, whatever comes before or after, from the list or the command line. Nothing tells you if it has a second. A strip is whole if its `-- sealed --` and the letters below that are neither cut nor changed, though they may be wrapped anew. **A quoted strip, with `> ` before each line, isn't whole,** so take those off to open it.
+
+A file with no whole strip is refused as damaged, or as not a strip if it has no `-- sealed --` at all. If its first whole strip needs another version of the game, it says so, and doesn't go on to the next.
+
 ## Editing a strip
 Press `p`, choose a strip and press `e`. The builder's screen comes up with the message as it was typed, the pictures and their subtractions, and the cursor after the last picture.
 

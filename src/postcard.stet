@@ -48,12 +48,30 @@ fn sealed(contents: [u8]) -> Text {
   "{seal}\n{codec.base64_wrapped(checked, line_ending: "\n").trim_end()}\n"
 }
 
+// The contents of the first sealed part that's whole.
+fn first_unsealed(file: [u8]) -> List<u8> {
+  start = file.find_bytes(seal) else fail Unreadable.not_a_strip
+  var line_start = start
+  for line in file[start..].split('\n') {
+    if line.find_last_bytes(seal) is some(at)
+        and unsealed(file[line_start + at + seal.size..]) is some(contents) {
+      return contents
+    }
+
+    line_start += line.size + 1
+  }
+
+  fail Unreadable.damaged
+}
+
 // Nothing marks the end of the sealed part, and a signature such as Ann could be more base64. So it
 // ends with the first line at which the checksum is right.
-fn unsealed(file: [u8]) -> List<u8> {
-  (_, some(encoded)) = file.cut_bytes(seal) else fail Unreadable.not_a_strip
+fn unsealed(encoded: [u8]) -> List<u8>? {
   var checked = List<u8>(), sum: u32 = 0, summed = checksum_size, left_over = List<u8>()
   for line in encoded.split('\n') {
+    // A seal could be base64 too. Stopping at the next one means that no line is decoded twice.
+    if line.contains(seal) { break }
+
     // Mail may have wrapped a line inside one of base64's groups of four.
     letters = left_over + line.filter(letter => not letter.is_space())
     in_groups = letters.size - letters.size % 4
@@ -68,12 +86,12 @@ fn unsealed(file: [u8]) -> List<u8> {
     }
   }
 
-  fail Unreadable.damaged
+  none
 }
 
 // A failure never quotes the file, since that could give the message away.
 pub fn read(file: [u8]) -> Strip {
-  contents = unsealed(file)
+  contents = first_unsealed(file)
   saved = json.decode<Saved>(contents) catch _ { fail Unreadable.too_new }
   secret = message.parse(saved.message) catch _ { fail Unreadable.too_new }
   var tiles = List<Tile>()

@@ -78,7 +78,10 @@ fn main() {
 
   // A seal looks like base64, so a reader that went on to the end from each would take minutes.
   for between in ["\n", " "] {
-    io.save("mail.txt", "-- sealed --{between}".repeat(100_000) + io.read_text("strips/strip-1.txt"))
+    io.save(
+      "mail.txt",
+      "-- sealed --{between}".repeat(100_000) + io.read_text("strips/strip-1.txt"),
+    )
     started = Clock.monotonic()
     play("{program} mail.txt", [
       ("", "What does this say?"),
