@@ -100,6 +100,16 @@ test "a miss finds words by their letters or their sure sounds, whatever its sco
   expect has_row(screen, "{verdict.pad_end(16)}{guess}") and has_row(screen, shown)
 }
 
+test "a word with an ending after its brackets has one run of blanks, and is guessed as one" {
+  var player = Player.new()
+  expect player.press("nSean[sh aw n]'s car\rshoe-oo yawn-y zoo-oo car ").contains("100%")
+  expect has_row(player.press("\rf"), "_____  ___")
+  expect has_row(player.press("Sean's cat\r"), "Sean's  ___")
+
+  player = playing("Sean[sh aw n]'s here")
+  expect player.press("Sean's hear\r").contains("You got it in 1 guess!")
+}
+
 test "a miss with every word finds none, and says so until the next miss" {
   var player = playing("I love you")
   first = player.press("I don't love you\r")

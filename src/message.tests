@@ -172,6 +172,24 @@ test "sounds in brackets are used, and aren't part of the text" {
   expect sounds.spell(greeting.sounds) == "h ie sh aw n t oo k a t"
 }
 
+test "an ending after a word's brackets belongs to it" {
+  (written, texts, expected) = each(
+    ("Sean[sh aw n]'s car", "Sean's car", "sh aw n z, k ah r"),
+    (
+      "Max[m a k s]'s Pete[p ee t]’s 8[ay t]s Sean[sh aw n]'ll",
+      "Max's Pete’s 8s Sean'll",
+      "m a k s i z, p ee t s, ay t s, sh aw n uh l",
+    ),
+  )
+  expect said(written) == expected and parse(written).words.all(word => not word.is_guessed)
+  expect parse(written).words.map(word => word.text).join(" ") == texts
+}
+
+test "a closing quote or another word after brackets isn't an ending" {
+  expect said("'Sean[sh aw n]' is here") == "sh aw n, i z, h ee r"
+  expect said("我[w aw]爱[ie]你[n ee]") == "w aw, ie, n ee"
+}
+
 test "what can't be said is refused" {
   expect parse(each("", " ?! ", "''")) fails :no_words
   expect parse("see you at 8") fails :cant_say("8")
@@ -246,7 +264,7 @@ fn split(text: Str) -> Text { split_words(text).map(each => each.written).join("
 
 test split {
   "'Well-DONE,' she said!"    => "Well|DONE|she|said"
-  "Sean[sh aw n] is 8[ay t]s" => "Sean[sh aw n]|is|8[ay t]|s"
+  "Sean[sh aw n] is 8[ay t]s" => "Sean[sh aw n]|is|8[ay t]s"
   "12 of a[no such] kind"     => "12|of|a[no such]|kind"
   "I [love] you] so[much"     => "I|love|you|so|much"
   "?!"                        => ""

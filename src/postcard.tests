@@ -226,6 +226,16 @@ test "an older postcard is judged by how its message is said today" {
   expect round.stage is :solved
 }
 
+test "a postcard that was saved when an ending after brackets was a word still opens" {
+  sent = read("""
+    -- sealed --
+    m1O2tHsibWVzc2FnZSI6IlNlYW5bc2ggYXcgbl0ncyBjYXIiLCJ0aWxlcyI6W3sibmFtZSI6InNo
+    b2UiLCJ3aXRob3V0IjoxfSx7Im5hbWUiOiJ5YXduIiwid2l0aG91dCI6MH0seyJuYW1lIjoiem9v
+    Iiwid2l0aG91dCI6MX0seyJuYW1lIjoiY2FyIn1dfQ==
+    """)
+  expect sent.message.written == "Sean[sh aw n]'s car" and sent.judge().score == 100
+}
+
 test "above its seal, a postcard is the same for any message" (tiles: List<Tile>, ending: Text) {
   secret = message.parse("Sean[sh aw n] {ending}") catch _ { message.parse("no") }
   open_parts = [secret, proposal().message].map(
