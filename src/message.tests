@@ -190,6 +190,44 @@ test "a closing quote or another word after brackets isn't an ending" {
   expect said("我[w aw]爱[ie]你[n ee]") == "w aw, ie, n ee"
 }
 
+test "an ending sounds the same after brackets as after any stored word with those sounds" {
+  ending = each(plain_endings)
+  for stem, spoken in dictionary.words {
+    whole = "{stem}{ending}"
+    if dictionary.words.has(whole) or whole.ends_with("ss") { continue }
+    expect parse("{stem}[{sounds.spell(spoken)}]{ending}").words == parse(whole).words
+  }
+}
+
+// After brackets, even a second s is an ending.
+expect said("Jess[j e s]s") == "j e s i z"
+
+const tail_parts = ["", "'", "’", "s", "S", "ll", "VE", "d", "m", "re", " ", "-", "[z]"]
+
+test "whatever follows brackets joins their word just if it's a plain ending with none of its own" {
+  first = each(tail_parts)
+  for tail in tail_parts.flat_map(second => tail_parts.map(third => "{first}{second}{third}")) {
+    written = "Sean[sh aw n]{tail}"
+    apart = parse("Sean[sh aw n] {tail}").words catch _ {
+      expect parse(written) fails :bad_brackets
+      continue
+    }
+
+    words = parse(written).words
+    attached = unicode.split_suffix_where(tail.cut_in(ascii_set(" -")).0, is_apostrophe).0
+    if plain_endings.has(attached.replace("’", "'").lower_ascii()) {
+      expect words[0].text == "Sean{attached}" and not words[0].is_guessed
+      expect words[1..] == apart[2..]
+    } else {
+      expect words == apart
+    }
+
+    // A guess is split in the same places.
+    expect split_words(written).map(each => "{each.text}") == words.map(word => word.text)
+    expect split_words(written).flat_map(each => parse(each.written).words) == words
+  }
+}
+
 test "what can't be said is refused" {
   expect parse(each("", " ?! ", "''")) fails :no_words
   expect parse("see you at 8") fails :cant_say("8")
@@ -267,15 +305,17 @@ test split {
   "Sean[sh aw n] is 8[ay t]s" => "Sean[sh aw n]|is|8[ay t]s"
   "12 of a[no such] kind"     => "12|of|a[no such]|kind"
   "I [love] you] so[much"     => "I|love|you|so|much"
+  "a[ay]'s[z] b[b ee]'s[z"    => "a[ay]|s[z]|b[b ee]'s|z"
   "?!"                        => ""
 }
 
-type Part = word | quoted | accented | sounds | opening | closing | space | dash
+type Part = word | quoted | accented | ending | sounds | opening | closing | space | dash
 
 table part_text(part: Part) -> Str {
   :word     => "sweat"
   :quoted   => "'I’m'"
   :accented => "e\u{301}"
+  :ending   => "'s"
   :sounds   => "[zh oy]"
   :opening  => "["
   :closing  => "]"
