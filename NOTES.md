@@ -30,7 +30,8 @@
 - A picture can lose one sound, but not its only one. If it has that sound twice, the builder chooses which.
 - Where the spelling shows a long vowel, as in mates, stared and rating, a word doesn't get the sounds of the short word (mat, star, rat).
 - A word is looked up without its case and accents, so rosé counts as the stored word rose.
-- A second s isn't an ending, so hiss doesn't count as the stored word his with an s.
+- A second s isn't an ending, so hiss doesn't count as the stored word his with an s. After brackets it is one, as in `Jess[j e s]s`.
+- An ending after a word's brackets is known as it is after a stored word: whatever its case and accents, with either apostrophe, and before a closing quote.
 - A word with digits, or with letters that aren't a to z once its accents are dropped, needs its sounds in brackets.
 - A symbol is &, @, #, % or any character that Unicode classes as one. It's silent and has no blank. The screen where a message is typed warns of its first symbol, even while the message can't be said for another reason.
 - Tab suggests a message only when the line is empty or holds exactly a suggestion. Otherwise it does nothing, and isn't among the keys shown.
@@ -41,7 +42,7 @@
 - A guess is compared in capitals, so STRASSE solves Straße. A word's length is its letters and digits, and a Korean syllable counts as one.
 - A guesser sees the pictures, the subtracted sounds, each word's length, how close each wrong guess sounds, the words they've found, their hints, the notice that a miss had all the words, and which clues are left out. Nothing else on that screen depends on the message.
 - A miss finds a word of the message if any of its own words has that word's letters, or has exactly its sounds and counts as unmarked. Letters, marks and hearing go as they do for solving.
-- Each word of a miss is judged alone, with any brackets right after it, so a miss that can't be said still finds words. What's in those brackets isn't a word, and any other bracket counts as punctuation.
+- Each word of a miss is judged alone, with any brackets right after it and any ending after those, so a miss that can't be said still finds words. What's in those brackets isn't a word, and any other bracket counts as punctuation.
 - A found word replaces its blanks wherever it occurs, with the message's case, accents and apostrophes. An apostrophe at either end could be a quotation mark, so it isn't part of the word. Words that are spelled alike but said differently, such as we'll and well, are found together by their letters, and apart by their sounds.
 - If a miss would leave no word unfound, it finds none, and until the next miss the screen says "That's all of its words. Now type the whole message."
 - The first hint numbers the words, and labels each picture with the first and last word of which it covers a sound in the solution's line-up, or with "no word". A message of one word skips this hint.

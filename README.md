@@ -71,6 +71,8 @@ The game has a list of about 1,600 words in American English. Spelling can't set
 
 To correct any word, give its sounds in brackets: `Sean[sh aw n]`.
 
+Just s, 's, 'll, 've, 'd or 'm directly after the brackets belongs to that word, in a message or a guess, and is said as it is after a stored word. So `Sean[sh aw n]'s` is one unmarked word, `sh aw n z`. **Any other letters there start a new word,** such as 're or ing, and so does an ending with brackets of its own. For those, put the brackets after the whole word.
+
 ## What's proved
 Deciding whether a guess is right never crashes, whatever is typed. That the rest of the game doesn't crash is only tested, and so is what it draws on the terminal.
 
@@ -110,11 +112,11 @@ Splitting a guess into words and a word into letters is only tested. It's also o
 Reading the file is only tested, as is that `s` and `e` mark the strip as saved in the right file. So are recording each round that ends, and offering `e` whenever it's allowed.
 
 **Saying a message**
-- A word with sounds in brackets gets exactly those, and a stored word without brackets gets exactly its stored sounds. Neither is marked. Any other is marked as a guess, unless it's a stored word with s, 's, 'll, 've, 'd or 'm and starts with that word's sounds.
+- A word with sounds in brackets gets exactly those, and then those of any ending after the brackets. A stored word without brackets gets exactly its stored sounds. Neither is marked. Any other is marked as a guess, unless it's a stored word with s, 's, 'll, 've, 'd or 'm and starts with that word's sounds.
 - The message that's revealed is what was typed, less its brackets, what's in them and any space at its ends.
 - A message is accepted if it has a word, its brackets are in place and name real sounds, and its other words are in the letters a to z. One with a misplaced bracket is refused.
 
-Finding where a word begins and ends, and dropping its case and accents, are only tested.
+Finding where a word begins and ends, telling an ending after brackets from a new word, and dropping case and accents are only tested.
 
 **Saving**
 - The only calls that change files are those that make a folder or create a file under a free name, so neither saving nor editing ever overwrites or removes one.

@@ -34,22 +34,22 @@ pub fn guess_from_stem(word: Str) -> Sounds? {
 
 // A stored word with an ending that `is_plain` counts as stored too. `starts_with_vowel` marks the
 // endings that can change their stem, as in "baking" and "running".
-table Ending | letters: Str | is_plain: Bool | starts_with_vowel: Bool {
-  owner      | "'s"         | true           | false
-  will       | "'ll"        | true           | false
-  have       | "'ve"        | true           | false
-  would      | "'d"         | true           | false
-  am         | "'m"         | true           | false
-  s          | "s"          | true           | false
-  es         | "es"         | false          | true
-  ed         | "ed"         | false          | true
-  ing        | "ing"        | false          | true
-  er         | "er"         | false          | true
-  est        | "est"        | false          | true
-  ly         | "ly"         | false          | false
-  ful        | "ful"        | false          | false
-  less       | "less"       | false          | false
-  ness       | "ness"       | false          | false
+pub table Ending | letters: Str | is_plain: Bool | starts_with_vowel: Bool {
+  owner          | "'s"         | true           | false
+  will           | "'ll"        | true           | false
+  have           | "'ve"        | true           | false
+  would          | "'d"         | true           | false
+  am             | "'m"         | true           | false
+  s              | "s"          | true           | false
+  es             | "es"         | false          | true
+  ed             | "ed"         | false          | true
+  ing            | "ing"        | false          | true
+  er             | "er"         | false          | true
+  est            | "est"        | false          | true
+  ly             | "ly"         | false          | false
+  ful            | "ful"        | false          | false
+  less           | "less"       | false          | false
+  ness           | "ness"       | false          | false
 }
 
 fn find_stem(base: Str, ending: Ending) -> Sounds? {
@@ -93,7 +93,7 @@ fn shows_long_vowel(base: Str, ending: Ending) -> Bool {
 
 fn ends_with_consonant(base: Str) -> Bool { not "aeiou".bytes.has(base[base.size - 1]) }
 
-fn Ending.sounds_after(self, stem: Sounds) -> List<Sound> {
+pub fn Ending.sounds_after(self, stem: Sounds) -> List<Sound> {
   last = stem[stem.size - 1]
   match self {
     :owner | :s | :es => plural_after(last)

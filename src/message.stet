@@ -2,7 +2,7 @@
 part message_proofs
 
 import unicode
-import ./dictionary
+import ./dictionary { Ending }
 import ./phonics
 import ./sounds { Sound, Sounds }
 
@@ -85,8 +85,23 @@ pub fn parse(written: Str, known: Vocabulary = Map()) -> Message {
     word = without_quotes(run)
     if after.strip_prefix("[") is some(opened) {
       (given, some(following)) = opened.cut(']') else fail Problem.bad_brackets
-      words.push(Word { text: word, sounds: read_sounds(given), is_guessed: false })
-      rest = following
+      prove typed_words(written).get(words.size) is some(typed) and typed.given == given
+      stem = read_sounds(given)
+      if joined_ending(following) is some(ending) {
+        (apostrophe, tail, remaining) = next_word(following)
+        text.add("{apostrophe}{tail}")
+        whole = "{run}{apostrophe}{without_quotes(tail)}"
+        words.push(Word {
+          text: whole,
+          sounds: stem + ending.sounds_after(stem),
+          is_guessed: false,
+        })
+
+        rest = remaining
+      } else {
+        words.push(Word { text: word, sounds: stem, is_guessed: false })
+        rest = following
+      }
     } else if known.get(spelling(word)) is some(given) {
       words.push(Word { text: word, sounds: given, is_guessed: false })
     } else {
@@ -99,7 +114,7 @@ pub fn parse(written: Str, known: Vocabulary = Map()) -> Message {
 }
 
 // One word, and that word as it was written, with any brackets.
-pub data WrittenWord { text: Str, written: Str }
+pub data WrittenWord { text: Text, written: Str }
 
 // Splits a text into its words, even if it can't be said. A bracket that's out of place is skipped,
 // like other punctuation.
@@ -109,9 +124,18 @@ pub fn split_words(text: Str) -> List<WrittenWord> {
     (between, run, after) = next_word(rest)
     if run.is_empty() { return found }
 
-    following = if after.starts_with("[") { after.cut(']').1 else after } else { after }
+    var whole: Text = run, following = after
+    if past_brackets(after) is some(past) {
+      following = past
+      if joined_ending(past) is not none {
+        (apostrophe, tail, remaining) = next_word(past)
+        whole.add("{apostrophe}{tail}")
+        following = remaining
+      }
+    }
+
     written = rest[between.size..rest.size - following.size]
-    found.push(WrittenWord { text: without_quotes(run), written })
+    found.push(WrittenWord { text: without_quotes(whole), written })
     rest = following
   }
 }
@@ -128,6 +152,26 @@ fn next_word(text: Str) -> (Str, Str, Str) {
   (between, from_word) = unicode.split_prefix_where(text, char => not is_word_start(char))
   (run, after) = unicode.split_prefix_where(from_word, is_in_word)
   (between, run, after)
+}
+
+// What follows the pair of brackets that this text starts with.
+fn past_brackets(text: Str) -> Str? {
+  if text.starts_with("[") { text.cut(']').1 } else { none }
+}
+
+// Takes what follows a word's brackets. Its `next_word` belongs to that word if it comes at once,
+// is just a plain ending, and has no brackets of its own.
+fn joined_ending(following: Str) -> Ending? {
+  claim never panics
+  claim terminates
+
+  (between, run, after) = next_word(following)
+  if run.is_empty() or between is not "" | "'" | "’" or past_brackets(after) is not none {
+    return none
+  }
+
+  typed = simplified(between) + simplified(without_quotes(run))
+  Ending.all.first_where(ending => ending.is_plain and ending.letters == typed)
 }
 
 // An apostrophe at the end closes a quotation, or else isn't heard.

@@ -1,13 +1,19 @@
 // How a message is written, and what's promised of how its words are said.
 part of message
 
-// A word as it was typed, and what's in the brackets after it.
-spec data Typed { text: Str, given: Str? }
+// A word as it was typed, what's in the brackets after it, and any ending after those.
+spec data Typed { text: Str, given: Str?, joined: Joined? = none }
+
+// `whole` is the word with its ending.
+spec data Joined { whole: [u8], ending: Ending }
 
 // The words of a message, as far as its first bracket that's out of place.
 spec fn typed_words(written: Str) -> [Typed] {
   decreases written.size
   claim every typed in result { typed.text.size <= written.size }
+  claim every typed in result {
+    if typed.given is some(given) { given.size <= written.size }
+  }
 
   (between, run, after) = next_word(written)
   if run.is_empty() or between.has('[') or between.has(']') { return [] }
@@ -15,7 +21,11 @@ spec fn typed_words(written: Str) -> [Typed] {
   text = without_quotes(run)
   if not after.starts_with("[") { return [Typed { text, given: none }] + typed_words(after) }
   end = after.find(']') else return []
-  [Typed { text, given: after[1..end] }] + typed_words(after[end + 1..])
+  (given, following) = (after[1..end], after[end + 1..])
+  ending = joined_ending(following) else return [Typed { text, given }] + typed_words(following)
+  (apostrophe, tail, remaining) = next_word(following)
+  joined = Joined { whole: run + apostrophe + without_quotes(tail), ending }
+  [Typed { text, given, joined }] + typed_words(remaining)
 }
 
 // Every bracket is in a pair that comes right after a word.
@@ -54,9 +64,18 @@ spec fn is_a_to_z(word: [u8]) -> Bool {
   word.size > 0 and every letter in word { letter is 'a'..='z' }
 }
 
-// A word with brackets is said as they say, a known one as it's known, and a stored one as it's
-// stored. None is marked. Any other is marked, unless it's a stored word with a plain ending.
+// A word with brackets is said as they say, and then any ending as after a stored word. A known one
+// is said as it's known, and a stored one as it's stored. None is marked. Any other is marked,
+// unless it's a stored word with a plain ending.
 spec fn is_said_rightly(word: Word, typed: Typed, known: Vocabulary) -> Bool {
+  if typed.joined is some(joined) {
+    return word.text == joined.whole
+      and not word.is_guessed
+      and typed.given is some(given)
+      and read_sounds(given) returns stem
+      and word.sounds == stem + joined.ending.sounds_after(stem)
+  }
+
   if word.text != typed.text { return false }
   if typed.given is some(given) {
     return sounds.are_named(word.sounds, given.lower_ascii()) and not word.is_guessed
