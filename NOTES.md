@@ -1,7 +1,7 @@
 # Notes
 
 ## Open questions
-- **Should `e` edit a strip that hasn't been solved or surrendered?** The ticket has it on every entry that opens, but friends choose from the same list, and the builder's screen shows the message. That would break rule 4, so `e` waits until a round of that strip is over. To edit your own strip, open it and give up first. The game can't tell who is at the keys, so `e` then works for anyone until it quits. Restart it before a friend takes over.
+- **Should a strip that needs another version of the game be passed over, if its file has a later one that opens?** It's neither cut nor changed, so it's taken as the first whole strip, and the file is refused with that reason. Otherwise two versions would open different strips from one file.
 
 ## Rules that must always hold
 1. My pictures are judged by how they sound, never by how they're spelled, and they're lined up in the way that's best for me.
@@ -27,11 +27,12 @@
 - The score is 100% less the cost's share of 10 for each sound of the message. It's rounded down, and is never below 0.
 - A sound that's lined up with an unrelated one isn't covered, and shows as a gap.
 - `?` offers ideas only for a gap between pictures or at an end of the strip, and not for one below a picture.
-- A picture can lose one sound, but not its only one. If it has that sound twice, the builder chooses which.
+- A picture can lose one sound, but not its only one. If it has that sound twice, the builder chooses which with the arrows, since a caption such as `tent-2nd t` can't be typed.
 - Where the spelling shows a long vowel, as in mates, stared and rating, a word doesn't get the sounds of the short word (mat, star, rat).
 - A word is looked up without its case and accents, so rosé counts as the stored word rose.
 - A second s isn't an ending, so hiss doesn't count as the stored word his with an s. After brackets it is one, as in `Jess[j e s]s`.
 - An ending after a word's brackets is known as it is after a stored word: whatever its case and accents, with either apostrophe, and before a closing quote.
+- A hyphen ends a word, so brackets after good-bye give the sounds of bye alone.
 - A word with digits, or with letters that aren't a to z once its accents are dropped, needs its sounds in brackets.
 - A symbol is &, @, #, % or any character that Unicode classes as one. It's silent and has no blank. The screen where a message is typed warns of its first symbol, even while the message can't be said for another reason.
 - Tab suggests a message only when the line is empty or holds exactly a suggestion. Otherwise it does nothing, and isn't among the keys shown.
@@ -56,6 +57,7 @@
 - A round that was opened from the list and left resumes from that entry until the game quits, with its misses, found words, notice, hints and half-typed guess. Its clues start hidden, as always. The list shows none of this, and it's never written to disk.
 - An entry starts afresh once it's solved or surrendered, or if it's opened with other pictures or another message in its file, which is read each time that the list comes up. Any change to the message as it was typed counts, even in its brackets. A round that's handed over by `f`, or opened from the command line, always starts afresh and isn't kept.
 - `e` in the list edits the chosen strip if a round with its typed message and pictures has been solved or surrendered since the game started, whether that was opened from the list, by `f` or from the command line. It doesn't while that entry has a round that was left for later. Where it doesn't, `e` does nothing and isn't among the keys shown, and the list says to solve the strip or give up first, unless the entry can't be opened.
+- The list has only the files whose names end in .txt, in small letters, and cuts a long name short. A link in the folder that leads out of it isn't opened.
 - A strip that's opened by `e` from a file counts as last saved in that file, until it's saved in another. A sample isn't saved until `s` is pressed.
 - Until its builder goes back to the first screen, a strip counts as saved whenever its typed message and its pictures are those that were last saved, and that file still opens with just those. Then `s` writes nothing, and neither `m` nor Esc on the message's screen asks before leaving.
 - That file is read whenever the finished screen comes up, at `s` (and again once it has written), at `m`, and at Esc on the message's screen. A file that comes back counts again, but a copy under another name doesn't.

@@ -21,6 +21,8 @@ Build it with `stet build`, and run it in a terminal of at least 80 by 24.
 
 For a first strip, press `n`, Tab and Enter, and type `well ewe mare knee` and Enter. Enter again finishes it. Then `s` saves it as a text file that you can send, and `f` hides the message for a friend to guess. To do some guessing yourself, press `p` on the first screen.
 
+A strip counts as saved only while its file still opens as that strip. The game looks whenever the finished screen comes up, you press `s`, or you leave. If the file is gone, can't be read or holds anything else, `s` saves under the first free name, and leaving asks "Throw away this strip?". ← and → choose "keep it" or "throw it away", and Enter confirms. Text does nothing there.
+
 | While you build | Does |
 |-|-|
 | a name, then Space or Enter | adds one of the 189 pictures |
@@ -64,7 +66,7 @@ Press `p`, choose a strip and press `e`. The builder's screen comes up with the 
 
 **Solve the strip or give up first.** Friends choose from the same list, and the builder's screen shows the message, so `e edit` appears only once a round of that strip is over. For a strip of your own, press Enter, Esc, → twice, Enter and Esc. It can then be edited until the game quits, except while that entry has a round that was left for later. The game can't tell who is at the keys, so restart it before a friend takes over.
 
-A strip from a file counts as saved there, so `s` writes nothing and leaving doesn't ask. Once its message or pictures differ, `s` saves it under the first free name, and the old file stays as it is. A sample can be edited too, and isn't saved until you press `s`.
+A strip from a file counts as saved there while the file still holds it, so `s` writes nothing and leaving doesn't ask. Once its message or pictures differ, `s` saves it under the first free name, and the old file stays as it is. A sample can be edited too, and isn't saved until you press `s`.
 
 ## How a message is said
 The game has a list of about 1,600 words in American English. Spelling can't settle how the rest are said, so a word is unmarked only if it's stored itself, has its sounds in brackets, or is a stored word followed by just s, 's, 'll, 've, 'd or 'm. Every other word is marked `?`, and **a marked word may be said wrongly.** A word with two pronunciations, such as read or lives, gets just one of them, and no mark. Nor is a word marked that only looks like a stored one with an s, such as SOS. Symbols such as & aren't said, so the game warns you to spell them out.
@@ -90,7 +92,7 @@ That the builder's screen goes by the verdict is only tested.
 **Guessing**
 - A guess solves a round just when it has the message's letters, or exactly its sounds. Sounds don't count if a word of the guess would be marked `?`, unless the message has that word and says it the same way. The message itself always solves it.
 - Found words and hints make no difference to that, or to what a miss scores.
-- A round gives out its whole message only once it's solved or surrendered. Until then it gives the pictures, each word's number of letters, the found words and hints below, and each wrong guess with its score, if it can be said.
+- A round gives out its whole message only once it's solved or surrendered. Until then it gives the pictures, each word's number of letters, the found words and hints below, which clues to leave out, and each wrong guess with its score, if it can be said.
 - A wrong guess never shows 100%. It gets `check spelling` only if it has the message's sounds but they don't count.
 - The guessing screen draws the solution, or goes back to the builder's screen, only once the round is over. The only way to surrender or take a hint is to choose it under "Stuck?" and press Enter. Neither is chosen when that question opens.
 
@@ -107,9 +109,8 @@ Splitting a guess into words and a word into letters is only tested. It's also o
 **Editing**
 - A strip comes up for editing with exactly the message and pictures that the list read for it.
 - It does so only if the game has recorded it as solved or surrendered, and not while its entry has a round kept for later. A round records only its own strip, and only once it's over. That doesn't keep the message from the next player, since the game doesn't record who played.
-- Once a strip is marked as saved, it counts as saved just when its typed message and pictures are what they were then. **The file isn't checked again.** If it's removed or replaced meanwhile, the game still says "Saved as", and `s` writes nothing.
 
-Reading the file is only tested, as is that `s` and `e` mark the strip as saved in the right file. So are recording each round that ends, and offering `e` whenever it's allowed.
+Reading the file is only tested. So are recording each round that ends, and offering `e` whenever it's allowed.
 
 **Saying a message**
 - A word with sounds in brackets gets exactly those, and then those of any ending after the brackets. A stored word without brackets gets exactly its stored sounds. Neither is marked. Any other is marked as a guess, unless it's a stored word with s, 's, 'll, 've, 'd or 'm and starts with that word's sounds.
@@ -120,16 +121,22 @@ Finding where a word begins and ends, telling an ending after brackets from a ne
 
 **Saving**
 - The only calls that change files are those that make a folder or create a file under a free name, so neither saving nor editing ever overwrites or removes one.
+- Each time that the game looks, a strip counts as saved just when it's the one that was saved last, and its file opens with the same typed message and pictures.
+- The builder's screens leave a strip that has pictures for the first screen only if they've just found it in its file, or Enter was pressed on "throw it away". In that question, only → moves to that choice.
+
+It's only tested that the game also looks at `s` and when the finished screen comes up, that `s` and `e` have it look in the right file, and that the question opens on "keep it".
 
 ## What else is only tested
 - The pronunciations, and which sounds are listed as similar. Both were written by hand.
 - That the costs are the numbers in NOTES.md, and how other ties between line-ups are settled.
 - The sounds of endings and of marked words, and that a long vowel in the spelling is said long.
-- That the guessing screen doesn't give the message away. It's compared for generated pairs of messages with words of the same lengths, as keys are pressed, guesses entered and hints taken. It may differ only in how close each guess is, the notice, exactly the words, letters and labels that the round gave out, and whether a hint is left.
+- That the guessing screen doesn't give the message away. It's compared for generated pairs of messages with words of the same lengths, as keys are pressed, guesses entered and hints taken. It may differ only in how close each guess is, the notice, exactly the words, letters and labels that the round gave out, whether a hint is left, and which clues are left out.
+- That a clue with the whole message is left out. Every run of words in every clue is tried as a message.
 - That only the arrows change what's chosen under "Stuck?", so that no typed or pasted text takes a hint or gives up.
 - That a saved file looks the same above its seal, whatever the message.
 - That a saved strip comes back as it was, even with failing disks, several saves at once or a mail's text around it, and that every picture keeps its name and sounds.
-- Which characters are warned of as symbols, and that the screens go by whether a strip counts as saved.
+- That a file opens its first whole strip, even below 100,000 seals.
+- Which characters are warned of as symbols, and that the finished screen says whether a strip counts as saved.
 - The screens and keys, and that all of a message of 400 words can be scrolled into view. Nothing limits the length, but at 2,000 words a key takes about half a second.
 
 ## What's checked as it runs
@@ -143,7 +150,7 @@ Finding where a word begins and ends, telling an ending after brackets from a ne
 | message, dictionary, words.txt, phonics | how a message is said |
 | strip, draft, ideas | judging and building a strip |
 | round | guessing, finding words, giving hints, and keeping the message secret |
-| blanks, labels | what's filled in of each word, and which words each picture says |
+| blanks, labels, clues | what's filled in of each word, which words each picture says, and which clues would give the message away |
 | unfinished | the rounds that were left for later |
 | revealed | the strips that were solved or surrendered, and so can be edited |
 | postcard, album, saving, samples | saved strips, whether the one being built is saved, and built-in ones |
