@@ -54,6 +54,8 @@ pub fn Saving.check(edit self) {
 // Where this typed message and these pictures are saved, if they're the ones that were saved last,
 // and the latest `check` found them there.
 pub fn Saving.path_of(self, written: Str, tiles: [Tile]) -> Text? {
+  claim if result is some(shown) { @last is some(save) and shown == save.path.display() }
+
   last = try @last
   if @was_found and last.written == written and last.tiles == tiles {
     last.path.display()
