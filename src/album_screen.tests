@@ -1,5 +1,6 @@
 import system { FakeDisk }
 import ./album
+import ./fixtures { strip_of }
 import ./guess_screen { Guessing }
 import ./message
 import ./player { Player, backspace, down, escape, has_row, left, right, up }
@@ -63,9 +64,7 @@ test "a round that's left resumes as it was, until it's solved, and the list sho
 }
 
 fn write_strip(name: Str, text: Str, names: Str) {
-  tiles = tile.parse_all(names) else panic("no such picture")
-  Fs.files["strips/{name}"] =
-    postcard.write(Strip { message: message.parse(text), tiles }).into_bytes()
+  Fs.files["strips/{name}"] = postcard.write(strip_of(text, names)).into_bytes()
 }
 
 test "a strip below a mention of its seal opens from the list" {

@@ -1,8 +1,8 @@
-import ./message
+import ./fixtures { strip_of }
 
 // In `keys`, < and > are the arrows, and # is Backspace.
 fn after(keys: Str) -> Draft {
-  var draft = Draft.new(Strip { message: message.parse("will you marry me") })
+  var draft = Draft.new(strip_of("will you marry me"))
   for key in keys.chars {
     match key {
       '<' => draft.move(-1)

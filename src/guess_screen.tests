@@ -1,6 +1,6 @@
 import system { FakeDisk }
 import unicode
-import ./dictionary
+import ./fixtures { stored_words, strip_of }
 import ./message
 import ./player { Player, Typing, Typings, down, escape, has_row, left, right }
 import ./samples
@@ -64,8 +64,7 @@ const notice = "That's all of its words. Now type the whole message."
 
 fn playing(text: Str, names: Str = "eye") -> Player {
   var player = Player.new()
-  tiles = tile.parse_all(names) else panic("no such picture")
-  made = Strip { message: message.parse(text), tiles }
+  made = strip_of(text, names)
   player.app.screen = :guessing(Guessing.new(Round.new(made), :home))
   player
 }
@@ -391,8 +390,7 @@ const tried_keys = [
 // question.
 test "two messages with the same pictures and blanks look alike until the end" (choices: List<u8>) {
   var first = proposal(), second = Player.new()
-  tiles = tile.parse_all("well ewe bear-b knee") else panic("no such picture")
-  other = Strip { message: message.parse("Fill two berry pi"), tiles }
+  other = strip_of("Fill two berry pi", "well ewe bear-b knee")
   second.app.screen = :guessing(Guessing.new(Round.new(other), :workshop(Saving.new())))
   _ = second.frame()
 
@@ -411,14 +409,12 @@ test "two messages with the same pictures and blanks look alike until the end" (
   }
 }
 
-const stored: List<Text> = dictionary.words.keys().filter(word => not word.has('\''))
-
 // Two messages that have words of the same lengths, and may have nothing else in common.
 fn twins(picks: [(u16, u16)]) -> (Text, Text) {
   var first = "", second = "“"
   for (one, other) in picks {
-    word = stored[one % stored.size]
-    as_long = stored.filter(each => each.size == word.size)
+    word = stored_words[one % stored_words.size]
+    as_long = stored_words.filter(each => each.size == word.size)
     first.add("{word} ")
     second.add(as_long[other % as_long.size].upper_ascii())
     second.add(if other % 3 == 0 { "[zh oy]-" } else { "’, " })
@@ -534,10 +530,10 @@ type Tiles = List<Tile> where it.size <= 8
 fn Move.keys(self, secret: Str) -> Text {
   match self {
     :key(choice) => tried_keys[choice % tried_keys.size]
-    :guess(word) => "{stored[word % stored.size]}\r"
+    :guess(word) => "{stored_words[word % stored_words.size]}\r"
     :near_guess(at, word) => {
       var words = secret.words().map(each => "{each}")
-      words[at % words.size] = stored[word % stored.size]
+      words[at % words.size] = stored_words[word % stored_words.size]
       "{words.join(" ")}\r"
     }
     :type_message => secret
@@ -634,10 +630,10 @@ test "a friend can't leave for the builder's screen without giving up" {
 
 test "a message of 400 words leaves room for its pictures, before the round is over and after" {
   var player = Player.new()
-  made = Strip {
-    message: message.parse("{"will you marry me ".repeat(99)}will you marry Kate"),
-    tiles: tile.parse_all("well ewe mare knee ".repeat(100)) else panic("no such picture"),
-  }
+  made = strip_of(
+    "{"will you marry me ".repeat(99)}will you marry Kate",
+    "well ewe mare knee ".repeat(100),
+  )
 
   player.app.screen = :guessing(Guessing.new(Round.new(made), :home))
   expect player.press("").contains("[#_#_#_#]")

@@ -1,16 +1,11 @@
 import ./compose_screen
 import ./dictionary
 import ./draft { Draft }
-import ./message
+import ./fixtures { strip_of }
 import ./strip { Strip }
 
 fn gap_in(text: Str, names: Str, cursor: Size) -> (Size, Text)? {
-  made = Strip {
-    message: message.parse(text),
-    tiles: tile.parse_all(names) else panic("no such picture"),
-  }
-
-  gap = try next_gap(made.judge().matches, cursor)
+  gap = try next_gap(strip_of(text, names).judge().matches, cursor)
   (gap.after, sounds.spell(gap.sounds))
 }
 
@@ -28,7 +23,7 @@ test "the best idea comes first" {
 }
 
 fn by_first_ideas(text: Str) -> Strip {
-  var built = Draft.new(Strip { message: message.parse(text) })
+  var built = Draft.new(strip_of(text))
   for _ in built.strip.message.sounds {
     built.offer_ideas()
     built.add_chosen()

@@ -1,11 +1,8 @@
-import ./message
-import ./strip { Strip }
-import ./tile
+import ./fixtures { strip_of }
 
 fn captions(text: Str, names: Str) -> Text {
-  tiles = tile.parse_all(names) else panic("no such picture")
-  verdict = Strip { message: message.parse(text), tiles }.judge()
-  of(verdict.matches, tiles.size).map(label => label.caption()).join(", ")
+  made = strip_of(text, names)
+  of(made.judge().matches, made.tiles.size).map(label => label.caption()).join(", ")
 }
 
 test captions {

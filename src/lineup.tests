@@ -17,16 +17,16 @@ fn shape(pictures: Str, wanted: Str) -> (Text, Int) {
   (marks.join(""), lined_up.cost)
 }
 
-const proposal = "w i l y oo m e r ee m ee"
+const proposal_sounds = "w i l y oo m e r ee m ee"
 
-expect shape("w e l, y oo, m e r, n ee", proposal) == ("========_==", 15)
+expect shape("w e l, y oo, m e r, n ee", proposal_sounds) == ("========_==", 15)
 expect shape("", "") == ("", 0)
 expect shape("", "m ee") == ("__", 20)
 expect shape("m ee", "") == ("++", 14)
 expect shape("b e r", "e r") == ("+==", 7)
 
 test "a picture goes to the part of the message that it says" {
-  expect shape("y oo", proposal) == ("___==______", 93)
+  expect shape("y oo", proposal_sounds) == ("___==______", 93)
 }
 
 test "of two equal places, a picture takes the first" {

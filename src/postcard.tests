@@ -1,14 +1,10 @@
+import ./fixtures { love_strip, strip_of, ten_strip }
 import ./round { Round }
 
-fn proposal() -> Strip {
-  Strip {
-    message: message.parse("Will you marry me?"),
-    tiles: tile.parse_all("well ewe bear-b knee") else panic("no such picture"),
-  }
-}
+fn proposal_strip() -> Strip { strip_of("Will you marry me?", "well ewe bear-b knee") }
 
 test "a postcard shows the pictures, but not their names or the message" {
-  text = write(proposal())
+  text = write(proposal_strip())
   expect text.contains("[#_#_#_#]") and text.contains(" -b\n")
   for word in ["Will", "marry", "well", "ewe"] { expect not text.contains(word) }
 }
@@ -20,31 +16,24 @@ test "a strip reads back as it was made" (tiles: List<Tile>, ending: Text) {
 }
 
 test "a postcard survives being mailed" {
-  mailed = "Look at this!\r\n{write(proposal()).replace("\n", "\r\n")}\r\n\r\n"
-  expect read(mailed) == proposal()
+  mailed = "Look at this!\r\n{write(proposal_strip()).replace("\n", "\r\n")}\r\n\r\n"
+  expect read(mailed) == proposal_strip()
 }
 
-fn seeing() -> Strip {
-  Strip {
-    message: message.parse("I see you"),
-    tiles: tile.parse_all("eye sea ewe") else panic("no such picture"),
-  }
-}
+fn seeing_strip() -> Strip { strip_of("I see you", "eye sea ewe") }
 
 test "a postcard opens with a signature below it" {
   signature = each("\nLove, Ann\n", "Ann\n", "-- \nAnn\n")
-  expect read("Hi!\n{write(seeing())}{signature}") == seeing()
+  expect read("Hi!\n{write(seeing_strip())}{signature}") == seeing_strip()
 }
 
 test "a signature doesn't make up for a missing line" {
-  lines = write(seeing()).trim_end().lines()
+  lines = write(seeing_strip()).trim_end().lines()
   expect read("{lines[..lines.size - 1].join("\n")}\nAnn\n") fails :damaged
 }
 
 // Over 57 lengths of message, the last sealed line has every length and every kind of padding.
-fn lengthened(extra: Size) -> Strip {
-  Strip { ..seeing(), message: message.parse("I see you{"!".repeat(extra)}") }
-}
+fn lengthened(extra: Size) -> Strip { strip_of("I see you{"!".repeat(extra)}", "eye sea ewe") }
 
 // Most of these could be more base64.
 const signatures: List<Text> = [
@@ -54,7 +43,7 @@ const signatures: List<Text> = [
   "\nLove, Ann",
   "==",
   "-".repeat(76),
-  write(proposal()),
+  write(proposal_strip()),
 ]
 
 test "whatever follows a postcard is skipped, wherever its last line ends" (after: List<u8>) {
@@ -87,8 +76,8 @@ test "a sealed line that's lost, cut or changed is refused, whatever follows" {
       changed[at] = damaged
       for signature in signatures {
         file = "{above}{seal}\n{changed.join("\n")}\n{signature}"
-        if signature == write(proposal()) {
-          expect read(file) == proposal()
+        if signature == write(proposal_strip()) {
+          expect read(file) == proposal_strip()
         } else {
           expect read(file) fails :damaged
         }
@@ -97,32 +86,18 @@ test "a sealed line that's lost, cut or changed is refused, whatever follows" {
   }
 }
 
-fn love() -> Strip {
-  Strip {
-    message: message.parse("I love you"),
-    tiles: tile.parse_all("eye glove ewe") else panic("no such picture"),
-  }
-}
-
-fn ten() -> Strip {
-  Strip {
-    message: message.parse("ten"),
-    tiles: tile.parse_all("ten") else panic("no such picture"),
-  }
-}
-
 fn quoted(text: Str) -> Text { text.lines().map(line => "> {line}\n").join("") }
 fn without_last_line(text: Str) -> Text { "{text.trim_end().cut_last('\n').0}\n" }
 
 test "a postcard opens below a mention of its seal, or one that's quoted or cut" {
-  expect read("Don't peek below the -- sealed -- line!\n{write(love())}") == love()
-  expect read(quoted(write(love())) + write(ten())) == ten()
-  expect read(without_last_line(write(love())) + write(ten())) == ten()
+  expect read("Don't peek below the -- sealed -- line!\n{write(love_strip())}") == love_strip()
+  expect read(quoted(write(love_strip())) + write(ten_strip())) == ten_strip()
+  expect read(without_last_line(write(love_strip())) + write(ten_strip())) == ten_strip()
 }
 
 test "of two whole postcards the first opens, and one that's quoted isn't whole" {
-  expect read(write(love()) + write(ten())) == love()
-  expect read(quoted(write(love()))) fails :damaged
+  expect read(write(love_strip()) + write(ten_strip())) == love_strip()
+  expect read(quoted(write(love_strip()))) fails :damaged
 }
 
 // Things that a mail may have, none of which is a whole postcard.
@@ -130,7 +105,7 @@ type Clutter = bytes(List<u8>) | line_end | seal | half_seal | quotation | cut(u
 type Clutters = List<Clutter> where it.size <= 8
 
 fn Clutter.contents(self) -> List<u8> {
-  whole = write(proposal())
+  whole = write(proposal_strip())
 
   // A cut or a change comes before the last group of four, whose padding isn't needed.
   end = whole.size - 5
@@ -153,7 +128,7 @@ test "the first whole postcard opens, whatever comes before it" (clutter: Clutte
   whole = write(made)
   for kept in [whole[..], whole[whole.cut_text(seal).0.size..]] {
     expect read(concat([before, kept])) == made
-    expect read(concat([before, kept, before, write(ten())])) == made
+    expect read(concat([before, kept, before, write(ten_strip())])) == made
   }
 
   if before.contains(seal) {
@@ -165,17 +140,17 @@ test "the first whole postcard opens, whatever comes before it" (clutter: Clutte
 
 test "a whole postcard that needs another version isn't passed over" {
   newer = sealed(`{"message":"hi","tiles":[{"name":"unicorn"}]}`)
-  expect read("{seal}\n{newer}{write(ten())}") fails :too_new
+  expect read("{seal}\n{newer}{write(ten_strip())}") fails :too_new
 }
 
 test "a changed or missing byte never gives a different strip" {
-  text = write(proposal()).into_bytes()
+  text = write(proposal_strip()).into_bytes()
   for at in 0..text.size {
     var changed = text
     changed[at] = if changed[at] == 'A' { 'B' } else { 'A' }
     for damaged in [changed, text[..at] + text[at + 1..], copy text[..at]] {
       made = read(damaged) catch _ { continue }
-      expect made == proposal()
+      expect made == proposal_strip()
     }
   }
 }
@@ -238,7 +213,7 @@ test "a postcard that was saved when an ending after brackets was a word still o
 
 test "above its seal, a postcard is the same for any message" (tiles: List<Tile>, ending: Text) {
   secret = message.parse("Sean[sh aw n] {ending}") catch _ { message.parse("no") }
-  open_parts = [secret, proposal().message].map(
+  open_parts = [secret, proposal_strip().message].map(
     each => "{write(Strip { message: each, tiles }).cut_text(seal).0}"
   )
   expect open_parts[0] == open_parts[1]
@@ -246,7 +221,7 @@ test "above its seal, a postcard is the same for any message" (tiles: List<Tile>
 
 test "every picture reads back, whole or with any sound taken away" {
   for picture in 0..pictures.size {
-    made = Strip { ..proposal(), tiles: [Tile { picture }] + tile.subtractions(picture) }
+    made = Strip { ..proposal_strip(), tiles: [Tile { picture }] + tile.subtractions(picture) }
     expect read(write(made)) == made
   }
 }

@@ -1,8 +1,9 @@
 import unicode
 import ./dictionary
+import ./fixtures { strip_of }
 
 fn after_guess(secret: Str, guess: Str) -> Round {
-  var round = Round.new(Strip { message: message.parse(secret) })
+  var round = Round.new(strip_of(secret))
   round.guess(guess)
   round
 }
@@ -159,10 +160,11 @@ const mixed_words = [
   "two",
 ]
 
-type Typing = as_shown | letters_only | by_sound
-type Typings = List<(u8, Typing)> where 1 <= it.size <= 5
+// How a guess writes one of the message's words.
+type WordForm = as_shown | letters_only | by_sound
+type WordForms = List<(u8, WordForm)> where 1 <= it.size <= 5
 
-fn Typing.of(self, word: Word) -> Text {
+fn WordForm.of(self, word: Word) -> Text {
   match self {
     :as_shown => word.text
     :letters_only => unicode.upper(word.text).replace("'", "")
@@ -171,11 +173,11 @@ fn Typing.of(self, word: Word) -> Text {
 }
 
 test "each word can be right by its letters or by its sounds, and either way is as close" (
-  typings: Typings,
+  forms: WordForms,
 ) {
-  secret = typings.map(((pick, _)) => mixed_words[pick % mixed_words.size]).join(" ")
+  secret = forms.map(((pick, _)) => mixed_words[pick % mixed_words.size]).join(" ")
   words = message.parse(secret).words
-  guess = List.filled_by(words.size, at => typings[at].1.of(words[at])).join(" ")
+  guess = List.filled_by(words.size, at => forms[at].1.of(words[at])).join(" ")
   expect after_guess(secret, guess).stage is :solved
 
   // With a word missing, it's a miss that's as close as the message's own sounds would be.
@@ -421,7 +423,8 @@ type Turns = List<Turn> where it.size <= 12
 
 fn phrase(picks: [Pick]) -> Text { picks.map(pick => plain_words[pick].0).join(" ") }
 
-// The rules for found words and hints, written from the ticket.
+// The rules for found words and hints, as README.md gives them. It shares no code with Round, so
+// that one slip can't change both.
 data Model {
   secret: List<Pick>,
   found: Set<Pick> = Set(),

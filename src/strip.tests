@@ -1,9 +1,6 @@
-fn judged(text: Str, names: Str) -> Verdict {
-  Strip {
-    message: message.parse(text),
-    tiles: tile.parse_all(names) else panic("no such picture"),
-  }.judge()
-}
+import ./fixtures { strip_of }
+
+fn judged(text: Str, names: Str) -> Verdict { strip_of(text, names).judge() }
 
 fn marks(verdict: Verdict) -> Text {
   verdict.matches
@@ -112,11 +109,10 @@ test "a cheapest line-up that covers every word is shown if there's one, and els
   words: Picks,
   names: Picks,
 ) {
-  made = Strip {
-    message: message.parse(words.map(pick => tied_words[pick % tied_words.size]).join(" ")),
-    tiles: tile.parse_all(names.map(pick => tied_names[pick % tied_names.size]).join(" "))
-      else panic("no such picture"),
-  }
+  made = strip_of(
+    words.map(pick => tied_words[pick % tied_words.size]).join(" "),
+    names.map(pick => tied_names[pick % tied_names.size]).join(" "),
+  )
 
   var wanted = List<(Sound, Size)>()
   for at, word in made.message.words { wanted.append(word.sounds.map(sound => (sound, at))) }

@@ -1,12 +1,7 @@
-import ./message
-import ./tile
+import ./fixtures { strip_of }
 
 fn drawn(text: Str, names: Str, focus: Focus, size: (Int, Int) = (80, 10)) -> Frame {
-  made = Strip {
-    message: message.parse(text),
-    tiles: tile.parse_all(names) else panic("no such picture"),
-  }
-
+  made = strip_of(text, names)
   var session = ui.Session.new(size)
   session.render((edit provider) => with ui.View = edit provider {
     around(made, made.judge(), focus)

@@ -1,9 +1,8 @@
 import system { FakeDisk }
 import ./compose_screen { Compose }
-import ./dictionary
+import ./fixtures { stored_words, strip_of }
 import ./gallery
 import ./guess_screen { Guessing }
-import ./message
 import ./player { Player, down, escape, left, page_down, right, up }
 import ./round { Round }
 import ./sounds
@@ -70,8 +69,6 @@ test "no keys and no size of screen make the game panic" (steps: List<Step>) {
   }
 }
 
-const stored: List<Text> = dictionary.words.keys().filter(word => not word.has('\''))
-
 // The rows of the screen, as a key is pressed until it changes nothing.
 fn Player.scroll(edit self, key: Str) -> List<List<Text>> {
   var screens = [@press("")].map(each => copy each)
@@ -111,11 +108,9 @@ fn Sizes.player(self) -> Player { Player.new((80 + @extra_columns, 24 + @extra_r
 // No word comes twice, and they're in capitals, as nothing else on a screen is.
 fn Sizes.strip(self, least_words: Size) -> Strip {
   count = least_words + @extra_words
-  words = List.filled_by(count, at => stored[(@seed + at * 3) % stored.size].upper_ascii())
-  Strip {
-    message: message.parse("{words.join(" ")} KATE"),
-    tiles: tile.parse_all("well {"eye ".repeat(count / 10)}sea") else panic("no such picture"),
-  }
+  words =
+    List.filled_by(count, at => stored_words[(@seed + at * 3) % stored_words.size].upper_ascii())
+  strip_of("{words.join(" ")} KATE", "well {"eye ".repeat(count / 10)}sea")
 }
 
 test "however long a message is, its builder can see every word's sounds and mark" (sizes: Sizes) {

@@ -1,9 +1,8 @@
 import system { FakeDisk }
-import ./player { Player, Typing, Typings, backspace, escape, has_row, left, right }
 import ./album
-import ./message
+import ./fixtures { love_strip, strip_of, ten_strip }
+import ./player { Player, Typing, Typings, backspace, escape, has_row, left, right }
 import ./postcard
-import ./tile
 
 with Fs, Disk, FileInfo, FileControl = FakeDisk.new()
 
@@ -149,17 +148,13 @@ fn saved_love() -> Player {
   player
 }
 
-fn strip_of(text: Str, names: Str) -> Strip {
-  Strip { message: message.parse(text), tiles: tile.parse_all(names) else panic("no such picture") }
-}
-
 test "a strip whose file is gone isn't saved, so leaving asks and s writes it again" {
   var player = saved_love()
   Fs.files.clear()
   expect player.press("m").contains("Throw away this strip?")
   expect player.press("\r").contains("It isn't saved yet.")
   expect player.press("s").contains("Saved as strips/strip-1.txt")
-  expect album.open("strips/strip-1.txt") == strip_of("I love you", "eye glove ewe")
+  expect album.open("strips/strip-1.txt") == love_strip()
 
   expect player.back(2, "").contains("> I love you")
   Fs.files.clear()
@@ -168,7 +163,7 @@ test "a strip whose file is gone isn't saved, so leaving asks and s writes it ag
 
 test "a strip whose file has another is saved anew, but text below it makes no difference" {
   var player = saved_love()
-  ten = postcard.write(strip_of("ten", "ten"))
+  ten = postcard.write(ten_strip())
   Fs.files[first_file] = copy ten.bytes
   expect player.press("s").contains("Saved as strips/strip-2.txt") and Fs.files[first_file] == ten
 
@@ -193,8 +188,8 @@ table Mishap    | keeps_strip: Bool {
 }
 
 fn Mishap.befall(self) {
-  love = postcard.write(strip_of("I love you", "eye glove ewe"))
-  ten = postcard.write(strip_of("ten", "ten"))
+  love = postcard.write(love_strip())
+  ten = postcard.write(ten_strip())
   contents: Text = match self {
     :nothing | :removed | :denied => love
     :mailed => "Hi!\n{love}Ann\n".replace("\n", "\r\n")
@@ -252,7 +247,7 @@ test "whatever befell its file, s names one that has the strip, and writes only 
   before = copy Fs.files
   path = if mishap.keeps_strip or mishap is :removed { first_file } else { "strips/strip-2.txt" }
   expect player.press("s").contains("Saved as {path},")
-  expect postcard.read(Fs.files[path]) == strip_of("I love you", "eye glove ewe")
+  expect postcard.read(Fs.files[path]) == love_strip()
   expect (Fs.files == before) == mishap.keeps_strip
   for name, contents in before { expect Fs.files.get(name) == contents }
 }
