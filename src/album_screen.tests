@@ -1,7 +1,6 @@
 import system { FakeDisk }
 import ./album
 import ./fixtures { strip_of }
-import ./guess_screen { Guessing }
 import ./message
 import ./player { Player, backspace, down, escape, has_row, left, right, up }
 import ./postcard
@@ -23,7 +22,7 @@ test "a round can be left for later, with its message unseen and its place in th
   _ = player.press("p{down}\r")
   screen = player.leave()
   expect screen.contains("Choose a strip") and not screen.contains("Before")
-  expect ui.highlighted_text(player.frame()).trim() == "Sample 2"
+  expect player.chosen() == "Sample 2"
 }
 
 test "a damaged file is explained, and doesn't hide the others" {
@@ -193,7 +192,7 @@ test "an entry that can't be opened can't be edited" {
   Fs.files["strips/junk.txt"] = copy "hello".bytes
   var player = Player.new()
   list = player.press("p")
-  expect ui.highlighted_text(player.frame()).trim() == "junk.txt" and not list.contains("edit")
+  expect player.chosen() == "junk.txt" and not list.contains("edit")
   expect player.press("e") == list and Fs.files["strips/junk.txt"] == "hello"
 }
 
@@ -260,13 +259,13 @@ test "a strip that was handed over and given up on can be edited from the list" 
 test "a strip from the command line can be edited once it's solved, and not if it's left" {
   write_strip("strip-1.txt", "I love you", "eye glove-g ewe")
   var player = Player.new()
-  sent = Guessing.new(Round.new(album.open("strips/strip-1.txt")), :home)
-  player.app.screen = :guessing(sent)
+  sent = Round.new(album.open("strips/strip-1.txt"))
+  player.start_guessing(sent)
   _ = player.leave()
   _ = player.press("p")
   player.expect_locked()
 
-  player.app.screen = :guessing(sent)
+  player.start_guessing(sent)
   _ = player.press("I love you\r")
   _ = player.press(escape)
   _ = player.press("p")

@@ -2,21 +2,20 @@ import system { FakeDisk }
 import unicode
 import ./fixtures { stored_words, strip_of }
 import ./message
-import ./player { Player, Typing, Typings, down, escape, has_row, left, right }
+import ./player {
+  Player, Typing, Typings, builder_who_saved, down, escape, friend_handed, friend_sent, has_row,
+  left, right,
+}
 import ./samples
 
 with Fs, Disk, FileInfo, FileControl = FakeDisk.new()
 
-fn guessing(text: Str, names: Str) -> Player {
-  var player = Player.new()
-  _ = player.press("n{text}\r{names} \rf")
-  player
+fn friend_handed_proposal() -> Player {
+  friend_handed("Will you marry me?", "well ewe bear-b knee")
 }
 
-fn proposal() -> Player { guessing("Will you marry me?", "well ewe bear-b knee") }
-
 test "a friend sees the pictures, what's subtracted and blanks, but no names or sounds" {
-  var player = proposal()
+  var player = friend_handed_proposal()
   screen = player.press("")
   expect screen.contains("[#_#_#_#]")
     and screen.contains("-b")
@@ -25,13 +24,13 @@ test "a friend sees the pictures, what's subtracted and blanks, but no names or 
 }
 
 test "Tab shows a clue for each picture" {
-  var player = proposal()
+  var player = friend_handed_proposal()
   expect player.press("\t").contains("lamb's mother")
   expect not player.press("\t").contains("lamb's mother")
 }
 
 test "a wrong guess is told how warm it is, and a right one reveals the line-up" {
-  var player = proposal()
+  var player = friend_handed_proposal()
   screen = player.press("will you carry me\r")
   expect screen.contains("very warm, 84%  will you carry me") and not screen.contains("marry")
 
@@ -41,14 +40,14 @@ test "a wrong guess is told how warm it is, and a right one reveals the line-up"
 }
 
 test "a guess with a short vowel in place of a long one is a miss" {
-  var player = guessing("soul mates", "sea-ee mole-m mow-oh eight ice-ie")
+  var player = friend_handed("soul mates", "sea-ee mole-m mow-oh eight ice-ie")
   screen = player.press("soul mats\r")
   expect screen.contains("warm, 75%       soul mats") and not screen.contains("very warm")
   expect player.press("soul mates\r").contains("You got it in 2 guesses!")
 }
 
 test "a miss that the game hears as the message says to check its spelling, and has no score" {
-  var player = guessing("sweet dreams", "sea-ee wheat duck-k ring-ng mow-oh zoo-oo")
+  var player = friend_handed("sweet dreams", "sea-ee wheat duck-k ring-ng mow-oh zoo-oo")
   screen = player.press("sweat dreams\r")
   expect screen.contains("check spelling  sweat dreams") and not screen.contains("%")
   expect player.press("sweat dream\r").contains("very warm, 88%  sweat dream\n")
@@ -56,27 +55,21 @@ test "a miss that the game hears as the message says to check its spelling, and 
 }
 
 test "maid doesn't solve made, since it isn't stored" {
-  var player = guessing("you made my day", "ewe mow-oh eight mow-oh eye duck-k weigh-w")
+  var player = friend_handed("you made my day", "ewe mow-oh eight mow-oh eye duck-k weigh-w")
   expect player.press("you maid my day\r").contains("check spelling  you maid my day")
 }
 
 const notice = "That's all of its words. Now type the whole message."
 
-fn playing(text: Str, names: Str = "eye") -> Player {
-  var player = Player.new()
-  made = strip_of(text, names)
-  player.app.screen = :guessing(Guessing.new(Round.new(made), :home))
-  player
-}
-
-fn car_keys() -> Player {
+// Has opened the sample "Where are the car keys?" from the list.
+fn friend_at_car_keys() -> Player {
   var player = Player.new()
   _ = player.press("p{down.repeat(6)}\r")
   player
 }
 
 test "a miss fills in the words that it finds, but never the last of them" {
-  var player = car_keys()
+  var player = friend_at_car_keys()
   first = player.press("where are my car keys\r")
   expect first.contains("warm, 73%") and has_row(first, "Where  are  ___  car  keys")
   expect not first.contains(notice)
@@ -94,7 +87,7 @@ test "a miss finds words by their letters or their sure sounds, whatever its sco
     ("see you at noon", "see me at 12", "no", "see  ___  at  ____"),
     ("No, no, you're mine", "NO youre", "cool, 48%", "No  no  you're  ____"),
   )
-  var player = playing(secret)
+  var player = friend_sent(secret)
   screen = player.press("{guess}\r")
   expect has_row(screen, "{verdict.pad_end(16)}{guess}") and has_row(screen, shown)
 }
@@ -105,12 +98,12 @@ test "a word with an ending after its brackets has one run of blanks, and is gue
   expect has_row(player.press("\rf"), "_____  ___")
   expect has_row(player.press("Sean's cat\r"), "Sean's  ___")
 
-  player = playing("Sean[sh aw n]'s here")
+  player = friend_sent("Sean[sh aw n]'s here")
   expect player.press("Sean's hear\r").contains("You got it in 1 guess!")
 }
 
 test "a miss with every word finds none, and says so until the next miss" {
-  var player = playing("I love you")
+  var player = friend_sent("I love you")
   first = player.press("I don't love you\r")
   expect first.contains("warm, 53%") and has_row(first, "_  ____  ___") and has_row(first, notice)
   expect has_row(player.press("love"), notice)
@@ -131,7 +124,7 @@ fn labels_shown(edit player: Player) -> Text {
 }
 
 test "the first hint numbers the words, and says which of them each picture helps to say" {
-  var player = car_keys()
+  var player = friend_at_car_keys()
   _ = player.press("wh")
   screen = player.take_hint()
   expect has_row(screen, "1:_____  2:___  3:___  4:___  5:____") and has_row(screen, "> wh")
@@ -141,7 +134,7 @@ test "the first hint numbers the words, and says which of them each picture help
 }
 
 test "labels show with the clues too, and a strip that's handed over again has none" {
-  var player = guessing("I see you", "ice sea-s ewe bee")
+  var player = friend_handed("I see you", "ice sea-s ewe bee")
   _ = player.take_hint()
   expect labels_shown(edit player) == "words 1-2, word 2, word 3, no word"
   expect player.press("\t").contains("lamb's mother")
@@ -155,7 +148,7 @@ test "labels show with the clues too, and a strip that's handed over again has n
 }
 
 test "later hints spread letters over the words, until half of each is shown" {
-  var player = car_keys()
+  var player = friend_at_car_keys()
   for _ in 0..6 { _ = player.take_hint() }
   expect has_row(player.take_hint(), "1:Wh___  2:a__  3:t__  4:c__  5:k___")
 
@@ -167,7 +160,7 @@ test "later hints spread letters over the words, until half of each is shown" {
 }
 
 test "a message of one word gets letters at once, with no number or labels" {
-  var player = playing("honey")
+  var player = friend_sent("honey")
   screen = player.press("my honey\r")
   expect has_row(screen, "_____") and has_row(screen, notice)
   expect has_row(player.take_hint(), "h____") and labels_shown(edit player) == ""
@@ -188,24 +181,22 @@ test "a label that's wider than its picture's column isn't cut short" {
 }
 
 test "with no hint to give, its choice says so, and only closes the question" {
-  var player = playing("I")
+  var player = friend_sent("I")
   before = player.press("")
   expect player.press(escape).contains("[keep guessing] no hints left  give up  leave it for later")
   expect player.press("{right}\r") == before
   expect player.press("I\r").contains("You got it in 1 guess!")
 }
 
-fn Player.chosen(edit self) -> Text { ui.highlighted_text(@frame()).trim() }
-
-// A round of a saved strip, which can be left for later.
-fn love() -> Player {
-  var player = Player.new()
-  _ = player.press("nI love you\reye glove-g ewe \rsmp\r")
+// Has opened a saved strip from the list, so the round can be left for later.
+fn friend_at_saved_love() -> Player {
+  var player = builder_who_saved("I love you", "eye glove-g ewe")
+  _ = player.press("mp\r")
   player
 }
 
 test "typing at the question does nothing, and Enter goes back to the half-typed guess" {
-  var player = love()
+  var player = friend_at_saved_love()
   before = player.press("I l")
   asked = player.press(escape)
   expect player.press("lovely you") == asked
@@ -216,7 +207,7 @@ test "typing at the question does nothing, and Enter goes back to the half-typed
 }
 
 test "the question shows its choices and keys, and the arrows choose without wrapping" {
-  var player = love()
+  var player = friend_at_saved_love()
   expect player.press("").contains("Esc hint or give up")
   screen = player.press(escape)
   expect screen.contains("╭ Stuck? ─")
@@ -236,7 +227,7 @@ test "the question shows its choices and keys, and the arrows choose without wra
 }
 
 test "Esc closes the question, which opens on keep guessing every time" {
-  var player = love()
+  var player = friend_at_saved_love()
   before = player.press("I l")
   _ = player.press(escape)
   _ = player.press(right.repeat(each(1, 2, 3)))
@@ -247,7 +238,7 @@ test "Esc closes the question, which opens on keep guessing every time" {
 }
 
 test "a friend who overlooks the question and types a guess isn't shown the message" {
-  var player = proposal()
+  var player = friend_handed_proposal()
   _ = player.press(escape)
   expect not player.press("is it you").contains("marry")
 }
@@ -257,7 +248,7 @@ test "no text that's typed or pasted takes a hint, gives up or leaves" (
   origin: Origin,
 ) {
   var player = Player.new()
-  player.app.screen = :guessing(Guessing.new(Round.new(samples.strips[0]), origin))
+  player.start_guessing(Round.new(samples.strips[0]), origin)
   for typing in [Typing.ask] + typings {
     player.send(typing)
     expect player.round()?.stage == :guessing and player.round()?.hints_taken == 0
@@ -265,7 +256,7 @@ test "no text that's typed or pasted takes a hint, gives up or leaves" (
 }
 
 test "no character answers the question, or changes the guess behind it" {
-  var player = proposal()
+  var player = friend_handed_proposal()
   _ = player.press("wi")
   _ = player.press(escape)
   _ = player.press(right.repeat(each(0..4)))
@@ -279,7 +270,7 @@ test "no character answers the question, or changes the guess behind it" {
 }
 
 test "the pictures' names aren't shown, even with clues, when they spell the message" {
-  var player = guessing("sun rose", "sun rose")
+  var player = friend_handed("sun rose", "sun rose")
   screen = player.press("\t")
   expect screen.contains("it rises at")
     and not screen.contains("sun")
@@ -287,22 +278,22 @@ test "the pictures' names aren't shown, even with clues, when they spell the mes
 }
 
 test "a clue that has the whole message isn't shown" {
-  var player = guessing("Honey!", "hen bee-b")
+  var player = friend_handed("Honey!", "hen bee-b")
   screen = player.press("\t")
   expect has_row(screen, "it clucks") and not screen.lower_ascii().contains("honey")
 }
 
 test "a clue is shown if it has only part of the message, or has it inside a word" {
-  var player = guessing("honey bee", "hen bee-b bee")
+  var player = friend_handed("honey bee", "hen bee-b bee")
   expect player.press("\t").count("makes honey") == 2
 
-  player = guessing("I", "eye")
+  player = friend_handed("I", "eye")
   expect player.press("\t").contains("it blinks")
 }
 
 // The screen with its clues showing, for a message of one word with these letters.
 fn with_clues(letters: Str, names: Str) -> Text {
-  var player = playing("{letters}[zh oy]", names)
+  var player = friend_sent("{letters}[zh oy]", names)
   player.press("\t")
 }
 
@@ -341,7 +332,7 @@ test "a clue and the message are compared as a guess is, and by whole words" {
     ("mother 2[t oo]", true),
     ("lam", true),
   )
-  var player = playing(text, "ewe")
+  var player = friend_sent(text, "ewe")
   expect player.press("\t").contains("lamb's mother") == is_shown
 }
 
@@ -362,7 +353,7 @@ test "the screen's own wording stays, even if it has the message" {
 }
 
 test "the arrows scroll to pictures that don't fit" {
-  var player = guessing("{"I ".repeat(20)}see", "{"eye ".repeat(20)}sea")
+  var player = friend_handed("{"I ".repeat(20)}see", "{"eye ".repeat(20)}sea")
   expect not player.press("").contains("><>")
   expect player.press(down.repeat(5)).contains("><>")
 }
@@ -389,9 +380,9 @@ const tried_keys = [
 // This one starts from the builder's screen, and enters no guess, so Enter is only for the
 // question.
 test "two messages with the same pictures and blanks look alike until the end" (choices: List<u8>) {
-  var first = proposal(), second = Player.new()
+  var first = friend_handed_proposal(), second = Player.new()
   other = strip_of("Fill two berry pi", "well ewe bear-b knee")
-  second.app.screen = :guessing(Guessing.new(Round.new(other), :workshop(Saving.new())))
+  second.start_guessing(Round.new(other), :workshop(Saving.new()))
   _ = second.frame()
 
   for choice in choices.first_items(30) {
@@ -421,10 +412,6 @@ fn twins(picks: [(u16, u16)]) -> (Text, Text) {
   }
 
   (first, second)
-}
-
-fn Player.round(self) -> Round? {
-  if @app.screen is :guessing(state) { state.round } else { none }
 }
 
 // Puts `mask` wherever the screen has this text.
@@ -555,7 +542,7 @@ test "any two messages with the same blanks look alike, but for what each guess 
   var players = [one, other].map(text => {
     var player = Player.new()
     secret = message.parse(text)
-    player.app.screen = :guessing(Guessing.new(Round.new(Strip { message: secret, tiles }), origin))
+    player.start_guessing(Round.new(Strip { message: secret, tiles }), origin)
     player
   })
 
@@ -583,8 +570,9 @@ test "any two messages with the same blanks look alike, but for what each guess 
 }
 
 test "two messages' labels are all that differs behind the question" {
-  var players =
-    ["Will you marry me?", "Fill two berry pi"].map(text => playing(text, "well ewe bear-b knee"))
+  var players = ["Will you marry me?", "Fill two berry pi"].map(
+    text => friend_sent(text, "well ewe bear-b knee")
+  )
   for edit player in players {
     _ = player.take_hint()
     _ = player.press(escape)
@@ -595,13 +583,13 @@ test "two messages' labels are all that differs behind the question" {
 }
 
 test "two messages' clues are all that differs when one is withheld" {
-  var players = ["honey", "money"].map(text => playing(text, "hen bee-b"))
+  var players = ["honey", "money"].map(text => friend_sent(text, "hen bee-b"))
   expect players[0].press("\t") != players[1].press("\t")
   expect players[0].apart_from_earned() == players[1].apart_from_earned()
 }
 
 test "a picture that looks like a hinted word is compared as it's drawn" {
-  var player = playing("Ann", "lock")
+  var player = friend_sent("Ann", "lock")
   expect has_row(player.take_hint(), "A__")
   expect player.apart_from_earned().any(row => row.any(run => run.text.contains("|__A__|")))
 }
@@ -619,7 +607,7 @@ test "no editing key brings back what the builder typed, or an earlier friend" {
 }
 
 test "a friend can't leave for the builder's screen without giving up" {
-  var player = proposal()
+  var player = friend_handed_proposal()
   _ = player.press(escape)
   screen = player.press("l{right}{right}{right}")
   expect screen.contains("keep guessing  take a hint [give up]") and not screen.contains("later")
@@ -629,13 +617,11 @@ test "a friend can't leave for the builder's screen without giving up" {
 }
 
 test "a message of 400 words leaves room for its pictures, before the round is over and after" {
-  var player = Player.new()
-  made = strip_of(
+  var player = friend_sent(
     "{"will you marry me ".repeat(99)}will you marry Kate",
     "well ewe mare knee ".repeat(100),
   )
 
-  player.app.screen = :guessing(Guessing.new(Round.new(made), :home))
   expect player.press("").contains("[#_#_#_#]")
   _ = player.give_up()
   screen = player.press(down.repeat(15))

@@ -2,6 +2,9 @@
 import extra/term_ui as ui
 import extra/tui { Frame }
 import ./app { App }
+import ./fixtures { strip_of }
+import ./guess_screen { Guessing, Origin }
+import ./round { Round }
 import ./view
 
 pub const escape = "\x1b"
@@ -30,6 +33,38 @@ pub fn Player.press(edit self, keys: Str) -> Text {
   @frame().text()
 }
 
+// Goes straight to the guessing screen, by default as a file on the command line does.
+pub fn Player.start_guessing(edit self, take round: Round, take origin: Origin = :home) {
+  @app.screen = :guessing(Guessing.new(round, origin))
+}
+
+// The round that's on the screen, if there is one.
+pub fn Player.round(self) -> Round? {
+  if @app.screen is :guessing(state) { state.round } else { none }
+}
+
+// Is guessing a strip that was sent as a file, so it needn't be one that a builder could finish.
+pub fn friend_sent(text: Str, names: Str = "eye") -> Player {
+  var player = Player.new()
+  player.start_guessing(Round.new(strip_of(text, names)))
+  player
+}
+
+// Is guessing a strip that was built by its keys and handed over by f, so there's no leaving it for
+// later.
+pub fn friend_handed(text: Str, names: Str) -> Player {
+  var player = Player.new()
+  _ = player.press("n{text}\r{names} \rf")
+  player
+}
+
+// Is at the finished screen, and has just pressed s.
+pub fn builder_who_saved(text: Str, names: Str) -> Player {
+  var player = Player.new()
+  _ = player.press("n{text}\r{names} \rs")
+  player
+}
+
 pub type Typing = typed(Text) | pasted(Text) | enter | ask
 pub type Typings = List<Typing> where it.size <= 8
 
@@ -48,6 +83,9 @@ pub fn Player.send(edit self, typing: Typing) {
 
   _ = @frame()
 }
+
+// What's highlighted, such as a question's choice or the list's entry.
+pub fn Player.chosen(edit self) -> Text { ui.highlighted_text(@frame()).trim() }
 
 // Opens the guesser's question, and confirms the choice that's this many places to the right.
 fn Player.choose(edit self, place: Size) -> Text {

@@ -2,7 +2,6 @@ import system { FakeDisk }
 import ./compose_screen { Compose }
 import ./fixtures { stored_words, strip_of }
 import ./gallery
-import ./guess_screen { Guessing }
 import ./player { Player, down, escape, left, page_down, right, up }
 import ./round { Round }
 import ./sounds
@@ -128,7 +127,7 @@ test "however long a message is, a guesser can see every picture and blank" (siz
   set_time_limit(120s)
   made = sizes.strip(each(1, 50, 150, 400))
   var player = sizes.player()
-  player.app.screen = :guessing(Guessing.new(Round.new(made), :home))
+  player.start_guessing(Round.new(made))
   screens = player.scroll(down)
   expect made.tiles.all(each => shows_whole(screens, each))
   expect words_seen(screens, is_blanks)
@@ -142,7 +141,7 @@ test "however long a message is, a guesser can see its hints and found words" (s
   var player = sizes.player(), round = Round.new(made)
   round.guess("Kate")
   round.take_hint()
-  player.app.screen = :guessing(Guessing.new(round, :home))
+  player.start_guessing(round)
   _ = player.press(clues_key)
   screens = player.scroll(down)
   for label in round.labels else panic("no labels") {
@@ -160,7 +159,7 @@ test "however long a message is, its solution has all of it, and every picture" 
   made = sizes.strip(each(1, 50, 150, 400))
   var player = sizes.player(), round = Round.new(made)
   round.guess(made.message.text)
-  player.app.screen = :guessing(Guessing.new(round, :home))
+  player.start_guessing(round)
 
   // This goes a page at a time, so a picture may be split between two.
   rows = player.scroll(page_down).flat_map(screen => screen)

@@ -1,7 +1,9 @@
 import system { FakeDisk }
 import ./album
 import ./fixtures { love_strip, strip_of, ten_strip }
-import ./player { Player, Typing, Typings, backspace, escape, has_row, left, right }
+import ./player {
+  Player, Typing, Typings, backspace, builder_who_saved, escape, has_row, left, right,
+}
 import ./postcard
 
 with Fs, Disk, FileInfo, FileControl = FakeDisk.new()
@@ -88,12 +90,6 @@ test "s saves a finished strip once, even after a friend has had a go" {
   expect names == ["well", "ewe", "mare", "knee"]
 }
 
-fn saved() -> Player {
-  var player = Player.new()
-  _ = player.press("nI see you\reye sea ewe \rs")
-  player
-}
-
 // Presses Esc this many times, and then the keys.
 fn Player.back(edit self, times: Size, keys: Str) -> Text {
   for _ in 0..times { _ = @press(escape) }
@@ -101,7 +97,7 @@ fn Player.back(edit self, times: Size, keys: Str) -> Text {
 }
 
 test "a strip is saved whenever its pictures are those that were saved" {
-  var player = saved()
+  var player = builder_who_saved("I see you", "eye sea ewe")
   expect player.back(1, "\rs").contains("Saved as strips/strip-1.txt")
   expect player.back(1, "bee \r").contains("It isn't saved yet.")
   expect player.back(1, "{backspace}\r").contains("Saved as strips/strip-1.txt")
@@ -111,7 +107,7 @@ test "a strip is saved whenever its pictures are those that were saved" {
 
 test "a strip is saved whenever its typed message is the one that was saved" {
   added = each("!", " ", "[y oo]")
-  var player = saved()
+  var player = builder_who_saved("I see you", "eye sea ewe")
   expect player.back(2, "{added}\r\r").contains("It isn't saved yet.")
   expect player.press("fI see you\r{escape}").contains("It isn't saved yet.")
   expect player.back(2, "{backspace.repeat(added.size)}\r\rs")
@@ -120,7 +116,7 @@ test "a strip is saved whenever its typed message is the one that was saved" {
 }
 
 test "only the last save counts, and one that fails isn't a save" {
-  var player = saved()
+  var player = builder_who_saved("I see you", "eye sea ewe")
   Fs.free_bytes = 0
   expect player.back(1, "bee \rs").contains("Not saved: ")
   expect player.back(1, "\r").contains("It isn't saved yet.")
@@ -132,7 +128,7 @@ test "only the last save counts, and one that fails isn't a save" {
 }
 
 test "the message's screen asks before it's left only if the strip isn't saved" {
-  var player = saved()
+  var player = builder_who_saved("I see you", "eye sea ewe")
   expect player.back(2, "!{escape}").contains("Throw away this strip?")
   expect player.press("\r{backspace}{escape}").contains("Make a new strip")
 
@@ -142,14 +138,8 @@ test "the message's screen asks before it's left only if the strip isn't saved" 
 
 const first_file = "strips/strip-1.txt"
 
-fn saved_love() -> Player {
-  var player = Player.new()
-  _ = player.press("nI love you\reye glove ewe \rs")
-  player
-}
-
 test "a strip whose file is gone isn't saved, so leaving asks and s writes it again" {
-  var player = saved_love()
+  var player = builder_who_saved("I love you", "eye glove ewe")
   Fs.files.clear()
   expect player.press("m").contains("Throw away this strip?")
   expect player.press("\r").contains("It isn't saved yet.")
@@ -162,7 +152,7 @@ test "a strip whose file is gone isn't saved, so leaving asks and s writes it ag
 }
 
 test "a strip whose file has another is saved anew, but text below it makes no difference" {
-  var player = saved_love()
+  var player = builder_who_saved("I love you", "eye glove ewe")
   ten = postcard.write(ten_strip())
   Fs.files[first_file] = copy ten.bytes
   expect player.press("s").contains("Saved as strips/strip-2.txt") and Fs.files[first_file] == ten
@@ -208,7 +198,7 @@ fn Mishap.befall(self) {
 
 // At the finished screen of the love strip, which was just saved or else opened from the list.
 fn saved_or_opened() -> Player {
-  var player = saved_love()
+  var player = builder_who_saved("I love you", "eye glove ewe")
   if each(false, true) {
     _ = player.press("mp\rI love you\r")
     _ = player.back(1, "e\r")
