@@ -1,8 +1,8 @@
 import system { FakeDisk }
 import ./album
-import ./fixtures { strip_of }
+import ./fixtures { love_strip, strip_of }
 import ./message
-import ./player { Player, backspace, down, escape, has_row, left, right, up }
+import ./player { Player, backspace, builder_who_saved, down, escape, has_row, left, right, up }
 import ./postcard
 import ./strip { Strip }
 import ./tile { Tile }
@@ -64,6 +64,29 @@ test "a round that's left resumes as it was, until it's solved, and the list sho
 
 fn write_strip(name: Str, text: Str, names: Str) {
   Fs.files["strips/{name}"] = postcard.write(strip_of(text, names)).into_bytes()
+}
+
+test "a save takes the first free name, and the list has the .txt files and then the samples" {
+  for name in ["strip-1.txt", "strip-3.txt", "A.TXT"] { write_strip(name, "ten", "ten") }
+  var player = builder_who_saved("I love you", "eye glove ewe")
+  expect player.press("").contains("Saved as strips/strip-2.txt")
+  expect album.open("strips/strip-2.txt") == love_strip()
+  expect not player.press("mp").contains("A.TXT")
+  for name in ["strip-1.txt", "strip-2.txt", "strip-3.txt", "Sample 1", "Sample 2"] {
+    expect player.chosen() == name
+    _ = player.press(down)
+  }
+}
+
+test "the last three misses show, and a round resumes with those but without its clues" {
+  var player = builder_who_saved("I love you", "eye glove ewe")
+  before_tab = player.press("mp\rdog\rcat\rfish\rpig\r")
+  last_words = before_tab.lines().filter_map(row => row.words().last()).map(word => "{word}")
+  expect last_words.filter(word => word is "dog" | "cat" | "fish" | "pig") == ["pig", "fish", "cat"]
+  expect player.press("\t").contains("it blinks")
+  _ = player.leave()
+  expect player.press("\r") == before_tab
+  expect player.press("I love you\r").contains("You got it in 5 guesses!")
 }
 
 test "a strip below a mention of its seal opens from the list" {

@@ -1,4 +1,4 @@
-import ./player { Player, backspace, escape, right }
+import ./player { Player, backspace, escape, has_row, right }
 
 test "the message's sounds show as it's typed, with a guess marked" {
   var player = Player.new()
@@ -27,6 +27,12 @@ test "Tab goes through the suggestions, whose words are all stored" {
   for each in suggestions {
     expect message.parse(each).words.all(word => not word.is_guessed)
   }
+}
+
+test "Tab goes back to the first suggestion after the last" {
+  var player = Player.new()
+  expect has_row(player.press("n{"\t".repeat(10)}"), "> beware of the cat")
+  expect has_row(player.press("\t"), "> will you marry me")
 }
 
 test "Tab leaves a message that was typed, and is shown only when it does something" {

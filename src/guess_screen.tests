@@ -101,6 +101,13 @@ test "a word with an ending after its brackets has one run of blanks, and is gue
   expect player.press("Sean's hear\r").contains("You got it in 1 guess!")
 }
 
+test "a guess's word with an ending after its brackets is found, even in a miss that can't be said" {
+  var player = friend_sent("Sean[sh aw n]'s car")
+  screen = player.press("Shawn[sh aw n]'s 12\r")
+  expect has_row(screen, "{"no".pad_end(16)}Shawn[sh aw n]'s 12") and has_row(screen, "Sean's  ___")
+  expect player.press("Shawn[sh aw n]'s car\r").contains("You got it in 2 guesses!")
+}
+
 test "a miss with every word finds none, and says so until the next miss" {
   var player = friend_sent("I love you")
   first = player.press("I don't love you\r")

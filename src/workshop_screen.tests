@@ -80,6 +80,16 @@ test "Enter finishes a strip only once it says the message" {
   expect player.press(escape).contains("Picture:")
 }
 
+test "a finished strip is praised by its score" {
+  (text, names, score, words) = each(
+    ("will you marry me", "well ewe mare bee-b knee", " 96%", "★★★ Clear as a bell."),
+    ("I see you", "eye sea ewe bee", " 72%", "★☆☆ A groaner, but it works."),
+  )
+  var player = Player.new()
+  screen = player.press("n{text}\r{names} \r")
+  expect screen.contains(score) and has_row(screen, words)
+}
+
 test "s saves a finished strip once, even after a friend has had a go" {
   var player = proposing()
   expect player.press("well ewe mare knee \rss").contains("Saved as strips/strip-1.txt")
@@ -149,6 +159,16 @@ test "a strip whose file is gone isn't saved, so leaving asks and s writes it ag
   expect player.back(2, "").contains("> I love you")
   Fs.files.clear()
   expect player.press(escape).contains("Throw away this strip?")
+}
+
+test "a strip whose file was renamed isn't saved, and s leaves the renamed file alone" {
+  var player = builder_who_saved("I love you", "eye glove ewe")
+  ours = Fs.files.swap_remove(first_file) else panic("it wasn't saved")
+  Fs.files["strips/ours.txt"] = ours
+  expect player.press("m").contains("Throw away this strip?")
+  expect player.press("\r").contains("It isn't saved yet.")
+  expect player.press("s").contains("Saved as strips/strip-1.txt")
+  expect album.open("strips/strip-1.txt") == love_strip() and Fs.files["strips/ours.txt"] == ours
 }
 
 test "a strip whose file has another is saved anew, but text below it makes no difference" {
@@ -255,6 +275,14 @@ test "a finished strip that isn't saved is thrown away only by choice" {
   var player = proposing()
   expect player.press("well ewe mare knee \rm\rmsf").contains("Throw away this strip?")
   expect player.press("{right}\r").contains("Make a new strip") and album.names("strips").is_empty()
+}
+
+test "a strip whose pictures were all removed is left without a question" {
+  var player = Player.new()
+  _ = player.press("nI love you\reye glove ewe {backspace.repeat(3)}")
+  screen = player.back(2, "")
+  expect screen.contains("Make a new strip") and not screen.contains("Throw away")
+  expect Fs.files.is_empty()
 }
 
 test "typing after one Esc too many doesn't throw a strip away" {
