@@ -96,7 +96,7 @@ pub fn show(edit state: Choosing, edit unfinished: Unfinished, revealed: Reveale
   }
 
   if entry.to_edit(unfinished, revealed) is some(made) and ui.is_pressed(:char('e')) {
-    saving = if entry.path is some(path) { Saving.saved_as(path, made) } else { Saving.new() }
+    saving = if entry.path is some(path) { Saving.remembering(path, made) } else { Saving.new() }
     return :workshop(Workshop.new(made, saving))
   }
 

@@ -36,7 +36,7 @@ pub fn show(edit state: Compose) -> Screen? {
   // Pictures are left only if they've just been found in their file, or their builder throws them
   // away.
   claim if result is some(:home) and not state.tiles.is_empty() {
-    Saving.check called and state.saving.path_of(state.written, state.tiles) is not none
+    last Saving.find_file(state.saving, state.written, state.tiles) returned some(_)
       or old state.fate is some(:throw_away) and widgets.throw_away_dialog returned true
   }
 
@@ -69,8 +69,7 @@ pub fn show(edit state: Compose) -> Screen? {
   })
 
   if ui.is_pressed(:escape) {
-    state.saving.check()
-    is_saved = state.saving.path_of(state.written, state.tiles) is not none
+    is_saved = state.saving.find_file(state.written, state.tiles) is not none
     if state.tiles.is_empty() or is_saved { next = :home } else { state.fate = :keep }
   }
 

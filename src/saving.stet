@@ -8,17 +8,14 @@ data Save { path: Path, written: Text, tiles: List<Tile> }
 
 pub type Saving {
   last: Save? = none,
-  // Whether the last save was in its file at the latest `check`.
-  was_found: Bool = false,
   // Why the latest try failed, until that's dismissed.
   pub readonly failure: Text? = none,
 }
 
 pub fn Saving.new() -> Saving { Saving {} }
 
-// The strip was last saved at this path. It counts as saved once `check` has found it there.
-pub fn Saving.saved_as(take path: Path, made: Strip) -> Saving {
-  claim not result.was_found
+// Remembers where a strip was last saved, so that `find_file` knows where to look.
+pub fn Saving.remembering(take path: Path, made: Strip) -> Saving {
   claim result.last is some(save)
     and identical(save.path, old path)
     and save.written == made.message.written
@@ -27,55 +24,42 @@ pub fn Saving.saved_as(take path: Path, made: Strip) -> Saving {
   Saving { last: Save { path, written: made.message.written, tiles: made.tiles } }
 }
 
-// Looks for the last save in its file, which anything outside the game may have changed.
-pub fn Saving.check(edit self) {
-  claim identical(@last, old @last)
+// The path of the file in which this typed message and these pictures count as saved. Anything
+// outside the game may have changed that file, so each call reads it.
+pub fn Saving.find_file(self, written: Str, tiles: [Tile]) -> Text? {
   claim if @last is not none { album.open called }
 
   // A strip counts as saved just when it was saved last, and its file has now opened as that strip.
-  claim every written: Text, tiles: List<Tile> {
-    (@path_of(written, tiles) is not none)
-      == (@was_found and @last is some(save) and save.written == written and save.tiles == tiles)
-  }
-
-  claim @was_found
+  claim (result is not none)
     == (@last is some(save)
+      and save.written == written
+      and save.tiles == tiles
       and last album.open(path) returned held
       and identical(path, save.path)
-      and held.message.written == save.written
-      and held.tiles == save.tiles)
+      and held.message.written == written
+      and held.tiles == tiles)
 
-  @was_found = false
-  save = @last else return
-  held = album.open(save.path) catch _ { return }
-  @was_found = held.message.written == save.written and held.tiles == save.tiles
-}
-
-// Where this typed message and these pictures are saved, if they're the ones that were saved last,
-// and the latest `check` found them there.
-pub fn Saving.path_of(self, written: Str, tiles: [Tile]) -> Text? {
   claim if result is some(shown) { @last is some(save) and shown == save.path.display() }
 
-  last = try @last
-  if @was_found and last.written == written and last.tiles == tiles {
-    last.path.display()
-  } else {
-    none
-  }
+  save = try @last
+  held = album.open(save.path) catch _ { return none }
+  was_saved_last = save.written == written and save.tiles == tiles
+  is_in_file = held.message.written == written and held.tiles == tiles
+  if was_saved_last and is_in_file { save.path.display() } else { none }
 }
 
-pub fn Saving.save(edit self, folder: Path, made: Strip) {
+// Writes the strip unless it counts as saved already, and returns what `find_file` then finds.
+pub fn Saving.save(edit self, folder: Path, made: Strip) -> Text? {
   @dismiss_failure()
-  @check()
-  if @path_of(made.message.written, made.tiles) is not none { return }
+  if @find_file(made.message.written, made.tiles) is some(found) { return found }
 
   path = album.save(folder, made) catch e {
     @failure = e.unquoted()
-    return
+    return none
   }
 
-  self = Saving.saved_as(path, made)
-  @check()
+  self = Saving.remembering(path, made)
+  @find_file(made.message.written, made.tiles)
 }
 
 pub fn Saving.dismiss_failure(edit self) { @failure = none }

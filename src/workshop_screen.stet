@@ -15,7 +15,8 @@ import ./strip { Strip, Verdict, passing_score }
 import ./strip_view
 import ./widgets { Fate, accent, muted, success, warning }
 
-type Mode = building | browsing(Size) | finished
+// `saved_in` is the file in which the strip was found when the game last looked.
+type Mode = building | browsing(Size) | finished(saved_in: Text?)
 
 // `fate` is what's chosen in the question about leaving, while that's open.
 pub type Workshop { draft: Draft, saving: Saving, mode: Mode = :building, fate: Fate? = none }
@@ -31,8 +32,7 @@ pub fn Workshop.finished(take strip: Strip, take saving: Saving) -> Workshop {
 }
 
 fn Workshop.finish(edit self) {
-  @saving.check()
-  @mode = :finished
+  @mode = :finished(@saving.find_file(@draft.strip.message.written, @draft.strip.tiles))
 }
 
 pub spec fn Workshop.strip(self) -> Strip { @draft.strip }
@@ -42,8 +42,11 @@ const shelf_rows = art_rows + 2
 pub fn show(edit state: Workshop, folder: Path) -> Screen? {
   // A strip is left only if it has just been found in its file, or its builder throws it away.
   claim if result is some(:home) {
-    Saving.check called
-        and state.saving.path_of(state.strip().message.written, state.strip().tiles) is not none
+    last Saving.find_file(
+      state.saving,
+      state.strip().message.written,
+      state.strip().tiles,
+    ) returned some(_)
       or old state.fate is some(:throw_away) and widgets.throw_away_dialog returned true
   }
 
@@ -53,7 +56,7 @@ pub fn show(edit state: Workshop, folder: Path) -> Screen? {
       browse(edit state, selected)
       none
     }
-    :finished => admire(edit state, folder)
+    :finished(saved_in) => admire(edit state, saved_in, folder)
   }
 }
 
@@ -139,16 +142,15 @@ table praise(score: Int) -> Str {
   else    => "★☆☆ A groaner, but it works."
 }
 
-fn admire(edit state: Workshop, folder: Path) -> Screen? {
+fn admire(edit state: Workshop, saved_in: Text?, folder: Path) -> Screen? {
   made = state.draft.strip
   verdict = made.judge()
-  saved_as = state.saving.path_of(made.message.written, made.tiles)
   strip_view.heading(made, verdict)
   strip_view.whole(made, verdict)
   ui.separator()
   ui.column(gap: 1, () => {
     ui.label(praise(verdict.score), style: success)
-    if saved_as is some(path) {
+    if saved_in is some(path) {
       ui.text("Saved as {path}, which you can send to a friend.")
     } else if state.saving.failure is some(reason) {
       ui.text("Not saved: {reason}", style: warning)
@@ -164,7 +166,7 @@ fn admire(edit state: Workshop, folder: Path) -> Screen? {
     ])
   })
 
-  if ui.is_pressed(:char('s')) { state.saving.save(folder, made) }
+  if ui.is_pressed(:char('s')) { state.mode = :finished(state.saving.save(folder, made)) }
   if ui.is_pressed(:escape) {
     state.saving.dismiss_failure()
     state.mode = :building
@@ -175,8 +177,8 @@ fn admire(edit state: Workshop, folder: Path) -> Screen? {
   }
 
   if ui.is_pressed(:char('m')) {
-    state.saving.check()
-    if state.saving.path_of(made.message.written, made.tiles) is not none { return :home }
+    if state.saving.find_file(made.message.written, made.tiles) is not none { return :home }
+    state.mode = :finished(none)
     state.fate = :keep
   }
 

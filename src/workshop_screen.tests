@@ -383,7 +383,7 @@ test "whatever is pressed, a strip can be saved or handed over only if it's fini
   _ = player.press("nI see you\r{each("eye sea ", "eye sea ewe ")}")
   for step in steps + [:enter, :enter] {
     _ = player.press(keys_for(step))
-    if player.app.screen is :workshop(state) and state.mode is :finished {
+    if player.app.screen is :workshop(state) and state.mode is :finished(_) {
       expect state.draft.strip.judge().is_finished()
     }
   }
