@@ -6,8 +6,9 @@ import ./message { Message }
 import ./saving { Saving }
 import ./sounds
 import ./strip { Strip }
+import ./throw_away { ThrowAwayAnswer }
 import ./tile { Tile }
-import ./widgets { Fate, muted, warning }
+import ./widgets { muted, warning }
 import ./workshop_screen { Workshop }
 
 pub const suggestions: List<Text> = [
@@ -28,8 +29,8 @@ pub data Compose {
   written: Text = "",
   tiles: List<Tile> = [],
   saving: Saving = Saving.new(),
-  // What's chosen in the question about leaving, while that's open.
-  fate: Fate? = none,
+  // What's chosen in "Throw away this strip?", while that's open.
+  answer: ThrowAwayAnswer? = none,
 }
 
 pub fn show(edit state: Compose) -> Screen? {
@@ -37,12 +38,12 @@ pub fn show(edit state: Compose) -> Screen? {
   // away.
   claim if result is some(:home) and not state.tiles.is_empty() {
     last Saving.find_file(state.saving, state.written, state.tiles) returned some(_)
-      or old state.fate is some(:throw_away) and widgets.throw_away_dialog returned true
+      or old state.answer is some(:throw_away) and throw_away.dialog returned true
   }
 
   var next: Screen? = none
   ui.intercept_keys(event => {
-    if state.fate is not none or event is not :key(:tab, :plain) { return false }
+    if state.answer is not none or event is not :key(:tab, :plain) { return false }
     if next_suggestion(state.written) is some(suggested) { state.written = suggested }
     true
   })
@@ -68,12 +69,13 @@ pub fn show(edit state: Compose) -> Screen? {
     widgets.keys(keys + [("↑↓", "scroll"), ("Esc", "back")])
   })
 
-  if ui.is_pressed(:escape) {
-    is_saved = state.saving.find_file(state.written, state.tiles) is not none
-    if state.tiles.is_empty() or is_saved { next = :home } else { state.fate = :keep }
+  if ui.is_pressed(:escape)
+      and (state.tiles.is_empty()
+        or throw_away.leave_or_ask(edit state.answer, state.saving, state.written, state.tiles)) {
+    next = :home
   }
 
-  if widgets.throw_away_dialog(edit state.fate) { next = :home }
+  if throw_away.dialog(edit state.answer) { next = :home }
   next
 }
 

@@ -8,7 +8,6 @@ pub const accent = Style { color: :cyan, bold: true }
 pub const success = Style { color: :green, bold: true }
 pub const warning = Style { color: :yellow }
 
-const dialog_columns = 42
 const sounds_per_row = 8
 
 // Lists every sound, with a word that has it.
@@ -75,35 +74,4 @@ pub fn choices(labels: [Str], chosen: Size) -> Size {
   if ui.is_pressed(:left) and chosen > 0 { next = chosen - 1 }
   if ui.is_pressed(:right) and chosen + 1 < labels.size { next = chosen + 1 }
   next
-}
-
-// What's to become of a strip that isn't saved, when its builder goes to leave.
-pub table Fate | label: Str {
-  keep         | "keep it"
-  throw_away   | "throw it away"
-}
-
-// Asks while there's a `choice`, and returns true when the strip is thrown away. No letter may act
-// here, since a builder who overlooks the question goes on typing.
-pub fn throw_away_dialog(edit choice: Fate?) -> Bool {
-  claim if result {
-    old choice is some(:throw_away) and ui.is_pressed(:enter, _, _) returned true
-  }
-
-  claim if choice is some(:throw_away) {
-    old choice is some(:throw_away) or ui.is_pressed(:right, _, _) returned true
-  }
-
-  chosen = choice else return false
-  var is_thrown_away = false
-  ui.dialog("throw away", "Throw away this strip?", width: :fixed(dialog_columns), gap: 1, () => {
-    choice = Fate.all[choices(Fate.all.map(each => each.label), Int(chosen))]
-    if ui.is_pressed(:escape) { choice = none }
-    if ui.is_pressed(:enter) {
-      choice = none
-      is_thrown_away = chosen is :throw_away
-    }
-  })
-
-  is_thrown_away
 }

@@ -13,13 +13,19 @@ import ./saving { Saving }
 import ./sounds
 import ./strip { Strip, Verdict, passing_score }
 import ./strip_view
-import ./widgets { Fate, accent, muted, success, warning }
+import ./throw_away { ThrowAwayAnswer }
+import ./widgets { accent, muted, success, warning }
 
 // `saved_in` is the file in which the strip was found when the game last looked.
 type Mode = building | browsing(Size) | finished(saved_in: Text?)
 
-// `fate` is what's chosen in the question about leaving, while that's open.
-pub type Workshop { draft: Draft, saving: Saving, mode: Mode = :building, fate: Fate? = none }
+pub type Workshop {
+  draft: Draft,
+  saving: Saving,
+  mode: Mode = :building,
+  // What's chosen in "Throw away this strip?", while that's open.
+  answer: ThrowAwayAnswer? = none,
+}
 
 pub fn Workshop.new(take strip: Strip, take saving: Saving) -> Workshop {
   Workshop { draft: Draft.new(strip), saving }
@@ -46,8 +52,7 @@ pub fn show(edit state: Workshop, folder: Path) -> Screen? {
       state.saving,
       state.strip().message.written,
       state.strip().tiles,
-    ) returned some(_)
-      or old state.fate is some(:throw_away) and widgets.throw_away_dialog returned true
+    ) returned some(_) or old state.answer is some(:throw_away) and throw_away.dialog returned true
   }
 
   match state.mode {
@@ -177,12 +182,15 @@ fn admire(edit state: Workshop, saved_in: Text?, folder: Path) -> Screen? {
   }
 
   if ui.is_pressed(:char('m')) {
-    if state.saving.find_file(made.message.written, made.tiles) is not none { return :home }
+    if throw_away.leave_or_ask(edit state.answer, state.saving, made.message.written, made.tiles) {
+      return :home
+    }
+
+    // It has just been looked for, and wasn't found.
     state.mode = :finished(none)
-    state.fate = :keep
   }
 
-  if widgets.throw_away_dialog(edit state.fate) { :home } else { none }
+  if throw_away.dialog(edit state.answer) { :home } else { none }
 }
 
 fn prompt(draft: Draft) {
