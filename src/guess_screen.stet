@@ -8,6 +8,7 @@ import ./cards
 import ./clues { Clue }
 import ./gallery { art_columns, art_rows, pictures }
 import ./labels { Label }
+import ./question
 import ./revealed { Revealed }
 import ./round { Miss, Round }
 import ./saving { Saving }
@@ -21,11 +22,12 @@ import ./workshop_screen { Workshop }
 // Where the game goes after the round. `album` has the name of the entry that was chosen.
 pub type Origin = home | album(Text) | workshop(Saving)
 
-table Choice    | label: Str {
-  keep_guessing | "keep guessing"
-  hint          | "take a hint"
-  give_up       | "give up"
-  leave         | "leave it for later"
+// A friend's answer to "Stuck?".
+table StuckAnswer | label: Str {
+  keep_guessing   | "keep guessing"
+  hint            | "take a hint"
+  give_up         | "give up"
+  leave           | "leave it for later"
 }
 
 pub type Guessing {
@@ -34,8 +36,8 @@ pub type Guessing {
   typed: Text,
   // One for each picture, while Tab has them showing.
   clues: List<Clue>? = none,
-  // What's chosen in the question for a friend who's stuck, while that's open.
-  choice: Choice? = none,
+  // What's chosen in "Stuck?", while that's open.
+  stuck_answer: StuckAnswer? = none,
 }
 
 pub fn Guessing.new(take round: Round, take origin: Origin, take typed: Text = "") -> Guessing {
@@ -62,9 +64,9 @@ pub fn show(
   claim if result is some(:workshop(_)) { state.round.stage is not :guessing }
 
   // Giving up or a hint has to be chosen first, and neither is when the question opens.
-  claim if old state.choice is not some(:hint) { Round.take_hint never called }
-  claim if old state.choice is not some(:give_up) { Round.surrender never called }
-  claim if old state.choice is none { state.choice is none | some(:keep_guessing) }
+  claim if old state.stuck_answer is not some(:hint) { Round.take_hint never called }
+  claim if old state.stuck_answer is not some(:give_up) { Round.surrender never called }
+  claim if old state.stuck_answer is none { state.stuck_answer is none | some(:keep_guessing) }
 
   if state.round.answer() is some(strip) {
     solution(state.round, strip)
@@ -75,7 +77,7 @@ pub fn show(
   }
 
   ui.intercept_keys(event => {
-    if state.choice is not none or event is not :key(:tab, :plain) { return false }
+    if state.stuck_answer is not none or event is not :key(:tab, :plain) { return false }
     state.clues = if state.clues is none { state.round.clues() } else { none }
     true
   })
@@ -105,44 +107,30 @@ pub fn show(
 
   if ui.is_pressed(:up) { ui.scroll_by("pictures", -scroll_rows) }
   if ui.is_pressed(:down) { ui.scroll_by("pictures", scroll_rows) }
-  if state.choice is some(chosen) {
-    if stuck_dialog(edit state, chosen) { return leave(state, edit unfinished, folder) }
-  } else if ui.is_pressed(:escape) {
-    state.choice = :keep_guessing
-  }
-
+  if stuck_dialog(edit state) { return leave(state, edit unfinished, folder) }
+  if ui.is_pressed(:escape) { state.stuck_answer = :keep_guessing }
   none
 }
 
 // Returns true if the friend leaves with the round unfinished. That isn't offered when the way back
-// is to the workshop, which shows the message. No letter may act here, since a friend who overlooks
-// the question goes on typing guesses.
-fn stuck_dialog(edit state: Guessing, chosen: Choice) -> Bool {
+// is to the workshop, which shows the message.
+fn stuck_dialog(edit state: Guessing) -> Bool {
   claim before Round.surrender(_) {
-    chosen is :give_up and last ui.is_pressed(key, _, _) returned true and key == :enter
+    old state.stuck_answer is some(:give_up) and last ui.is_pressed(:enter, _, _) returned true
   }
 
   claim before Round.take_hint(_) {
-    chosen is :hint and last ui.is_pressed(key, _, _) returned true and key == :enter
+    old state.stuck_answer is some(:hint) and last ui.is_pressed(:enter, _, _) returned true
   }
 
-  offered = Choice.all.filter(each => each is not :leave or state.origin is not :workshop(_))
-  has_hint = state.round.has_hint()
-  captions =
-    offered.map(each => if each is :hint and not has_hint { "no hints left" } else { each.label })
-  var is_leaving = false
-  ui.dialog("stuck", "Stuck?", width: :fixed(dialog_columns), gap: 1, () => {
-    state.choice = offered[widgets.choices(captions, Int(chosen))]
-    if ui.is_pressed(:escape) { state.choice = none }
-    if ui.is_pressed(:enter) {
-      state.choice = none
-      if chosen is :hint { state.round.take_hint() }
-      if chosen is :give_up { state.round.surrender() }
-      is_leaving = chosen is :leave
-    }
+  offered = StuckAnswer.all.filter(each => each is not :leave or state.origin is not :workshop(_))
+  confirmed = question.ask("Stuck?", dialog_columns, offered, edit state.stuck_answer, each => {
+    if each is :hint and not state.round.has_hint() { "no hints left" } else { each.label }
   })
 
-  is_leaving
+  if confirmed is some(:hint) { state.round.take_hint() }
+  if confirmed is some(:give_up) { state.round.surrender() }
+  confirmed is some(:leave)
 }
 
 fn leave(state: Guessing, edit unfinished: Unfinished, folder: Path) -> Screen? {

@@ -1,9 +1,9 @@
 // How a builder leaves a strip for the first screen: at once if it's saved, and otherwise only by
 // choosing to throw it away.
 import extra/term_ui as ui
+import ./question
 import ./saving { Saving }
 import ./tile { Tile }
-import ./widgets
 
 // The builder's answer to "Throw away this strip?".
 pub table ThrowAwayAnswer | label: Str {
@@ -25,8 +25,7 @@ pub fn leave_or_ask(
   false
 }
 
-// Asks while there's an `answer`, and returns true when the strip is thrown away. No letter may act
-// here, since a builder who overlooks the question goes on typing.
+// Asks while there's an `answer`, and returns true when the strip is thrown away.
 pub fn dialog(edit answer: ThrowAwayAnswer?) -> Bool {
   claim if result {
     old answer is some(:throw_away) and ui.is_pressed(:enter, _, _) returned true
@@ -36,17 +35,12 @@ pub fn dialog(edit answer: ThrowAwayAnswer?) -> Bool {
     old answer is some(:throw_away) or ui.is_pressed(:right, _, _) returned true
   }
 
-  chosen = answer else return false
-  var is_thrown_away = false
-  ui.dialog("throw away", "Throw away this strip?", width: :fixed(dialog_columns), gap: 1, () => {
-    answer =
-      ThrowAwayAnswer.all[widgets.choices(ThrowAwayAnswer.all.map(each => each.label), Int(chosen))]
-    if ui.is_pressed(:escape) { answer = none }
-    if ui.is_pressed(:enter) {
-      answer = none
-      is_thrown_away = chosen is :throw_away
-    }
-  })
-
-  is_thrown_away
+  confirmed = question.ask(
+    "Throw away this strip?",
+    dialog_columns,
+    ThrowAwayAnswer.all,
+    edit answer,
+    each => each.label,
+  )
+  confirmed is some(:throw_away)
 }

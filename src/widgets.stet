@@ -53,25 +53,3 @@ pub fn input(name: Str, edit value: Text, placeholder: Str) -> Bool {
 
   is_entered
 }
-
-// A question's choices and keys. Returns the position that's chosen after any arrow. The chosen one
-// has brackets as well as a color, for those who can't see the color.
-pub fn choices(labels: [Str], chosen: Size) -> Size {
-  var runs = List<Run>()
-  for at, label in labels {
-    runs.push(
-      if at == chosen {
-        Run { text: "[{label}]", style: Style { ..accent, reverse: true } }
-      } else {
-        Run { text: " {label} " }
-      }
-    )
-  }
-
-  ui.styled_text(runs, wraps: false)
-  keys([("←→", "choose"), ("Enter", "confirm"), ("Esc", "close")])
-  var next = chosen
-  if ui.is_pressed(:left) and chosen > 0 { next = chosen - 1 }
-  if ui.is_pressed(:right) and chosen + 1 < labels.size { next = chosen + 1 }
-  next
-}
