@@ -3,6 +3,7 @@ import extra/term_ui as ui
 import ./album
 import ./app { Screen }
 import ./guess_screen { Guessing }
+import ./picture_rows
 import ./revealed { Revealed }
 import ./round { Round }
 import ./samples
@@ -79,7 +80,7 @@ pub fn show(edit state: Choosing, edit unfinished: Unfinished, revealed: Reveale
         at => ui.label(state.entries[at].name),
       )
       match state.entries[state.selected].contents {
-        :playable(round) => guess_screen.picture_rows(round.tiles, none)
+        :playable(round) => picture_rows.show(round.tiles, none)
         :unreadable(reason) =>
           ui.text("Can't open this one: {reason}", style: warning, width: :fill)
       }

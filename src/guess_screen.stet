@@ -1,22 +1,19 @@
 // Where a friend guesses a strip, and then sees how it works.
 import extra/term_ui as ui
-import extra/tui { Run, Style }
+import extra/tui { Run }
 import ./album_screen { Choosing }
 import ./app { Screen }
 import ./blanks
-import ./cards
 import ./clues { Clue }
-import ./gallery { art_columns, art_rows, pictures }
-import ./labels { Label }
+import ./picture_rows
 import ./question
 import ./revealed { Revealed }
 import ./round { Miss, Round }
 import ./saving { Saving }
 import ./strip { Strip }
 import ./strip_view
-import ./tile { Tile }
 import ./unfinished { Attempt, Unfinished }
-import ./widgets { accent, muted, success, warning }
+import ./widgets { success, warning }
 import ./workshop_screen { Workshop }
 
 // Where the game goes after the round. `album` has the name of the entry that was chosen.
@@ -45,9 +42,7 @@ pub fn Guessing.new(take round: Round, take origin: Origin, take typed: Text = "
 }
 
 const all_words_notice = "That's all of its words. Now type the whole message."
-const clue_columns = 14
 const dialog_columns = 64
-const label_style = Style { color: :cyan }
 const misses_shown = 3
 const scroll_rows = 3
 
@@ -105,8 +100,8 @@ pub fn show(
     ])
   })
 
-  if ui.is_pressed(:up) { ui.scroll_by("pictures", -scroll_rows) }
-  if ui.is_pressed(:down) { ui.scroll_by("pictures", scroll_rows) }
+  if ui.is_pressed(:up) { picture_rows.scroll_by(-scroll_rows) }
+  if ui.is_pressed(:down) { picture_rows.scroll_by(scroll_rows) }
   if stuck_dialog(edit state) { return leave(state, edit unfinished, folder) }
   if ui.is_pressed(:escape) { state.stuck_answer = :keep_guessing }
   none
@@ -149,65 +144,12 @@ fn puzzle(round: Round, clues: List<Clue>?) {
   line = blanks.line(round.blanks, round.fillings, round.labels is not none)
   ui.with_size((columns, rows) => ui.column(height: :fill, gap: 1, () => {
     if tui.wrap([Run { text: line }], columns).size <= rows / 3 {
-      picture_rows(round.tiles, clues, round.labels)
+      picture_rows.show(round.tiles, clues, round.labels)
       widgets.headline(line)
     } else {
-      picture_rows(round.tiles, clues, round.labels, below: line)
+      picture_rows.show(round.tiles, clues, round.labels, below: line)
     }
   }))
-}
-
-// A picture's name could be a word of the message, so this shows a clue in its place.
-pub fn picture_rows(
-  tiles: [Tile],
-  clues: List<Clue>?,
-  labels: List<Label>? = none,
-  below: Str? = none,
-) {
-  ui.with_size((columns, _) => {
-    // Two columns are for the scroll bar and the gap before the first picture.
-    per_row = max((columns - 2) / (clue_columns + 1), 1)
-    rows = tiles.chunks(per_row).list()
-    count = if below is none { rows.size } else { rows.size + 1 }
-    ui.scroll_list("pictures", count, takes_focus: false, at => {
-      if at == rows.size and below is some(text) { return widgets.headline(text) }
-
-      ui.row(gap: 1, () => {
-        ui.spacer()
-        for place, each in rows[at] {
-          label = labels.map(all => all[at * per_row + place])
-          clue = clues.map(all => all[at * per_row + place])
-          ui.column(width: :fixed(clue_columns), () => card(each, label, clue))
-        }
-
-        ui.spacer()
-      })
-    })
-  })
-}
-
-fn card(shown: Tile, label: Label?, clue: Clue?) {
-  picture = pictures[shown.picture]
-  ui.canvas(height: :fixed(art_rows + 1), (edit frame) => {
-    cards.draw(
-      edit frame,
-      (clue_columns - art_columns) / 2,
-      0,
-      picture,
-      shown.subtraction(),
-      Style { bold: true },
-    )
-  })
-
-  if label is some(words) { ui.text(words.caption(), style: label_style, align: :center) }
-  match clue {
-    none => {}
-    some(:shown) => ui.text(picture.clue, style: muted, align: :center)
-    // Its rows stay, so that nothing else moves.
-    some(:withheld) => for _ in tui.wrap([Run { text: picture.clue }], clue_columns) {
-      ui.label("")
-    }
-  }
 }
 
 table warmth(closeness: Int) -> Str {

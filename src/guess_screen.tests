@@ -1,6 +1,7 @@
 // secrecy.tests checks that this screen gives nothing of the message away.
 import system { FakeDisk }
-import unicode
+import ./gallery { pictures }
+import ./picture_rows { labels_shown }
 import ./player {
   Player, Typing, Typings, builder_who_saved, down, escape, friend_handed, friend_sent, has_row,
   left, right,
@@ -123,12 +124,6 @@ test "a miss with every word finds none, and says so until the next miss" {
   expect player.press("\rI love you\r").contains("You got it in 3 guesses, with 2 hints!")
 }
 
-// The pictures' labels, from left to right and then down.
-fn labels_shown(edit player: Player) -> Text {
-  runs = player.frame().runs().flat_map(row => row.filter(run => run.style == label_style))
-  runs.map(run => "{run.text.trim()}").join(", ")
-}
-
 test "the first hint numbers the words, and says which of them each picture helps to say" {
   var player = friend_at_car_keys()
   _ = player.press("wh")
@@ -175,15 +170,6 @@ test "a message of one word gets letters at once, with no number or labels" {
   expect has_row(second, "ho___") and has_row(second, notice)
   expect player.take_hint() == second
   expect player.press("honey\r").contains("You got it in 2 guesses, with 2 hints!")
-}
-
-test "a label that's wider than its picture's column isn't cut short" {
-  var session = ui.Session.new((80, 24))
-  frame = session.render((edit provider) => with ui.View = edit provider {
-    picture_rows([Tile { picture: 0 }], none, [Label.words(1000, 1001)])
-  })
-
-  expect frame.text().contains("1001-1002")
 }
 
 test "with no hint to give, its choice says so, and only closes the question" {
@@ -420,10 +406,4 @@ pub fn closeness_shown(miss: Miss) -> Text? {
     :score(percent) => "{warmth(percent)}, {percent}%"
     :same_sounds => "check spelling"
   }
-}
-
-// The question dims the labels behind it, and may hide part of one.
-pub fn is_part_of_label(run: Run, given: [Label]) -> Bool {
-  Style { ..run.style, dim: false } == label_style
-    and given.any(label => unicode.center(label.caption(), clue_columns).contains(run.text))
 }

@@ -4,10 +4,11 @@ import system { FakeDisk }
 import extra/tui { Run }
 import ./fixtures { stored_words, strip_of }
 import ./guess_screen {
-  Origin, closeness_shown, frame_with_every_clue, friend_handed_proposal, is_part_of_label, notice,
+  Origin, closeness_shown, frame_with_every_clue, friend_handed_proposal, notice,
 }
 import ./labels { Label }
 import ./message
+import ./picture_rows { is_part_of_label }
 import ./player { Player, escape, friend_sent, has_row, left, right }
 import ./round { Round }
 import ./saving { Saving }
