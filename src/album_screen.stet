@@ -92,8 +92,7 @@ pub fn show(edit state: Choosing, edit unfinished: Unfinished, revealed: Reveale
 
   entry = state.entries[state.selected]
   if entry.contents is :playable(round) and ui.is_pressed(:enter) {
-    attempt = unfinished.resume(entry.name, round)
-    return :guessing(Guessing.new(attempt.round, :album(entry.name), attempt.typed))
+    return :guessing(Guessing.new(unfinished.resume(entry.name, round), :album(entry.name)))
   }
 
   if entry.to_edit(unfinished, revealed) is some(made) and ui.is_pressed(:char('e')) {

@@ -28,17 +28,16 @@ table StuckAnswer | label: Str {
 }
 
 pub type Guessing {
-  round: Round,
+  attempt: Attempt,
   origin: Origin,
-  typed: Text,
   // One for each picture, while Tab has them showing.
   clues: List<Clue>? = none,
   // What's chosen in "Stuck?", while that's open.
   stuck_answer: StuckAnswer? = none,
 }
 
-pub fn Guessing.new(take round: Round, take origin: Origin, take typed: Text = "") -> Guessing {
-  Guessing { round, origin, typed }
+pub fn Guessing.new(take attempt: Attempt, take origin: Origin) -> Guessing {
+  Guessing { attempt, origin }
 }
 
 const all_words_notice = "That's all of its words. Now type the whole message."
@@ -54,41 +53,42 @@ pub fn show(
 ) -> Screen? {
   // The solution is drawn only once the round is over, and so is the builder's screen. Until then,
   // only a hint looks at the line-up.
-  claim if old state.round.stage is :guessing { solution never called }
+  claim if old state.attempt.round.stage is :guessing { solution never called }
   claim never uses Strip.judge except [solution, Round.take_hint]
-  claim if result is some(:workshop(_)) { state.round.stage is not :guessing }
+  claim if result is some(:workshop(_)) { state.attempt.round.stage is not :guessing }
 
   // Giving up or a hint has to be chosen first, and neither is when the question opens.
   claim if old state.stuck_answer is not some(:hint) { Round.take_hint never called }
   claim if old state.stuck_answer is not some(:give_up) { Round.surrender never called }
   claim if old state.stuck_answer is none { state.stuck_answer is none | some(:keep_guessing) }
 
-  if state.round.answer() is some(strip) {
-    solution(state.round, strip)
+  if state.attempt.round.answer() is some(strip) {
+    solution(state.attempt.round, strip)
     if not ui.is_pressed(:escape) { return none }
-
-    revealed.add(state.round)
-    return leave(state, edit unfinished, folder)
+    return leave(state, edit unfinished, edit revealed, folder)
   }
 
   ui.intercept_keys(event => {
     if state.stuck_answer is not none or event is not :key(:tab, :plain) { return false }
-    state.clues = if state.clues is none { state.round.clues() } else { none }
+    state.clues = if state.clues is none { state.attempt.round.clues() } else { none }
     true
   })
 
   ui.column(height: :fill, gap: 1, () => {
     widgets.title("What does this say?", "Name the pictures out loud")
-    puzzle(state.round, state.clues)
+    puzzle(state.attempt.round, state.clues)
     ui.column(() => {
-      if widgets.input("guess", edit state.typed, "type your guess") {
-        state.round.guess(replace(edit state.typed, ""))
+      if widgets.input("guess", edit state.attempt.typed, "type your guess") {
+        state.attempt.round.guess(replace(edit state.attempt.typed, ""))
       }
 
       // The notice has a row of its own, so it takes no room from the pictures.
-      ui.label(if state.round.had_all_words { all_words_notice } else { "" }, style: success)
+      ui.label(
+        if state.attempt.round.had_all_words { all_words_notice } else { "" },
+        style: success,
+      )
       ui.column(height: :fixed(misses_shown), () => {
-        for miss in reverse state.round.misses.last_items(misses_shown) { show_miss(miss) }
+        for miss in reverse state.attempt.round.misses.last_items(misses_shown) { show_miss(miss) }
       })
     })
 
@@ -102,7 +102,7 @@ pub fn show(
 
   if ui.is_pressed(:up) { picture_rows.scroll_by(-scroll_rows) }
   if ui.is_pressed(:down) { picture_rows.scroll_by(scroll_rows) }
-  if stuck_dialog(edit state) { return leave(state, edit unfinished, folder) }
+  if stuck_dialog(edit state) { return leave(state, edit unfinished, edit revealed, folder) }
   if ui.is_pressed(:escape) { state.stuck_answer = :keep_guessing }
   none
 }
@@ -120,22 +120,32 @@ fn stuck_dialog(edit state: Guessing) -> Bool {
 
   offered = StuckAnswer.all.filter(each => each is not :leave or state.origin is not :workshop(_))
   confirmed = question.ask("Stuck?", dialog_columns, offered, edit state.stuck_answer, each => {
-    if each is :hint and not state.round.has_hint() { "no hints left" } else { each.label }
+    if each is :hint and not state.attempt.round.has_hint() { "no hints left" } else { each.label }
   })
 
-  if confirmed is some(:hint) { state.round.take_hint() }
-  if confirmed is some(:give_up) { state.round.surrender() }
+  if confirmed is some(:hint) { state.attempt.round.take_hint() }
+  if confirmed is some(:give_up) { state.attempt.round.surrender() }
   confirmed is some(:leave)
 }
 
-fn leave(state: Guessing, edit unfinished: Unfinished, folder: Path) -> Screen? {
+// Records how the round stands, and goes back to where it came from.
+fn leave(
+  state: Guessing,
+  edit unfinished: Unfinished,
+  edit revealed: Revealed,
+  folder: Path,
+) -> Screen? {
+  round = state.attempt.round
+  if round.stage is not :guessing {
+    revealed.add(round)
+  } else if state.origin is :album(name) {
+    unfinished.keep(name, state.attempt)
+  }
+
   match state.origin {
     :home => :home
-    :album(name) => {
-      unfinished.keep(name, Attempt { round: state.round, typed: state.typed })
-      :album(Choosing.load(folder, name))
-    }
-    :workshop(saving) => :workshop(Workshop.finished(try state.round.answer(), saving))
+    :album(name) => :album(Choosing.load(folder, name))
+    :workshop(saving) => :workshop(Workshop.finished(try round.answer(), saving))
   }
 }
 

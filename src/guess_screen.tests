@@ -390,7 +390,7 @@ test "a message of 400 words leaves room for its pictures, before the round is o
 pub fn frame_with_every_clue(edit player: Player) -> tui.Frame {
   as_played = copy player.app
   if edit player.app.screen is :guessing(state) and state.clues is some(given) {
-    expect given == state.round.clues()
+    expect given == state.attempt.round.clues()
     state.clues = List.filled(given.size, Clue.shown)
   }
 

@@ -11,6 +11,7 @@ import ./album
 import ./app { App }
 import ./guess_screen { Guessing }
 import ./round { Round }
+import ./unfinished { Attempt }
 import ./view
 
 // Says a secret message in little pictures.
@@ -53,7 +54,7 @@ fn main() -> u8 {
       return io.report(1, "pictures: can't open that strip: {system.unquoted_line(e.reason)}")
     }
 
-    app.screen = :guessing(Guessing.new(Round.new(sent), :home))
+    app.screen = :guessing(Guessing.new(Attempt { round: Round.new(sent) }, :home))
   }
 
   folder: Path = options.strips?.path() else "strips"

@@ -5,6 +5,7 @@ import ./app { App }
 import ./fixtures { strip_of }
 import ./guess_screen { Guessing, Origin }
 import ./round { Round }
+import ./unfinished { Attempt }
 import ./view
 
 pub const escape = "\x1b"
@@ -35,12 +36,12 @@ pub fn Player.press(edit self, keys: Str) -> Text {
 
 // Goes straight to the guessing screen, by default as a file on the command line does.
 pub fn Player.start_guessing(edit self, take round: Round, take origin: Origin = :home) {
-  @app.screen = :guessing(Guessing.new(round, origin))
+  @app.screen = :guessing(Guessing.new(Attempt { round }, origin))
 }
 
 // The round that's on the screen, if there is one.
 pub fn Player.round(self) -> Round? {
-  if @app.screen is :guessing(state) { state.round } else { none }
+  if @app.screen is :guessing(state) { state.attempt.round } else { none }
 }
 
 // Is guessing a strip that was sent as a file, so it needn't be one that a builder could finish.

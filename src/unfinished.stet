@@ -12,13 +12,15 @@ pub type Unfinished { attempts: Map<Text, Attempt> = Map() }
 pub fn Unfinished.new() -> Unfinished { Unfinished {} }
 
 pub fn Unfinished.keep(edit self, name: Str, take attempt: Attempt) {
-  claim if (old attempt).round.stage is :guessing { identical(@attempts.get(name), old attempt) }
-  claim if (old attempt).round.stage is :guessing { @has(name, (old attempt).round) }
+  proved require attempt.round.stage is :guessing
+
+  claim identical(@attempts.get(name), old attempt)
+  claim @has(name, (old attempt).round)
   claim every other: Text {
     if other != name { identical(@attempts.get(other), (old @attempts).get(other)) }
   }
 
-  if attempt.round.stage is :guessing { @attempts[name] = attempt }
+  @attempts[name] = attempt
 }
 
 // Whether a round of the strip that this entry now holds was left for later.

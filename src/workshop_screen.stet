@@ -14,6 +14,7 @@ import ./sounds
 import ./strip { Strip, Verdict, passing_score }
 import ./strip_view
 import ./throw_away { ThrowAwayAnswer }
+import ./unfinished { Attempt }
 import ./widgets { accent, muted, success, warning }
 
 // `saved_in` is the file in which the strip was found when the game last looked.
@@ -178,7 +179,7 @@ fn admire(edit state: Workshop, saved_in: Text?, folder: Path) -> Screen? {
   }
 
   if ui.is_pressed(:char('f')) {
-    return :guessing(Guessing.new(Round.new(made), :workshop(state.saving)))
+    return :guessing(Guessing.new(Attempt { round: Round.new(made) }, :workshop(state.saving)))
   }
 
   if ui.is_pressed(:char('m')) {
