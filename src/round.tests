@@ -1,6 +1,8 @@
 import unicode
 import ./dictionary
 import ./fixtures { strip_of }
+import ./message { Word }
+import ./sounds
 
 fn after_guess(secret: Str, guess: Str) -> Round {
   var round = Round.new(strip_of(secret))
