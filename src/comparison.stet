@@ -26,12 +26,12 @@ pub fn is_right(guess: Str, secret: Message) -> Bool {
 
 fn sounds_right(guess: Str, known: Vocabulary, secret: Message) -> Bool {
   said = heard(guess, known) else return false
-  said.sounds == secret.sounds and said.words.all(word => counts_as_unmarked(word, secret))
+  said.sounds == secret.sounds and has_sure_sounds(said, secret)
 }
 
 // Sounds that were guessed from a word's spelling count only where the message says it that way.
-fn counts_as_unmarked(word: Word, secret: Message) -> Bool {
-  not word.is_guessed or says(secret, word)
+fn has_sure_sounds(said: Message, secret: Message) -> Bool {
+  said.words.all(word => not word.is_guessed or says(secret, word))
 }
 
 fn says(secret: Message, word: Word) -> Bool {
@@ -101,7 +101,7 @@ fn sure_sounds(typed: [WrittenWord], known: Vocabulary, secret: Message) -> Set<
     }
 
     said = heard(each.written, known) else continue
-    if said.words.all(word => counts_as_unmarked(word, secret)) { found.add(said.sounds) }
+    if has_sure_sounds(said, secret) { found.add(said.sounds) }
   }
 
   found

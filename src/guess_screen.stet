@@ -151,7 +151,7 @@ fn leave(
 
 // The blanks stay in view below the pictures. If they would crowd those out, they scroll with them.
 fn puzzle(round: Round, clues: List<Clue>?) {
-  line = blanks.line(round.blanks, round.fillings, round.labels is not none)
+  line = blanks.line(round.lengths, round.fillings, round.labels is not none)
   ui.with_size((columns, rows) => ui.column(height: :fill, gap: 1, () => {
     if tui.wrap([Run { text: line }], columns).size <= rows / 3 {
       picture_rows.show(round.tiles, clues, round.labels)

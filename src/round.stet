@@ -19,7 +19,7 @@ pub type Round {
   secret: Message,
   pub readonly tiles: List<Tile>,
   // How many letters each word has.
-  pub readonly blanks: List<Size>,
+  pub readonly lengths: List<Size>,
   pub readonly fillings: List<Filling>,
   pub readonly misses: List<Miss> = [],
   // Whether the latest miss had every word that was left to find, and so found none.
@@ -29,15 +29,15 @@ pub type Round {
   pub readonly hints_taken: Size = 0,
   pub readonly stage: Stage = :guessing,
 }
-  claim @blanks.size == @secret.words.size
-  claim every at, count in @blanks { count == message.letter_count(@secret.words[at].text) }
+  claim @lengths.size == @secret.words.size
+  claim every at, count in @lengths { count == message.letter_count(@secret.words[at].text) }
 
   claim @fillings.size == @secret.words.size
-  claim every at, filling in @fillings { is_part_of(filling, @secret.words[at].text, @blanks[at]) }
+  claim every at, filling in @fillings { is_part_of(filling, @secret.words[at].text, @lengths[at]) }
 
   // Some word is always at least half hidden.
   claim any at, filling in @fillings {
-    filling is :unfound(shown) and 2 * shown.size <= @blanks[at]
+    filling is :unfound(shown) and 2 * shown.size <= @lengths[at]
   }
 
   // No letter is filled in unless a miss found its word, or a hint was taken for it.
@@ -61,9 +61,9 @@ pub fn Round.new(strip: Strip) -> Round {
   claim not result.had_all_words and every filling in result.fillings { filling is :unfound([]) }
   claim result.labels is none and result.hints_taken == 0
 
-  blanks: List<Size> = strip.message.words.map(word => message.letter_count(word.text))
-  fillings = List.filled(blanks.size, Filling.unfound([]))
-  Round { secret: strip.message, tiles: strip.tiles, blanks, fillings }
+  lengths: List<Size> = strip.message.words.map(word => message.letter_count(word.text))
+  fillings = List.filled(lengths.size, Filling.unfound([]))
+  Round { secret: strip.message, tiles: strip.tiles, lengths, fillings }
 }
 
 pub fn Round.answer(self) -> Strip? {
@@ -139,14 +139,17 @@ type Hint = labels | letter(Size)
 fn Round.next_hint(self) -> Hint? {
   claim (result is some(:labels))
     == (@stage is :guessing and @labels is none and @secret.words.size > 1)
-  claim if result is some(:letter(word)) { blanks.is_next(word, @blanks, @fillings, @blanks.size) }
+  claim if result is some(:letter(word)) {
+    blanks.is_next(word, @lengths, @fillings, @lengths.size)
+  }
+
   claim if result is none and @stage is :guessing {
-    blanks.is_next(none, @blanks, @fillings, @blanks.size)
+    blanks.is_next(none, @lengths, @fillings, @lengths.size)
   }
 
   if @stage is not :guessing { return none }
-  if @labels is none and @blanks.size > 1 { return :labels }
-  :letter(try blanks.next_to_hint(@blanks, @fillings))
+  if @labels is none and @lengths.size > 1 { return :labels }
+  :letter(try blanks.next_to_hint(@lengths, @fillings))
 }
 
 pub fn Round.has_hint(self) -> Bool { @next_hint() is not none }

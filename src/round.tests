@@ -56,7 +56,7 @@ test "any message is solved by typing it" (written: Text) {
 
 test "giving up opens the answer, and a right guess is then too late" {
   var round = after_guess("I'm here", "no")
-  expect round.blanks == [2, 4]
+  expect round.lengths == [2, 4]
   round.surrender()
   round.guess("I'm here")
   expect round.stage is :surrendered and round.answer() is not none
@@ -69,7 +69,7 @@ test "case doesn't matter where a letter has two small forms, or a capital of tw
 }
 
 test "a Korean word has a blank for each character that was typed" {
-  expect after_guess("사랑[s ah r ah ng]", "").blanks == [2]
+  expect after_guess("사랑[s ah r ah ng]", "").lengths == [2]
 }
 
 test "any letter can be guessed in either case, and has one blank" {
@@ -82,7 +82,7 @@ test "any letter can be guessed in either case, and has one blank" {
     if unicode.nfd("{letter}").contains("\u{345}") { with_iota.push(letter) }
 
     secret = "{letter}[zh oy]"
-    if after_guess(secret, "").blanks != [1] { miscounted.push(letter) }
+    if after_guess(secret, "").lengths != [1] { miscounted.push(letter) }
     for guess in [unicode.upper("{letter}"), unicode.lower("{letter}")] {
       if guess != "{letter}" and after_guess(secret, guess).stage is not :solved {
         refused.push(letter)
@@ -118,7 +118,7 @@ test "a word that no guess sounds like is solved by its letters and digits, and 
 ) {
   word = [Key.b] + keys.filter(key => key is not :space | :dash)
   secret = "{typed(word)}[zh oy]"
-  expect after_guess(secret, "").blanks == [plain(word).size]
+  expect after_guess(secret, "").lengths == [plain(word).size]
 
   // Besides any other keys, try each slip of one key.
   var guesses = [other, word + other, word.reversed()].map(each => copy each)
@@ -236,7 +236,7 @@ test "where marks spell a word, each has to be guessed, and none gets a blank" {
   marks = chars_of(script, "M").filter(mark => not unicode.is_default_ignorable(mark))
   for at, mark in marks {
     word = "{letter}{mark}"
-    expect solves(word, word) and after_guess("{word}[zh oy]", "").blanks == [1]
+    expect solves(word, word) and after_guess("{word}[zh oy]", "").lengths == [1]
     expect not solves("{letter}", word) and not solves(word, "{letter}")
     expect not solves("{letter}{marks[(at + 1) % marks.size]}", word)
   }
@@ -380,7 +380,7 @@ fn hints_for(secret: Str, guess: Str) -> Text {
   var round = after_guess(secret, guess), lines = List<Text>()
   while round.has_hint() {
     round.take_hint()
-    lines.push(blanks.line(round.blanks, round.fillings, false))
+    lines.push(blanks.line(round.lengths, round.fillings, false))
   }
 
   lines.join(", ")
@@ -502,10 +502,10 @@ test "found words and hints follow a plain model, and change no guess's outcome"
       }
     }
 
-    line = blanks.line(round.blanks, round.fillings, round.labels is not none)
+    line = blanks.line(round.lengths, round.fillings, round.labels is not none)
     expect line == model.line()
     expect round.hints_taken == model.hints and round.had_all_words == model.has_notice
-    unnumbered = blanks.line(round.blanks, round.fillings, false)
+    unnumbered = blanks.line(round.lengths, round.fillings, false)
     expect unnumbered.words().any(word => 2 * word.count("_") >= word.size)
   }
 }

@@ -65,7 +65,7 @@ fn Player.apart_from_earned(edit self) -> List<List<Run>> {
   }
 
   var filled = List<Text>(), empty = List<Text>()
-  for at, count in round.blanks {
+  for at, count in round.lengths {
     number = if round.labels is none { "" } else { "{at + 1}:" }
     blank = "_".repeat(count)
     empty.push("{number}{blank}")
