@@ -6,6 +6,7 @@ import ./blanks { Filling }
 import ./lineup
 import ./message { Message, Vocabulary, Word, WrittenWord }
 import ./sounds { Sounds }
+import ./spelling { comparison_key }
 
 // A score is a percentage. A miss has the same sounds if the game had to guess some of them.
 pub type Closeness = cant_say | score(Int) | same_sounds
@@ -15,11 +16,11 @@ pub type Closeness = cant_say | score(Int) | same_sounds
 pub fn is_right(guess: Str, secret: Message) -> Bool {
   claim never panics
   claim result
-    == (message.spelling(guess) == message.spelling(secret.text)
+    == (comparison_key(guess) == comparison_key(secret.text)
       or message.parse(guess) returns plainly and is_sure_match(plainly, secret)
       or message.parse(guess, secret.vocabulary()) returns said and is_sure_match(said, secret))
 
-  message.spelling(guess) == message.spelling(secret.text)
+  comparison_key(guess) == comparison_key(secret.text)
     or sounds_right(guess, Map(), secret)
     or sounds_right(guess, secret.vocabulary(), secret)
 }
@@ -36,7 +37,7 @@ fn has_sure_sounds(said: Message, secret: Message) -> Bool {
 
 fn says(secret: Message, word: Word) -> Bool {
   secret.words.any(
-    own => own.sounds == word.sounds and message.spelling(own.text) == message.spelling(word.text)
+    own => own.sounds == word.sounds and comparison_key(own.text) == comparison_key(word.text)
   )
 }
 
@@ -66,11 +67,11 @@ fn words_found(guess: Str, secret: Message) -> List<Bool> {
   claim every at, is_found in result { is_found == finds(guess, secret.words[at], secret) }
 
   typed = message.split_words(guess)
-  spellings = Set.of(typed.map(each => message.spelling(each.text)))
+  keys = Set.of(typed.map(each => comparison_key(each.text)))
   usual = sure_sounds(typed, Map(), secret)
   as_known = sure_sounds(typed, secret.vocabulary(), secret)
   prove every word in secret.words {
-    if spellings.has(message.spelling(word.text)) { finds(guess, word, secret) }
+    if keys.has(comparison_key(word.text)) { finds(guess, word, secret) }
   }
 
   prove every word in secret.words {
@@ -82,7 +83,7 @@ fn words_found(guess: Str, secret: Message) -> List<Bool> {
   }
 
   secret.words.map(
-    word => spellings.has(message.spelling(word.text))
+    word => keys.has(comparison_key(word.text))
       or usual.has(word.sounds)
       or as_known.has(word.sounds)
   )

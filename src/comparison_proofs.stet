@@ -10,7 +10,7 @@ pub proof fn the_message_is_right(written: Str) {
 
 // A guess without the message's letters wins only if the game is sure of the sounds of its words.
 pub proof fn guessed_sounds_never_win(guess: Str, secret: Message) {
-  require message.spelling(guess) != message.spelling(secret.text)
+  require comparison_key(guess) != comparison_key(secret.text)
 
   claim if is_right(guess, secret) {
     message.parse(guess) returns plainly and is_sure(plainly, secret)
@@ -26,7 +26,7 @@ spec fn is_sure_match(guess: Message, secret: Message) -> Bool {
 spec fn is_sure(guess: Message, secret: Message) -> Bool {
   every word in guess.words {
     not word.is_guessed or any own in secret.words {
-      own.sounds == word.sounds and message.spelling(own.text) == message.spelling(word.text)
+      own.sounds == word.sounds and comparison_key(own.text) == comparison_key(word.text)
     }
   }
 }
@@ -36,7 +36,7 @@ pub spec fn finds(guess: Str, word: Word, secret: Message) -> Bool {
   opaque
 
   any each in message.split_words(guess) {
-    message.spelling(each.text) == message.spelling(word.text)
+    comparison_key(each.text) == comparison_key(word.text)
       or is_surely(each.written, word.sounds, Map(), secret)
       or is_surely(each.written, word.sounds, secret.vocabulary(), secret)
   }

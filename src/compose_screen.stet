@@ -5,6 +5,7 @@ import ./app { Screen }
 import ./message { Message }
 import ./saving { Saving }
 import ./sounds
+import ./spelling
 import ./strip { Strip }
 import ./throw_away { ThrowAwayAnswer }
 import ./tile { Tile }
@@ -57,7 +58,7 @@ pub fn show(edit state: Compose) -> Screen? {
         next = :workshop(Workshop.new(Strip { message: parsed, tiles: state.tiles }, state.saving))
       }
 
-      if message.first_symbol(state.written) is some(symbol) {
+      if spelling.first_symbol(state.written) is some(symbol) {
         ui.text("\"{symbol}\" isn't said, so spell it out.", style: warning)
       }
     })

@@ -5,6 +5,9 @@ import unicode
 import ./dictionary { Ending }
 import ./phonics
 import ./sounds { Sound, Sounds }
+import ./spelling {
+  comparison_key, dictionary_key, is_apostrophe, is_in_word, is_word_start, lower_letters,
+}
 
 // `is_guessed` means that the sounds were worked out from the spelling, and may be wrong.
 pub data Word { text: Text, sounds: Sounds, is_guessed: Bool }
@@ -31,18 +34,18 @@ pub fn Problem.explain(self) -> Text {
   }
 }
 
-// The sounds of some words, by their `spelling`.
+// The sounds of some words, by their `comparison_key`.
 pub type Vocabulary = Map<Text, Sounds>
 
 // How the message says its words. One that it says in two ways is left out.
 pub fn Message.vocabulary(self) -> Vocabulary {
   claim every key, spoken in result {
-    any word in @words { spelling(word.text) == key and word.sounds == spoken }
+    any word in @words { comparison_key(word.text) == key and word.sounds == spoken }
   }
 
   var found = Vocabulary(), in_doubt = Set<Text>()
   for word in @words {
-    key = spelling(word.text)
+    key = comparison_key(word.text)
     if found.get(key) is some(earlier) and earlier != word.sounds { in_doubt.add(key) }
     found[key] = word.sounds
   }
@@ -102,7 +105,7 @@ pub fn parse(written: Str, known: Vocabulary = Map()) -> Message {
         words.push(Word { text: word, sounds: stem, is_guessed: false })
         rest = following
       }
-    } else if known.get(spelling(word)) is some(given) {
+    } else if known.get(comparison_key(word)) is some(given) {
       words.push(Word { text: word, sounds: given, is_guessed: false })
     } else {
       words.push(pronounce(word))
@@ -170,7 +173,7 @@ fn joined_ending(following: Str) -> Ending? {
     return none
   }
 
-  typed = simplified(between) + simplified(without_quotes(run))
+  typed = dictionary_key(between) + dictionary_key(without_quotes(run))
   Ending.all.first_where(ending => ending.is_plain and ending.letters == typed)
 }
 
@@ -181,69 +184,6 @@ fn without_quotes(run: Str) -> Str {
   claim result.size <= run.size
 
   unicode.trim_where(run, is_apostrophe)
-}
-
-// Keeps only the letters and digits, with any vowel signs, and without their case or accents.
-pub fn letters(text: Str) -> Text { simplified(text).replace("'", "") }
-
-// What two texts are compared by. Lower case won't do, since σ and ς are both Σ, and ß is SS.
-pub fn spelling(text: Str) -> Text { unicode.upper(letters(text)) }
-
-// Dropping accents takes a Korean syllable apart, so this puts it back together.
-pub fn letter_count(text: Str) -> Size {
-  unicode.nfc(letters(text)).char_list().count(is_word_start)
-}
-
-// The letters that `letter_count` counts, as the word has them, with their accents and vowel signs.
-// The parts of a Korean syllable stay together, and apostrophes are left out.
-pub fn split_letters(word: Str) -> List<Text> {
-  var found = List<Text>()
-  for char in word.chars {
-    if is_apostrophe(char) { continue }
-
-    if found.last() is some(last)
-        and (not is_word_start(char) or letter_count("{last}{char}") == 1) {
-      found[found.size - 1].push_char(char)
-    } else {
-      found.push("{char}")
-    }
-  }
-
-  found
-}
-
-// A symbol is silent, like punctuation, but its writer may have meant it as a word.
-pub fn first_symbol(written: Str) -> Char? { written.char_list().first_where(is_symbol) }
-
-fn simplified(text: Str) -> Text {
-  var kept = ""
-  for char in unicode.nfd(unicode.lower(text)).chars {
-    if is_apostrophe(char) {
-      kept.push('\'')
-    } else if is_in_word(char) and not is_accent(char) {
-      kept.push_char(char)
-    }
-  }
-
-  kept
-}
-
-fn is_word_start(char: Char) -> Bool { unicode.is_letter(char) or unicode.is_digit(char) }
-fn is_apostrophe(char: Char) -> Bool { char is '\'' | '’' }
-
-fn is_mark(char: Char) -> Bool { unicode.category(char).label.starts_with("M") }
-fn is_in_word(char: Char) -> Bool { is_word_start(char) or is_apostrophe(char) or is_mark(char) }
-
-fn is_symbol(char: Char) -> Bool {
-  char is '&' | '@' | '#' | '%' or unicode.category(char).label.starts_with("S")
-}
-
-// A mark that a word can be written without. The vowel signs of Hindi or Thai aren't accents, and
-// nor are the two marks that turn は (ha) into ば (ba) and ぱ (pa).
-fn is_accent(char: Char) -> Bool {
-  if not is_mark(char) or char is '\u{3099}' | '\u{309a}' { return false }
-  unicode.is_default_ignorable(char)
-    or unicode.script(char) is :inherited | :cyrillic | :hebrew | :arabic | :syriac
 }
 
 fn read_sounds(given: Str) -> Sounds {
@@ -257,25 +197,27 @@ fn read_sounds(given: Str) -> Sounds {
 fn pronounce(text: Str) -> Word {
   claim never panics
   claim if succeeds { result.text == text }
-  claim if is_a_to_z(letters(text)) { succeeds }
+  claim if is_a_to_z(lower_letters(text)) { succeeds }
 
   // A guess is always marked.
-  claim if succeeds and not result.is_guessed { is_vouched_for(simplified(text), result.sounds) }
+  claim if succeeds and not result.is_guessed {
+    is_vouched_for(dictionary_key(text), result.sounds)
+  }
 
   // A stored word is said exactly so, and isn't marked.
-  claim if dictionary.words.get(simplified(text)) is some(stored) {
+  claim if dictionary.words.get(dictionary_key(text)) is some(stored) {
     succeeds and result.sounds == stored and not result.is_guessed
   }
 
-  if dictionary.look_up(simplified(text)) is some(stored) {
+  if dictionary.look_up(dictionary_key(text)) is some(stored) {
     return Word { text, sounds: stored, is_guessed: false }
   }
 
-  plain = letters(text)
+  plain = lower_letters(text)
   if plain.is_empty() or not plain.bytes.all(letter => letter is 'a'..='z') {
     fail Problem.cant_say(text)
   }
 
-  guessed = dictionary.guess_from_stem(simplified(text)) else phonics.sound_out(plain)
+  guessed = dictionary.guess_from_stem(dictionary_key(text)) else phonics.sound_out(plain)
   Word { text, sounds: guessed, is_guessed: true }
 }

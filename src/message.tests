@@ -238,17 +238,7 @@ test "what can't be said is refused" {
 test "any text is refused, or has its words' sounds and some letters" (written: Text) {
   parsed = parse(written) catch _ { return }
   expect parsed.words.sum(word => word.sounds.size) == parsed.sounds.size
-  expect not letters(parsed.text).is_empty()
-}
-
-expect letters("Où es-tu, R2D2?") == "ouestur2d2"
-
-test "no letter vanishes when it's simplified" {
-  for code in 0..0x3_2400 {
-    if Char.of(u32(code)) is some(char) and is_word_start(char) {
-      expect not letters("{char}").is_empty()
-    }
-  }
+  expect not lower_letters(parsed.text).is_empty()
 }
 
 // The proofs of `parse` share these two steps with it: finding a word, and simplifying it.
@@ -286,16 +276,11 @@ test "a message that's put together from words comes apart into those words" (pi
   expect parse(written).words == expected and parse(written).text == shown.trim()
 }
 
-test "the symbols of ASCII are &, @, #, % and those that Unicode names" {
-  ascii = List.filled_by(128, code => Char(u8(code)))
-  expect ascii.filter_map(char => first_symbol("a{char}")).map(char => "{char}").join("")
-    == "#$%&+<=>@^`|~"
-}
-
 test "the first symbol is named, and is silent" {
   symbol = each('❤', '€', '×', '¨', '©', '😀')
   written = "“you” — {symbol}\u{fe0f} & me…"
-  expect first_symbol(written) == symbol and parse(written).sounds == parse("you me").sounds
+  expect spelling.first_symbol(written) == symbol
+    and parse(written).sounds == parse("you me").sounds
 }
 
 fn split(text: Str) -> Text { split_words(text).map(each => each.written).join("|") }
@@ -331,39 +316,5 @@ test "a message splits into its own words, and each is said alone as it is there
   expect split_words(written).size == words.size
   for at, each in split_words(written) {
     expect each.text == words[at].text and parse(each.written).words == [words[at]]
-  }
-}
-
-test split_letters {
-  "O’Clock"                    => ["O", "C", "l", "o", "c", "k"]
-  "Ée\u{301}ß8"                => ["É", "e\u{301}", "ß", "8"]
-  "किताब"                      => ["कि", "ता", "ब"]
-  "사\u{1105}\u{1161}\u{11bc}" => ["사", "\u{1105}\u{1161}\u{11bc}"]
-}
-
-// These join up, come apart or vanish as they're simplified.
-const odd_chars =
-  "aİßᾳかक가'’\u{301}\u{345}\u{93f}\u{3099}\u{fe0f}\u{1100}\u{1161}\u{11a8}".char_list()
-
-fn has_a_letter_for_each_blank(word: Str) -> Bool {
-  split = split_letters(word)
-  split.size == letter_count(word)
-    and split.all(letter => letter_count(letter) == 1)
-    and split.join("") == word.replace("'", "").replace("’", "")
-}
-
-test "a word splits into a letter for each blank" (text: Text) {
-  for word in split_words(text) { expect has_a_letter_for_each_blank(word.text) }
-}
-
-test "so does every short word of awkward characters" {
-  for first in odd_chars.filter(is_word_start) {
-    for second in odd_chars {
-      for third in odd_chars {
-        for fourth in odd_chars {
-          expect has_a_letter_for_each_blank("{first}{second}{third}{fourth}")
-        }
-      }
-    }
   }
 }

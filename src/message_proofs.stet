@@ -52,7 +52,11 @@ spec fn without_brackets(written: Str) -> [u8] {
 }
 
 spec fn can_be_said(typed: Typed) -> Bool {
-  if typed.given is some(given) { names_sounds(given) } else { is_a_to_z(letters(typed.text)) }
+  if typed.given is some(given) {
+    names_sounds(given)
+  } else {
+    is_a_to_z(lower_letters(typed.text))
+  }
 }
 
 spec fn names_sounds(given: Str) -> Bool {
@@ -81,15 +85,15 @@ spec fn is_said_rightly(word: Word, typed: Typed, known: Vocabulary) -> Bool {
     return sounds.are_named(word.sounds, given.lower_ascii()) and not word.is_guessed
   }
 
-  if known.get(spelling(word.text)) is some(given) {
+  if known.get(comparison_key(word.text)) is some(given) {
     return word.sounds == given and not word.is_guessed
   }
 
-  if dictionary.words.get(simplified(word.text)) is some(stored) {
+  if dictionary.words.get(dictionary_key(word.text)) is some(stored) {
     return word.sounds == stored and not word.is_guessed
   }
 
-  word.is_guessed or is_vouched_for(simplified(word.text), word.sounds)
+  word.is_guessed or is_vouched_for(dictionary_key(word.text), word.sounds)
 }
 
 // Whether this is a stored word with its stored sounds, or that and an ending that can't change it.

@@ -8,6 +8,7 @@ import ./comparison { Closeness, finds }
 import ./gallery { pictures }
 import ./labels { Label }
 import ./message { Message }
+import ./spelling
 import ./strip { Strip }
 import ./tile { Tile }
 
@@ -30,7 +31,7 @@ pub type Round {
   pub readonly stage: Stage = :guessing,
 }
   claim @lengths.size == @secret.words.size
-  claim every at, count in @lengths { count == message.letter_count(@secret.words[at].text) }
+  claim every at, count in @lengths { count == spelling.letter_count(@secret.words[at].text) }
 
   claim @fillings.size == @secret.words.size
   claim every at, filling in @fillings { is_part_of(filling, @secret.words[at].text, @lengths[at]) }
@@ -61,7 +62,7 @@ pub fn Round.new(strip: Strip) -> Round {
   claim not result.had_all_words and every filling in result.fillings { filling is :unfound([]) }
   claim result.labels is none and result.hints_taken == 0
 
-  lengths: List<Size> = strip.message.words.map(word => message.letter_count(word.text))
+  lengths: List<Size> = strip.message.words.map(word => spelling.letter_count(word.text))
   fillings = List.filled(lengths.size, Filling.unfound([]))
   Round { secret: strip.message, tiles: strip.tiles, lengths, fillings }
 }
@@ -129,8 +130,8 @@ pub fn Round.guess(edit self, text: Str) {
 
 // One for each picture.
 pub fn Round.clues(self) -> List<Clue> {
-  spelling = message.spelling(@secret.text)
-  @tiles.map(each => clues.of(pictures[each.picture].clue, spelling))
+  message_key = spelling.comparison_key(@secret.text)
+  @tiles.map(each => clues.of(pictures[each.picture].clue, message_key))
 }
 
 // `letter` has the position of its word.
@@ -186,7 +187,7 @@ pub fn Round.take_hint(edit self) {
     :labels => @labels = labels.of(@strip().judge().matches, @tiles.size)
     :letter(word) => {
       :unfound(shown) = @fillings[word] else panic("a found word gets no hint")
-      @fillings[word] = :unfound(message.split_letters(@secret.words[word].text)[..shown.size + 1])
+      @fillings[word] = :unfound(spelling.split_letters(@secret.words[word].text)[..shown.size + 1])
     }
   }
 

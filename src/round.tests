@@ -94,7 +94,8 @@ test "any letter can be guessed in either case, and has one blank" {
   expect miscounted == []
 }
 
-// The proofs share `spelling` and `letter_count` with the code, so these check them by themselves.
+// The proofs share `comparison_key` and `letter_count` with the code, so these check them by
+// themselves.
 type Key = a | capital_a | accented_a | b | seven | space | apostrophe | dash
 type Keys = List<Key> where it.size <= 6
 

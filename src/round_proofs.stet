@@ -6,7 +6,7 @@ spec fn is_part_of(filling: Filling, word: Text, length: Int) -> Bool {
   match filling {
     :found(text) => text == word
     :unfound(letters) => 2 * letters.size <= length
-      and (letters.is_empty() or letters.is_prefix_of(message.split_letters(word)))
+      and (letters.is_empty() or letters.is_prefix_of(spelling.split_letters(word)))
   }
 }
 
