@@ -78,42 +78,34 @@ pub fn parse(written: Str, known: Vocabulary = Map()) -> Message {
       and typed_words(written)[words.size..] == typed_words(rest)
     invariant every at, word in words { is_said_rightly(word, typed_words(written)[at], known) }
 
-    (between, run, after) = next_word(rest)
-    if between.has('[') or between.has(']') { fail Problem.bad_brackets }
+    cut = cut_word(rest)
+    if cut.has_stray_bracket() { fail Problem.bad_brackets }
 
-    text.add("{between}{run}")
-    rest = after
-    if run.is_empty() { break }
+    text.add("{cut.before}{cut.run}")
+    if cut.ending is some(ending) { text.add("{ending.apostrophe}{ending.run}") }
+    rest = cut.rest
+    if cut.run.is_empty() { break }
 
-    word = without_quotes(run)
-    if after.strip_prefix("[") is some(opened) {
-      (given, some(following)) = opened.cut(']') else fail Problem.bad_brackets
-      prove typed_words(written).get(words.size) is some(typed) and typed.given == given
-      stem = read_sounds(given)
-      if joined_ending(following) is some(ending) {
-        (apostrophe, tail, remaining) = next_word(following)
-        text.add("{apostrophe}{tail}")
-        whole = "{run}{apostrophe}{without_quotes(tail)}"
-        words.push(Word {
-          text: whole,
-          sounds: stem + ending.sounds_after(stem),
-          is_guessed: false,
-        })
-
-        rest = remaining
-      } else {
-        words.push(Word { text: word, sounds: stem, is_guessed: false })
-        rest = following
-      }
-    } else if known.get(comparison_key(word)) is some(given) {
-      words.push(Word { text: word, sounds: given, is_guessed: false })
-    } else {
-      words.push(pronounce(word))
-    }
+    words.push(say(cut, known))
   }
 
   spoken = Sounds.of(words.flat_map(word => word.sounds)) else fail Problem.no_words
   Message { written, text: text.trim(), words, sounds: spoken }
+}
+
+fn say(cut: Cut, known: Vocabulary) -> Word {
+  claim if succeeds { is_said_rightly(result, cut.typed(), known) }
+  claim if can_be_said(cut.typed()) { succeeds }
+
+  text = cut.word()
+  if cut.given is some(given) {
+    stem = read_sounds(given)
+    ending = cut.ending else return Word { text, sounds: stem, is_guessed: false }
+    return Word { text, sounds: stem + ending.kind.sounds_after(stem), is_guessed: false }
+  }
+
+  spoken = known.get(comparison_key(text)) else return pronounce(text)
+  Word { text, sounds: spoken, is_guessed: false }
 }
 
 // One word, and that word as it was written, with any brackets.
@@ -124,27 +116,65 @@ pub data WrittenWord { text: Text, written: Str }
 pub fn split_words(text: Str) -> List<WrittenWord> {
   var found = List<WrittenWord>(), rest = text
   loop {
-    (between, run, after) = next_word(rest)
-    if run.is_empty() { return found }
+    cut = cut_word(rest)
+    if cut.run.is_empty() { return found }
 
-    var whole: Text = run, following = after
-    if past_brackets(after) is some(past) {
-      following = past
-      if joined_ending(past) is not none {
-        (apostrophe, tail, remaining) = next_word(past)
-        whole.add("{apostrophe}{tail}")
-        following = remaining
-      }
-    }
-
-    written = rest[between.size..rest.size - following.size]
-    found.push(WrittenWord { text: without_quotes(whole), written })
-    rest = following
+    written = rest[cut.before.size..rest.size - cut.rest.size]
+    found.push(WrittenWord { text: cut.word(), written })
+    rest = cut.rest
   }
 }
 
-// Returns what's before the first word, that word, and what's after it.
-fn next_word(text: Str) -> (Str, Str, Str) {
+// A text, cut around its first word. The comments go by `- Sean[sh aw n]'s car`.
+type Cut {
+  before: Str,                   // "- "
+  run: Str,                      // "Sean", and empty if the text has no word
+  given: Str? = none,            // "sh aw n"
+  ending: JoinedEnding? = none,  // "'" and "s"
+  rest: Str,                     // " car"
+}
+  claim if @ending is not none { @given is not none }
+
+data JoinedEnding { kind: Ending, apostrophe: Str, run: Str }
+
+fn cut_word(text: Str) -> Cut {
+  claim never panics
+  claim if result.run.is_empty() { result.rest.is_empty() and result.ending is none }
+  claim has_good_brackets(text)
+    == (not result.has_stray_bracket() and has_good_brackets(result.rest))
+  claim without_brackets(text) == result.unbracketed() + without_brackets(result.rest)
+  claim if not result.has_stray_bracket() {
+    typed_words(text)
+      == if result.run.is_empty() { [] } else { [result.typed()] + typed_words(result.rest) }
+  }
+
+  (before, run, after) = next_run(text)
+  (given, following) = cut_brackets(after) else return Cut { before, run, rest: after }
+  prove after.find(']') is some(end) and given == after[1..end] and following == after[end + 1..]
+  prove has_good_brackets(text)
+    == (not before.has('[') and not before.has(']') and has_good_brackets(following))
+  prove without_brackets(text) == before + run + without_brackets(following)
+  (apostrophe, tail, rest) = next_run(following)
+  kind = joined_ending(apostrophe, tail, rest)
+    else return Cut { before, run, given, rest: following }
+  prove has_good_brackets(following) == has_good_brackets(rest)
+  prove without_brackets(following) == apostrophe + tail + without_brackets(rest)
+  Cut { before, run, given, ending: JoinedEnding { kind, apostrophe, run: tail }, rest }
+}
+
+// The word with any ending, and without its brackets or a closing quote.
+fn Cut.word(self) -> Text {
+  ending = @ending else return without_quotes(@run)
+  "{@run}{ending.apostrophe}{without_quotes(ending.run)}"
+}
+
+// Whether a bracket comes before the word, or one opens right after it and never closes.
+fn Cut.has_stray_bracket(self) -> Bool {
+  @before.has('[') or @before.has(']') or @given is none and @rest.starts_with("[")
+}
+
+// Returns what's before the first run of letters and apostrophes, that run, and what's after it.
+fn next_run(text: Str) -> (Str, Str, Str) {
   claim never panics
   claim terminates
   claim result.0 + result.1 + result.2 == text
@@ -157,19 +187,26 @@ fn next_word(text: Str) -> (Str, Str, Str) {
   (between, run, after)
 }
 
-// What follows the pair of brackets that this text starts with.
-fn past_brackets(text: Str) -> Str? {
-  if text.starts_with("[") { text.cut(']').1 } else { none }
+// If this text starts with a pair of brackets, returns what's in them and what follows them.
+fn cut_brackets(text: Str) -> (Str, Str)? {
+  opened = try text.strip_prefix("[")
+  (inside, following) = opened.cut(']')
+  (inside, try following)
 }
 
-// Takes what follows a word's brackets. Its `next_word` belongs to that word if it comes at once,
-// is just a plain ending, and has no brackets of its own.
-fn joined_ending(following: Str) -> Ending? {
+// Takes the `next_run` after a word's brackets. That belongs to the word if it comes at once, is
+// just a plain ending, and has no brackets of its own.
+fn joined_ending(between: Str, run: Str, after: Str) -> Ending? {
   claim never panics
   claim terminates
+  claim if result is not none {
+    not run.is_empty()
+      and not between.has('[')
+      and not between.has(']')
+      and not (after.starts_with("[") and after.find(']') is not none)
+  }
 
-  (between, run, after) = next_word(following)
-  if run.is_empty() or between is not "" | "'" | "’" or past_brackets(after) is not none {
+  if run.is_empty() or between is not "" | "'" | "’" or cut_brackets(after) is not none {
     return none
   }
 

@@ -235,6 +235,11 @@ test "what can't be said is refused" {
   expect parse(each("cat[]", "cat[k a", "cat [k a t]", "cat]", "a[ay][b ee]")) fails :bad_brackets
 }
 
+test "a bracket that never closes is refused before its word is tried" {
+  expect parse("8[ay t") fails :bad_brackets
+  expect parse("8] a") fails :cant_say("8")
+}
+
 test "any text is refused, or has its words' sounds and some letters" (written: Text) {
   parsed = parse(written) catch _ { return }
   expect parsed.words.sum(word => word.sounds.size) == parsed.sounds.size
@@ -243,7 +248,7 @@ test "any text is refused, or has its words' sounds and some letters" (written: 
 
 // The proofs of `parse` share these two steps with it: finding a word, and simplifying it.
 test "splitting off a word skips no letter, and takes nothing that isn't part of one" (text: Text) {
-  (between, run, _) = next_word("{each("", "'- ", "é’")}{text}")
+  (between, run, _) = next_run("{each("", "'- ", "é’")}{text}")
   expect between.chars.all(char => not is_word_start(char)) and run.chars.all(is_in_word)
 }
 

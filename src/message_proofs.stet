@@ -15,15 +15,16 @@ spec fn typed_words(written: Str) -> [Typed] {
     if typed.given is some(given) { given.size <= written.size }
   }
 
-  (between, run, after) = next_word(written)
+  (between, run, after) = next_run(written)
   if run.is_empty() or between.has('[') or between.has(']') { return [] }
 
   text = without_quotes(run)
   if not after.starts_with("[") { return [Typed { text, given: none }] + typed_words(after) }
   end = after.find(']') else return []
   (given, following) = (after[1..end], after[end + 1..])
-  ending = joined_ending(following) else return [Typed { text, given }] + typed_words(following)
-  (apostrophe, tail, remaining) = next_word(following)
+  (apostrophe, tail, remaining) = next_run(following)
+  ending = joined_ending(apostrophe, tail, remaining)
+    else return [Typed { text, given }] + typed_words(following)
   joined = Joined { whole: run + apostrophe + without_quotes(tail), ending }
   [Typed { text, given, joined }] + typed_words(remaining)
 }
@@ -32,7 +33,7 @@ spec fn typed_words(written: Str) -> [Typed] {
 spec fn has_good_brackets(written: Str) -> Bool {
   decreases written.size
 
-  (between, run, after) = next_word(written)
+  (between, run, after) = next_run(written)
   if between.has('[') or between.has(']') { return false }
   if run.is_empty() { return true }
   if not after.starts_with("[") { return has_good_brackets(after) }
@@ -42,13 +43,26 @@ spec fn has_good_brackets(written: Str) -> Bool {
 spec fn without_brackets(written: Str) -> [u8] {
   decreases written.size
 
-  (between, run, after) = next_word(written)
+  (between, run, after) = next_run(written)
   if run.is_empty() { return between }
   if after.starts_with("[") and after.find(']') is some(end) {
     return between + run + without_brackets(after[end + 1..])
   }
 
   between + run + without_brackets(after)
+}
+
+// These two put what `cut_word` found in the terms above, for its claims.
+spec fn Cut.typed(self) -> Typed {
+  (text, given) = (without_quotes(@run), @given)
+  ending = @ending else return Typed { text, given }
+  whole = @run + ending.apostrophe + without_quotes(ending.run)
+  Typed { text, given, joined: Joined { whole, ending: ending.kind } }
+}
+
+spec fn Cut.unbracketed(self) -> [u8] {
+  ending = @ending else return @before + @run
+  @before + @run + ending.apostrophe + ending.run
 }
 
 spec fn can_be_said(typed: Typed) -> Bool {
