@@ -76,6 +76,8 @@ pub fn parse(written: Str, known: Vocabulary = Map()) -> Message {
     invariant without_brackets(written) == text + without_brackets(rest)
     invariant words.size <= typed_words(written).size
       and typed_words(written)[words.size..] == typed_words(rest)
+
+    // Each word so far is said as the claim above promises.
     invariant every at, word in words { is_said_rightly(word, typed_words(written)[at], known) }
 
     cut = cut_word(rest)
